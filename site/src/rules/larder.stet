@@ -1,0 +1,78 @@
+// What one pika has gathered: the mouthful that it's carrying, and its haypile.
+import ./flora { Sprig }
+
+pub const mouthful = 4
+
+// A sprig that's been set aside for a week of winter. It's never meant for a week in which it would
+// be bitter or spoiled, which is why a haypile becomes edible in the right order.
+pub type Hay { pub readonly sprig: Sprig, pub readonly week: Int }
+  claim @sprig.covers(@week)
+
+pub type Larder { pub readonly mouth: List<Hay> = [], pub readonly pile: List<Hay> = [] }
+  claim @mouth.size <= mouthful
+
+pub fn Larder.new() -> Larder { Larder {} }
+
+// Takes the sprig into the mouth, if there's room and it will be good for that week.
+pub fn Larder.carry(edit self, sprig: Sprig, week: Int) -> Bool {
+  claim result == (old @mouth.size < mouthful and sprig.covers(week))
+  claim @pile == old @pile
+  claim @mouth == (if result { old @mouth + [Hay { sprig, week }] } else { old @mouth })
+
+  if @mouth.size == mouthful or not sprig.covers(week) { return false }
+  @mouth.push(Hay { sprig, week })
+  true
+}
+
+pub fn Larder.store(edit self) {
+  claim @mouth.is_empty() and @pile == old @pile + old @mouth
+
+  @pile.extend(@mouth)
+  @mouth.clear()
+}
+
+// Takes out the good sprig that's meant for the earliest week, so leftovers go first, and a later
+// week is only raided when there's nothing else. Of those that tie, it takes the top one.
+pub fn Larder.take_meal(edit self, today: Int) -> Sprig? {
+  claim @mouth == old @mouth
+  claim (result is none) == (every hay in old @pile { hay.sprig.taste(today) != :good })
+  claim if result is some(sprig) {
+    sprig.taste(today) == :good and @pile.size == old @pile.size - 1
+  } else {
+    @pile == old @pile
+  }
+
+  index = try next_meal(@pile, today)
+  @pile.remove(index).sprig
+}
+
+fn next_meal(pile: [Hay], today: Int) -> Size? {
+  claim if result is some(index) {
+    index < pile.size and pile[index].sprig.taste(today) == :good
+  }
+
+  claim every hay in pile {
+    if hay.sprig.taste(today) == :good { result is some(index) and pile[index].week <= hay.week }
+  }
+
+  var best: Size? = none
+  for index, hay in pile {
+    if hay.sprig.taste(today) != :good { continue }
+    if best is some(other) and pile[other].week < hay.week { continue }
+    best = index
+  }
+
+  best
+}
+
+// Throws out what has spoiled, and returns how many sprigs that was.
+pub fn Larder.clear_spoiled(edit self, today: Int) -> Int {
+  claim @mouth == old @mouth.filter(hay => hay.sprig.taste(today) != :spoiled)
+  claim @pile == old @pile.filter(hay => hay.sprig.taste(today) != :spoiled)
+  claim result == old (@mouth.size + @pile.size) - (@mouth.size + @pile.size)
+
+  before = @mouth.size + @pile.size
+  @mouth.retain(hay => hay.sprig.taste(today) != :spoiled)
+  @pile.retain(hay => hay.sprig.taste(today) != :spoiled)
+  before - (@mouth.size + @pile.size)
+}

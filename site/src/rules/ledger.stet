@@ -1,0 +1,175 @@
+// Every sprig in the world. Other modules can only move one through these methods, so the rules
+// here hold whatever the pikas, the weather or the viewer do.
+import ./flora { Species, Sprig }
+import ./larder { Larder }
+import ./meals { Meals }
+import ./slope { Den, Plot }
+
+pub const most_sprigs = 4
+
+pub type Sprigs = Int where 0 <= it <= most_sprigs
+
+// Bare soil has no species. `sprouted_on` is the day of the newest sprig.
+pub type Plant {
+  pub readonly species: Species? = none,
+  pub readonly sprigs: Sprigs = 0,
+  pub readonly sprouted_on: Int = 0,
+}
+  claim @species is not none or @sprigs == 0
+
+pub type Ledger {
+  pub readonly today: Int,
+  pub readonly plants: List<Plant>,
+  pub readonly larders: List<Larder>,
+  pub readonly sprouted: Int = 0,
+  pub readonly eaten: Meals = Meals(),
+  pub readonly spoiled: Int = 0,
+} where plants.size == slope.plot_count and larders.size == slope.den_count
+  // Every sprig that has ever sprouted is growing, carried, stored, eaten or spoiled.
+  claim @sprouted == on_plants(@plants) + in_larders(@larders) + @eaten.count + @spoiled
+
+spec fn on_plants(plants: [Plant]) -> Int { plants.sum(plant => plant.sprigs) }
+
+spec fn in_larders(larders: [Larder]) -> Int {
+  larders.sum(larder => larder.mouth.size + larder.pile.size)
+}
+
+pub data Tally { growing: Int, carried: Int, stored: Int, eaten: Int, spoiled: Int }
+
+pub fn Ledger.tally(self) -> Tally {
+  claim result.growing + result.carried + result.stored + result.eaten + result.spoiled == @sprouted
+
+  var carried = 0, stored = 0
+  for den, larder in @larders {
+    invariant carried + stored == in_larders(@larders[..den])
+
+    carried += larder.mouth.size
+    stored += larder.pile.size
+  }
+
+  growing = @plants.sum(plant => Int(plant.sprigs))
+  Tally { growing, carried, stored, eaten: @eaten.count, spoiled: @spoiled }
+}
+
+pub fn Ledger.new(today: Int) -> Ledger {
+  Ledger {
+    today,
+    plants: List.filled(slope.plot_count, Plant {}),
+    larders: List.filled(slope.den_count, Larder()),
+  }
+}
+
+// ## The meadow
+
+// Puts a seed in the plot, or with none clears it. Whatever was growing there spoils.
+pub fn Ledger.sow(edit self, plot: Plot, species: Species?) {
+  claim @plants[plot].species == species and @plants[plot].sprigs == 0
+  claim @spoiled == old (@spoiled + @plants[plot].sprigs)
+  claim @sprouted == old @sprouted and @eaten == old @eaten and @larders == old @larders
+
+  @spoiled += @plants[plot].sprigs
+  @plants[plot] = Plant { species, sprouted_on: @today }
+}
+
+pub fn Ledger.sprout(edit self, plot: Plot) {
+  spec has_room = old (@plants[plot].species is not none and @plants[plot].sprigs < most_sprigs)
+  claim @plants[plot].sprigs == old @plants[plot].sprigs + (if has_room { 1 } else { 0 })
+  claim @spoiled == old @spoiled and @eaten == old @eaten and @larders == old @larders
+
+  plant = @plants[plot]
+  if plant.species is none or plant.sprigs == most_sprigs { return }
+  @plants[plot] = Plant { ..plant, sprigs: plant.sprigs + 1, sprouted_on: @today }
+  @sprouted += 1
+}
+
+// Frost spoils a plant's sprigs, but the root lives on.
+pub fn Ledger.wither(edit self, plot: Plot) { @sow(plot, @plants[plot].species) }
+
+// The sprig that a pika would get from this plot today.
+pub fn Ledger.sprig_at(self, plot: Plot) -> Sprig? {
+  if @plants[plot].sprigs == 0 { return none }
+  Sprig { species: try @plants[plot].species, picked_on: @today }
+}
+
+// ## Gathering
+
+// Moves a sprig from the plot to the mouth of the den's pika, to be kept for that week.
+pub fn Ledger.pick(edit self, plot: Plot, den: Den, week: Int) -> Bool {
+  spec moved = if result { 1 } else { 0 }
+  claim @plants[plot].sprigs == old @plants[plot].sprigs - moved
+  claim @larders[den].mouth.size == old @larders[den].mouth.size + moved
+  claim @sprouted == old @sprouted and @spoiled == old @spoiled and @eaten == old @eaten
+
+  sprig = @sprig_at(plot) else return false
+  if not @larders[den].carry(sprig, week) { return false }
+  @plants[plot].sprigs -= 1
+  true
+}
+
+pub fn Ledger.store(edit self, den: Den) {
+  claim @larders[den].pile == old (@larders[den].pile + @larders[den].mouth)
+  claim @sprouted == old @sprouted and @spoiled == old @spoiled and @eaten == old @eaten
+
+  @larders[den].store()
+}
+
+// ## Eating
+
+// Eats a sprig straight from the plot, and returns it. Only a mild one will do.
+pub fn Ledger.graze(edit self, plot: Plot) -> Sprig? {
+  spec plant = old @plants[plot]
+  claim (result is not none) == (plant.sprigs > 0 and plant.species is some(:clover | :daisy))
+  claim @eaten.count == old @eaten.count + (if result is none { 0 } else { 1 })
+  claim @sprouted == old @sprouted and @spoiled == old @spoiled and @larders == old @larders
+
+  sprig = try @sprig_at(plot)
+  if sprig.taste(@today) != :good { return none }
+  @plants[plot].sprigs -= 1
+  @eaten.add(sprig, @today)
+  sprig
+}
+
+// Eats a sprig from the den's haypile, and returns it. It's none only if nothing there is good.
+pub fn Ledger.eat_hay(edit self, den: Den) -> Sprig? {
+  claim if result is some(sprig) { sprig.mellows_on() <= @today < sprig.spoils_on() }
+  claim (result is none)
+    == (every hay in old @larders[den].pile { hay.sprig.taste(@today) != :good })
+  claim @eaten.count == old @eaten.count + (if result is none { 0 } else { 1 })
+  claim @sprouted == old @sprouted and @spoiled == old @spoiled and @plants == old @plants
+
+  sprig = try @larders[den].take_meal(@today)
+  @eaten.add(sprig, @today)
+  sprig
+}
+
+// ## Time
+
+// Hay leaves a larder on the day that it spoils, and no sooner.
+pub fn Ledger.next_day(edit self) {
+  claim @today == old @today + 1
+  claim every den in 0..slope.den_count { is_cleared((old @larders)[den], @larders[den], @today) }
+  claim @sprouted == old @sprouted and @eaten == old @eaten and @plants == old @plants
+
+  @today += 1
+  @spoiled += clear_spoiled(edit @larders, @today)
+}
+
+fn clear_spoiled(edit larders: [Larder], today: Int) -> Int {
+  claim result == in_larders(old larders) - in_larders(larders)
+  claim every den in 0..larders.size { is_cleared((old larders)[den], larders[den], today) }
+
+  var count = 0
+  for den in 0..larders.size {
+    invariant count == in_larders(old larders) - in_larders(larders)
+    invariant every done in 0..den { is_cleared((old larders)[done], larders[done], today) }
+    invariant every later in den..larders.size { larders[later] == (old larders)[later] }
+
+    count += larders[den].clear_spoiled(today)
+  }
+
+  count
+}
+
+spec fn is_cleared(before: Larder, after: Larder, today: Int) -> Bool {
+  after.pile == before.pile.filter(hay => hay.sprig.taste(today) != :spoiled)
+}

@@ -1,0 +1,45 @@
+// Growing, carried, stored, eaten and spoiled.
+fn Ledger.counts(self) -> List<Int> {
+  Tally { growing, carried, stored, eaten, spoiled } = @tally()
+  [growing, carried, stored, eaten, spoiled]
+}
+
+fn in_bloom(species: Species) -> Ledger {
+  var ledger = Ledger(0)
+  ledger.sow(5, species)
+  for _ in 0..9 { ledger.sprout(5) }
+  ledger
+}
+
+test "a plant's four sprigs are grazed, eaten as hay, left to spoil and frozen" {
+  var ledger = in_bloom(:clover)
+  expect ledger.counts() == [4, 0, 0, 0, 0]
+  expect ledger.graze(5) is not none and ledger.pick(5, 2, 3) and ledger.pick(5, 2, 4)
+  expect ledger.counts() == [1, 2, 0, 1, 0]
+  ledger.store(2)
+  expect ledger.counts() == [1, 0, 2, 1, 0]
+  expect ledger.eat_hay(1) is none and ledger.eat_hay(2) is not none
+  for _ in 0..11 * 7 { ledger.next_day() }
+  expect ledger.counts() == [1, 0, 0, 2, 1]
+  ledger.wither(5)
+  expect ledger.counts() == [0, 0, 0, 2, 2]
+  expect ledger.plants[5].species == :clover
+}
+
+test "avens can't be grazed, or eaten as hay until it has mellowed" {
+  var ledger = in_bloom(:avens)
+  expect ledger.graze(5) is none and ledger.pick(5, 0, 20)
+  ledger.store(0)
+  for _ in 0..19 * 7 {
+    expect ledger.eat_hay(0) is none
+    ledger.next_day()
+  }
+
+  expect ledger.eat_hay(0) == Sprig { species: :avens, picked_on: 0 }
+}
+
+test "bare soil grows nothing" {
+  var ledger = Ledger(0)
+  ledger.sprout(5)
+  expect ledger.sprouted == 0 and not ledger.pick(5, 0, 1)
+}
