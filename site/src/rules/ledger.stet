@@ -87,6 +87,11 @@ pub fn Ledger.wither(edit self, plot: Plot) { @sow(plot, @plants[plot].species) 
 
 // The sprig that a pika would get from this plot today.
 pub fn Ledger.sprig_at(self, plot: Plot) -> Sprig? {
+  claim (result is none) == (@plants[plot].sprigs == 0)
+  claim if result is some(sprig) {
+    @plants[plot].species == sprig.species and sprig.picked_on == @today
+  }
+
   if @plants[plot].sprigs == 0 { return none }
   Sprig { species: try @plants[plot].species, picked_on: @today }
 }
