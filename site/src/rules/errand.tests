@@ -41,6 +41,6 @@ test "it makes do if the best plant is unknown, or too far" {
 test "it has no errand if it knows nothing useful, has plenty, or is snowed in" {
   ledger = meadow_of([(6, :daisy), (9, :gentian)])
   expect choice(winter_with([0, 0]), ledger, [7, 9]) is none
-  expect choice(winter_with([6, 6]), ledger, [6]) is none
+  expect choice(winter_with([7, 7]), ledger, [6]) is none
   expect choice(winter_with([0, 0]), ledger, [6], snow_row: 17) is none
 }

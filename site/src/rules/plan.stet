@@ -4,9 +4,9 @@ import ./flora { Sprig }
 import ./larder { Larder }
 import ./snow { Winter }
 
-// A pika eats five sprigs a week, and stops gathering for a week once it has one to spare.
-pub const ration = 5
-pub const plenty = 6
+// A pika eats six sprigs a week, and stops gathering for a week once it has one to spare.
+pub const ration = 6
+pub const plenty = 7
 
 // `sprigs[0]` is for the week `first`.
 pub data Plan { first: Int, sprigs: List<Int> } where first <= Int.max_value() - sprigs.size

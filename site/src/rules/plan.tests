@@ -22,6 +22,6 @@ test "a sprig goes to the leanest week that it would be good for" {
 }
 
 test "a winter with plenty, or with no weeks, has no shortage" {
-  expect Plan { first: 9, sprigs: [6, 6] }.first_shortage(none) is none
+  expect Plan { first: 9, sprigs: [7, 7] }.first_shortage(none) is none
   expect Plan { first: 9, sprigs: [] }.first_shortage(none) is none
 }

@@ -1,0 +1,88 @@
+// What a pika does next. Eating comes first, then haying, and then exploring or sunning itself.
+import random { Rng }
+import ../rules/calendar
+import ../rules/errand { Errand }
+import ../rules/flora { Species, Sprig }
+import ../rules/larder
+import ../rules/ledger { Ledger }
+import ../rules/plan { Plan }
+import ../rules/slope { Plot }
+import ../rules/snow { Shift }
+import ./pika { Pika, Task, most_energy, planned_winter }
+import ./place
+
+// A pika with less energy than this breaks off its haying to eat.
+const peckish = most_energy - 60
+
+// How many sprigs a pika can gather in a week without hurrying.
+const easy_pace = 5
+
+// Returns the pika's next task, and the flower that it wishes for.
+pub fn decide(pika: Pika, ledger: Ledger, edit rng: Rng, shift: Shift) -> (Task, Species?) {
+  snow_row = snow.line(ledger.today, shift)
+  if slope.is_snowed(pika.door(), snow_row) { return (:go_home, none) }
+
+  winter = planned_winter(pika.den, ledger, shift)
+  found = errand.choose(winter, ledger, pika.known, pika.door(), snow_row)
+  carried = ledger.larders[pika.den].mouth.size
+  if carried > 0 { return (top_up(pika, carried, found), pika.wish) }
+
+  if pika.energy < peckish {
+    if nearest_mild_plant(pika, ledger, snow_row) is some(plot) { return (:graze(plot), pika.wish) }
+
+    // It looks in at home between searches, in case any of its hay is ready.
+    return (
+      if pika.is_at_home() { search(pika, ledger, edit rng, snow_row) } else { :go_home },
+      :clover,
+    )
+  }
+
+  wish = wish_for(winter, found, ledger.today)
+  is_searching = rng.chance(if wish is none { 0.05 } else { 0.25 })
+  if is_searching { return (search(pika, ledger, edit rng, snow_row), wish) }
+  if can_dawdle(winter, ledger.today) { return (idle(pika, ledger, edit rng, snow_row), wish) }
+  next = found else return (search(pika, ledger, edit rng, snow_row), wish)
+  (:gather(next.plot), wish)
+}
+
+// A pika with room in its mouth runs one more errand, if that's close by.
+fn top_up(pika: Pika, carried: Int, found: Errand?) -> Task {
+  next = found else return :go_home
+  is_close = (place.root_of(next.plot) - pika.at).length() < 9
+  if carried < larder.mouthful and is_close { :gather(next.plot) } else { :go_home }
+}
+
+fn nearest_mild_plant(pika: Pika, ledger: Ledger, snow_row: Int) -> Plot? {
+  pika.known
+    .filter(plot => ledger.sprig_at(plot)?.species.is_mild() == true)
+    .filter(plot => slope.is_reachable(plot, pika.door(), snow_row))
+    .min_by(plot => (place.root_of(plot) - pika.at).length().to_int_clamped())
+}
+
+fn idle(pika: Pika, ledger: Ledger, edit rng: Rng, snow_row: Int) -> Task {
+  if rng.chance(0.3) { search(pika, ledger, edit rng, snow_row) } else { :go_home }
+}
+
+// It follows its nose to flowers that it hasn't seen yet, or else just wanders.
+fn search(pika: Pika, ledger: Ledger, edit rng: Rng, snow_row: Int) -> Task {
+  in_reach = slope.plots_near(pika.door(), slope.range)
+    .filter(plot => slope.is_fertile(plot) and slope.is_reachable(plot, pika.door(), snow_row))
+  unseen = in_reach.filter(plot => ledger.plants[plot].sprigs > 0 and not pika.known.has(plot))
+  :explore(rng.choice(unseen) else rng.choice(in_reach) else return :go_home)
+}
+
+// A pika that's finished, or well ahead, takes it easy. That leaves room for mild flowers, which
+// would spoil if they were picked before the autumn.
+fn can_dawdle(winter: Plan, today: Int) -> Bool {
+  missing = winter.sprigs.sum(sprigs => max(plan.plenty - sprigs, 0))
+  missing == 0 or missing < (winter.first - calendar.week_of(today) - 4) * easy_pace
+}
+
+// A pika wishes for a flower when its leanest week is short of a ration, and it has nothing to
+// gather or has already run well ahead with other weeks.
+fn wish_for(winter: Plan, found: Errand?, today: Int) -> Species? {
+  leanest = try winter.first_shortage(none)
+  if leanest.sprigs >= plan.ration { return none }
+  if found is some(next) and next.shortage.sprigs < leanest.sprigs + 2 { return none }
+  Species.all.first_where(species => Sprig { species, picked_on: today }.covers(leanest.week))
+}

@@ -1,0 +1,171 @@
+// One pika's body: it runs, clips, eats and gets hungry. mind.stet decides where it goes.
+import random { Rng }
+import shading { Vec2, vec2 }
+import ../rules/flora { Species, Sprig }
+import ../rules/ledger { Ledger }
+import ../rules/plan { Plan }
+import ../rules/slope { Den, Plot }
+import ../rules/snow { Shift }
+import ./mind
+import ./place
+
+// A pika burns a ration of hay each week, and lasts four weeks on nothing.
+pub const most_energy = 28 * plan.ration
+const energy_a_day = plan.ration
+const energy_of_hay = 7
+const energy_of_fresh_sprig = 28
+
+// How far it runs in a step, and how many plots it can see.
+const speed: F32 = 0.4
+const sight = 3
+
+pub type Task = rest | explore(Plot) | gather(Plot) | graze(Plot) | go_home
+
+// What it's eating, and for how many more steps.
+pub data Bite { species: Species, steps_left: Int }
+pub const steps_per_bite = 34
+
+pub type Pika {
+  pub readonly den: Den,
+  pub readonly name: Text,
+  pub readonly born_on: Int,
+  pub readonly at: Vec2,
+  pub readonly is_facing_west: Bool = false,
+  pub readonly distance_run: F32 = 0,
+  pub readonly is_running: Bool = false,
+  pub readonly energy: Int = most_energy,
+  pub readonly task: Task = :go_home,
+  pub readonly bite: Bite? = none,
+  pub readonly known: List<Plot> = [],
+  // A flower that would cover a shortage, if only the pika could find one.
+  pub readonly wish: Species? = none,
+  pause: Int = 0,
+}
+
+pub fn Pika.new(den: Den, name: Str, born_on: Int, at: Vec2) -> Pika {
+  Pika { den, name, born_on, at }
+}
+
+pub fn Pika.door(self) -> Plot { slope.door_of(@den) }
+
+pub fn Pika.is_hungry(self) -> Bool { @energy < most_energy / 3 }
+
+pub fn planned_winter(den: Den, ledger: Ledger, shift: Shift) -> Plan {
+  winter = snow.winter_ahead(ledger.today, slope.door_of(den), shift)
+  Plan(ledger.larders[den], winter, ledger.today)
+}
+
+// ## Each day
+
+// Hay is for the weeks under snow, or for when grazing has failed.
+pub fn Pika.live_a_day(edit self, edit ledger: Ledger, snow_row: Int) {
+  @energy -= energy_a_day
+  needs_hay = if slope.is_snowed(@door(), snow_row) {
+    @energy + energy_of_hay <= most_energy
+  } else {
+    @energy < most_energy / 2
+  }
+
+  if needs_hay and @is_at_home() and ledger.eat_hay(@den) is some(sprig) {
+    @swallow(sprig, energy_of_hay)
+  }
+}
+
+pub fn Pika.is_at_home(self) -> Bool { (@at - place.door_of(@den)).length() < 3 }
+
+fn Pika.swallow(edit self, sprig: Sprig, energy: Int) {
+  @energy = min(@energy + energy, most_energy)
+  @bite = Bite { species: sprig.species, steps_left: steps_per_bite }
+}
+
+// ## Each step
+
+pub fn Pika.step(edit self, edit ledger: Ledger, edit rng: Rng, shift: Shift) {
+  if edit @bite is some(bite) { bite.steps_left -= 1 }
+  if @bite?.steps_left == 0 { @bite = none }
+
+  @is_running = false
+  if @pause > 0 {
+    @pause -= 1
+  } else if @task is :rest {
+    @decide(ledger, edit rng, shift)
+  } else if @run_toward(@destination()) {
+    @look_around(ledger)
+    @arrive(edit ledger, edit rng, shift)
+  }
+}
+
+pub fn Pika.destination(self) -> Vec2 {
+  match @task {
+    :explore(plot) | :gather(plot) | :graze(plot) => place.root_of(plot)
+    :rest | :go_home => place.door_of(@den)
+  }
+}
+
+// Returns whether it has arrived. Where the stream bends across its way, it follows the bank.
+fn Pika.run_toward(edit self, goal: Vec2) -> Bool {
+  ahead = goal - @at
+  if ahead.length() <= speed {
+    @at = goal
+    return true
+  }
+
+  next = @at + ahead.normalize_or_zero() * speed
+  stream = place.stream_x(next.y)
+  x = if slope.is_west_of_stream(@door()) {
+    min(next.x, stream - 1)
+  } else {
+    max(next.x, stream + 1)
+  }
+
+  (@at, @is_facing_west, @is_running) = (vec2(x, next.y), ahead.x < 0, true)
+  @distance_run += speed
+  false
+}
+
+fn Pika.look_around(edit self, ledger: Ledger) {
+  here = place.plot_at(@at) else return
+  for plot in slope.plots_near(here, sight) {
+    if ledger.plants[plot].sprigs > 0 and not @known.has(plot) { @known.push(plot) }
+  }
+}
+
+fn Pika.arrive(edit self, edit ledger: Ledger, edit rng: Rng, shift: Shift) {
+  match @task {
+    :gather(plot) => @clip(edit ledger, plot, shift)
+    :graze(plot) => @nibble(edit ledger, plot)
+    :explore(_) => (@task, @pause) = (:rest, rng.between(10, 30))
+    :rest | :go_home => {
+      ledger.store(@den)
+      (@task, @pause) = (:rest, rng.between(8, 24))
+    }
+  }
+}
+
+// Takes one sprig, for the leanest week that it covers, or else moves on.
+fn Pika.clip(edit self, edit ledger: Ledger, plot: Plot, shift: Shift) {
+  if ledger.sprig_at(plot) is some(sprig)
+      and planned_winter(@den, ledger, shift).first_shortage(sprig) is some(shortage)
+      and ledger.pick(plot, @den, shortage.week) {
+    @pause = 5
+  } else {
+    @task = :rest
+  }
+}
+
+fn Pika.nibble(edit self, edit ledger: Ledger, plot: Plot) {
+  if @energy + energy_of_fresh_sprig <= most_energy and ledger.graze(plot) is some(sprig) {
+    @swallow(sprig, energy_of_fresh_sprig)
+    @pause = 12
+  } else {
+    @task = :rest
+  }
+}
+
+fn Pika.decide(edit self, ledger: Ledger, edit rng: Rng, shift: Shift) {
+  (@task, @wish) = mind.decide(self, ledger, edit rng, shift)
+  if @task is :go_home and @is_at_home() {
+    @pause = rng.between(30, 90)
+    @is_facing_west = rng.chance(0.5)
+  }
+}

@@ -1,0 +1,79 @@
+// The living mountainside. It knows nothing of the picture, so tests can run it for years.
+import random { Rng }
+import shading { Vec2 }
+import ../rules/calendar
+import ../rules/flora { Species }
+import ../rules/ledger { Ledger }
+import ../rules/slope { Den }
+import ../rules/snow { Shift }
+import ./meadow
+import ./pika { Pika }
+import ./place
+
+// There are 60 steps in a second, so a year takes a little over three and a half minutes.
+pub const steps_per_day = 36
+
+// The pikas get a head start, so that the first picture already has some hay in it.
+const days_before_opening = 42
+
+const names: [Str; _] = [
+  "Sorrel", "Pebble", "Juniper", "Flint", "Moss", "Tansy", "Burr", "Cairn", "Sedge", "Wren",
+  "Thistle", "Mica", "Fescue", "Tarn", "Willow", "Scree", "Yarrow", "Lichen", "Pip", "Heather",
+  "Rowan", "Slate", "Bramble", "Quartz", "Fern", "Cinder", "Larch", "Nettle", "Shale", "Aspen",
+  "Tuft",
+]
+
+pub type World {
+  pub readonly ledger: Ledger,
+  pub readonly pikas: List<Pika> = [],
+  pub shift: Shift = 0,
+  step_of_day: Int = 0,
+  births: Int = 0,
+  rng: Rng,
+}
+
+pub fn World.new(seed: Int) -> World {
+  var world = World {
+    ledger: Ledger(calendar.opening_day - days_before_opening),
+    rng: random.new(seed),
+  }
+
+  meadow.plant_wild(edit world.ledger, edit world.rng)
+  for den in 0..slope.den_count { world.add_pika(den, place.door_of(den), born_on: 0) }
+  world.run_days(days_before_opening)
+  world
+}
+
+fn World.add_pika(edit self, den: Den, at: Vec2, born_on: Int) {
+  @pikas.push(Pika(den, names[@births % names.size], born_on, at))
+  @births += 1
+}
+
+pub fn World.pika_in(self, den: Den) -> read Pika? { @pikas.first_where(pika => pika.den == den) }
+
+pub fn World.snow_row(self) -> Int { snow.line(@ledger.today, @shift) }
+
+// Today, and the part of it that has passed.
+pub fn World.exact_day(self) -> F32 { F32(@ledger.today) + F32(@step_of_day) / steps_per_day }
+
+pub fn World.sow(edit self, at: Vec2, species: Species) {
+  meadow.sow(edit @ledger, at, species, @snow_row())
+}
+
+pub fn World.run_days(edit self, days: Int) {
+  for _ in 0..days * steps_per_day { @step() }
+}
+
+pub fn World.step(edit self) {
+  for edit pika in @pikas { pika.step(edit @ledger, edit @rng, @shift) }
+
+  @step_of_day = (@step_of_day + 1) % steps_per_day
+  if @step_of_day == 0 { @begin_day() }
+}
+
+fn World.begin_day(edit self) {
+  @ledger.next_day()
+  snow_row = @snow_row()
+  meadow.grow_for_a_day(edit @ledger, edit @rng, snow_row)
+  for edit pika in @pikas { pika.live_a_day(edit @ledger, snow_row) }
+}
