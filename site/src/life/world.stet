@@ -1,6 +1,6 @@
 // The living mountainside. It knows nothing of the picture, so tests can run it for years.
 import random { Rng }
-import shading { Vec2 }
+import shading { Vec2, vec2 }
 import ../rules/calendar
 import ../rules/flora { Species }
 import ../rules/ledger { Ledger }
@@ -16,6 +16,8 @@ pub const steps_per_day = 36
 // The pikas get a head start, so that the first picture already has some hay in it.
 const days_before_opening = 42
 
+const weeks_to_settle = 14
+
 const names: [Str; _] = [
   "Sorrel", "Pebble", "Juniper", "Flint", "Moss", "Tansy", "Burr", "Cairn", "Sedge", "Wren",
   "Thistle", "Mica", "Fescue", "Tarn", "Willow", "Scree", "Yarrow", "Lichen", "Pip", "Heather",
@@ -26,6 +28,7 @@ const names: [Str; _] = [
 pub type World {
   pub readonly ledger: Ledger,
   pub readonly pikas: List<Pika> = [],
+  pub readonly starved: Int = 0,
   pub shift: Shift = 0,
   step_of_day: Int = 0,
   births: Int = 0,
@@ -76,4 +79,39 @@ fn World.begin_day(edit self) {
   snow_row = @snow_row()
   meadow.grow_for_a_day(edit @ledger, edit @rng, snow_row)
   for edit pika in @pikas { pika.live_a_day(edit @ledger, snow_row) }
+  @remove_starved()
+  @resettle(Den(@rng.below(slope.den_count)))
+}
+
+// What a starved pika had gathered stays in its den, until it spoils or a newcomer eats it.
+fn World.remove_starved(edit self) {
+  for pika in @pikas {
+    if pika.energy > 0 { continue }
+    @ledger.store(pika.den)
+    @starved += 1
+  }
+
+  @pikas.retain(pika => pika.energy > 0)
+}
+
+// A young pika leaves the nearest den on that bank, or comes up from the trees if there's nobody
+// left there. So the slope is never empty for good.
+fn World.resettle(edit self, den: Den) {
+  if @pika_in(den) is not none or not @is_inviting(den) { return }
+  door = slope.door_of(den)
+  parent = @pikas
+    .filter(pika => slope.is_west_of_stream(pika.door()) == slope.is_west_of_stream(door))
+    .min_by(pika => slope.distance_squared(pika.door(), door))
+  from = parent.map(pika => place.door_of(pika.den)) else vec2(place.door_of(den).x, place.height)
+  @add_pika(den, from, born_on: @ledger.today)
+}
+
+// A den is worth taking if there's something to graze, and time to gather before its winter.
+fn World.is_inviting(self, den: Den) -> Bool {
+  (door, snow_row) = (slope.door_of(den), @snow_row())
+  winter = snow.winter_ahead(@ledger.today, door, @shift)
+  winter.first - calendar.week_of(@ledger.today) >= weeks_to_settle
+    and slope.plots_near(door, slope.range).any(plot => {
+      @ledger.sprig_at(plot)?.species.is_mild() == true and slope.is_reachable(plot, door, snow_row)
+    })
 }

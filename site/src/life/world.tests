@@ -47,3 +47,73 @@ test "under the snow a pika eats six sprigs a week, and a seventh if it came in 
   expect world.ledger.eaten.count - before == 6 * world.pikas.size + regained
   expect 0 <= regained <= world.pikas.size
 }
+
+test "left alone, most of the colony lives through each of three winters" {
+  var world = World.new(1)
+  for _ in 0..3 {
+    world.run_to("November")
+    world.run_to("May")
+    expect world.pikas.size >= 16
+  }
+}
+
+test "a winter that never ends starves everyone, and pikas return once it does end" {
+  var world = World.new(1)
+  world.shift = snow.most_shift
+  world.run_days(calendar.days_per_year)
+  expect world.pikas.is_empty() and world.starved == slope.den_count
+  expect world.ledger.tally().carried == 0
+
+  world.shift = 0
+  world.run_days(calendar.days_per_year + 30)
+  expect world.pikas.size >= 16
+  expect Set.of(world.pikas.map(pika => pika.den)).size == world.pikas.size
+}
+
+test "snow in June starves pikas beside hay that's too bitter to eat" {
+  var world = World.new(1)
+  world.shift = snow.most_shift
+  world.run_days(35)
+  expect world.pikas.is_empty() and world.ledger.tally().stored > 300
+}
+
+// Every plant on the slope becomes this one.
+fn World.replant(edit self, species: Species) {
+  for plot in 0..slope.plot_count {
+    if @ledger.plants[plot].species is not none { @ledger.sow(plot, species) }
+  }
+}
+
+test "a pika with only clover wishes for more, and gathers what the viewer sows" {
+  var world = World.new(1)
+  world.replant(:clover)
+  world.run_days(21)
+  expect world.pikas[5].wish is some(:paintbrush | :avens | :gentian)
+
+  sown_on = world.ledger.today
+  world.sow(place.door_of(5) + vec2(0, 9), :gentian)
+  world.run_days(28)
+  expect world.ledger.larders[5].pile.any(
+    hay => hay.sprig.species == :gentian and hay.sprig.picked_on >= sown_on
+  )
+}
+
+type Meddling = sow(u8, u8, Species) | move_snow(Shift) | wait(u8)
+
+test "whatever the viewer does, pikas stay on the slope and no spoiled hay is kept" (
+  steps: [Meddling; 6],
+) {
+  var world = World.new(3)
+  for step in steps {
+    match step {
+      :sow(x, y, species) => world.sow(vec2(F32(x), F32(y)), species)
+      :move_snow(shift) => world.shift = shift
+      :wait(days) => world.run_days(days % 40)
+    }
+  }
+
+  expect world.pikas.all(pika => 0 <= pika.at.x <= place.width and pika.at.y >= place.slope_top)
+  for larder in world.ledger.larders {
+    expect larder.pile.all(hay => hay.sprig.taste(world.ledger.today) != :spoiled)
+  }
+}
