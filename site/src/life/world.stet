@@ -99,10 +99,11 @@ fn World.remove_starved(edit self) {
 fn World.resettle(edit self, den: Den) {
   if @pika_in(den) is not none or not @is_inviting(den) { return }
   door = slope.door_of(den)
-  parent = @pikas
-    .filter(pika => slope.is_west_of_stream(pika.door()) == slope.is_west_of_stream(door))
-    .min_by(pika => slope.distance_squared(pika.door(), door))
-  from = parent.map(pika => place.door_of(pika.den)) else vec2(place.door_of(den).x, place.height)
+  nearest = @pikas
+    .map(pika => pika.door())
+    .filter(other => slope.is_west_of_stream(other) == slope.is_west_of_stream(door))
+    .min_by(other => slope.distance_squared(other, door))
+  from = nearest.map(place.root_of) else vec2(place.door_of(den).x, place.height)
   @add_pika(den, from, born_on: @ledger.today)
 }
 

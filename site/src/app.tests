@@ -1,0 +1,52 @@
+import shading { Vec2, vec2 }
+import test_tabs { BrowserTab, TestColor, css, open_blank_tab, role, wait }
+import ./life/place
+
+with test_tabs
+
+// The window shows the whole world, at five pixels to each of its units.
+const scale = 5.0
+const canvas = css("canvas")
+
+fn open_world() -> BrowserTab {
+  tab = open_blank_tab()
+  tab.add_gpu()
+  tab.resize(960, 600)
+  tab.set_frame_rate(5)
+  tab.set_gpu_drawing(false)
+  tab.visit("/")
+  draw(tab)
+  tab
+}
+
+// The GPU is slow in a test, so it only draws just before a test looks.
+fn draw(tab: BrowserTab) {
+  tab.set_gpu_drawing(true)
+  wait(400ms)
+  tab.set_gpu_drawing(false)
+}
+
+fn color_at(tab: BrowserTab, at: Vec2) -> TestColor {
+  tab.color_at(canvas, F64(at.x) * scale, F64(at.y) * scale)
+}
+
+fn is_green(color: TestColor) -> Bool { color.g > color.r + 15 and color.g > color.b + 15 }
+
+fn is_blue(color: TestColor) -> Bool { color.b > color.r + 30 and color.b > color.g }
+
+fn is_white(color: TestColor) -> Bool { color.r > 150 and color.g > 165 and color.b > 185 }
+
+test "the first picture has a sky, a snowy summit, turf and a stream" {
+  tab = open_world()
+  expect is_blue(color_at(tab, vec2(84, 8)))
+  expect is_white(color_at(tab, vec2(110, 8)))
+  expect is_green(color_at(tab, vec2(70, 26.5)))
+  stream = color_at(tab, vec2(place.stream_x(60), 60))
+  expect stream.b > 150 and stream.b > stream.r
+}
+
+test "a browser with no GPU is told so" {
+  tab = test_tabs.open_tab("/")
+  wait(100ms)
+  expect tab.texts(role(:alert)) == ["This page needs a browser with WebGPU."]
+}

@@ -1,0 +1,26 @@
+test "a window of the world's shape shows all of it" {
+  expect (Camera().to_world(vec2(960, 600)) - vec2(192, 120)).length() < 0.001
+}
+
+test "zooming keeps the point under the pointer where it is" {
+  var camera = Camera()
+  camera.drag(vec2(200, 400), vec2(200, 400), 3)
+  expect (camera.to_world(vec2(200, 400)) - vec2(40, 80)).length() < 0.001
+  expect camera.view().size.x.is_near(64, 0.001)
+}
+
+test "no window or gesture shows anything outside the world" (
+  width: u16,
+  height: u16,
+  drags: List<(i16, i16, u8)>,
+) {
+  var camera = Camera()
+  camera.resize(vec2(F32(width), F32(height)))
+  for (x, y, scale) in drags {
+    camera.drag(vec2(0, 0), vec2(F32(x), F32(y)), F32(scale) / 50)
+  }
+
+  Camera2d { top_left, size } = camera.view()
+  expect top_left.x > -0.01 and top_left.y > -0.01
+  expect top_left.x + size.x < 192.01 and top_left.y + size.y < 120.01
+}

@@ -1,0 +1,57 @@
+// Runs the world 60 steps a second, and draws it on each frame.
+import browser
+import gpu
+import graphics
+import shading { vec2 }
+import ../life/world { World }
+import ../picture/scene { Scene }
+import ./camera { Camera }
+
+const step_seconds = 1.0 / 60.0
+const seed = 1
+
+var screen: HTMLCanvasElement? = none
+pub var has_gpu: Bool? = none
+var camera = Camera()
+
+pub fn attach(canvas: HTMLCanvasElement) { @screen = canvas }
+
+// A browser may take its GPU away, as after a long sleep, and then have none for a while.
+task find_gpu {
+  loop {
+    @has_gpu = await gpu.start()
+    if @has_gpu == true {
+      await gpu.lost()
+      @has_gpu = none
+    }
+
+    await sleep(2s)
+  }
+}
+
+task play {
+  run while @screen is some(canvas)
+
+  var world = World(seed)
+  var scene = Scene(world)
+  var last_frame = await Window.next_frame(), unspent = step_seconds / 4.0
+  loop {
+    now = await Window.next_frame()
+
+    // A hidden tab gets no frames, so the gap is limited.
+    seconds = min((now - last_frame) / 1000.0, 0.25)
+    last_frame = now
+    unspent += seconds
+    while unspent >= step_seconds {
+      world.step()
+      unspent -= step_seconds
+    }
+
+    scene.advance(world, seconds)
+    if @has_gpu == true {
+      graphics.resize_to_display(canvas, most_pixels: 3_000_000)
+      @camera.resize(vec2(F32(canvas.client_width), F32(canvas.client_height)))
+      scene.draw(canvas, world, @camera.view())
+    }
+  }
+}
