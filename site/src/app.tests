@@ -1,6 +1,7 @@
 import shading { Vec2, vec2 }
 import test_tabs { BrowserTab, TestColor, css, open_blank_tab, role, wait }
 import ./life/place
+import ./rules/slope
 
 with test_tabs
 
@@ -37,12 +38,29 @@ fn is_blue(color: TestColor) -> Bool { color.b > color.r + 30 and color.b > colo
 fn is_white(color: TestColor) -> Bool { color.r > 150 and color.g > 165 and color.b > 185 }
 
 test "the first picture has a sky, a snowy summit, turf and a stream" {
+  set_time_limit(3m)
   tab = open_world()
   expect is_blue(color_at(tab, vec2(84, 8)))
   expect is_white(color_at(tab, vec2(110, 8)))
   expect is_green(color_at(tab, vec2(70, 26.5)))
   stream = color_at(tab, vec2(place.stream_x(60), 60))
   expect stream.b > 150 and stream.b > stream.r
+}
+
+fn is_dark(color: TestColor) -> Bool { color.r < 60 and color.g < 75 and color.b < 75 }
+
+// Stone is gray, or tan where there's lichen on it.
+fn is_stone(color: TestColor) -> Bool { color.r > 80 and color.b > 80 and color.r > color.g - 10 }
+
+test "every den has a slab over a dark hollow, and there's a forest below them all" {
+  set_time_limit(3m)
+  tab = open_world()
+  for den in 0..slope.den_count {
+    expect is_stone(color_at(tab, place.door_of(den) - vec2(0, 8.2)))
+    expect is_dark(color_at(tab, place.door_of(den) - vec2(0, 5.6)))
+  }
+
+  expect is_dark(color_at(tab, vec2(10, 119)))
 }
 
 test "a browser with no GPU is told so" {

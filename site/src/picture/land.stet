@@ -92,7 +92,7 @@ fn with_crags(color: Rgb, at: Vec2, air: Air, below_crest: F32) -> Rgb {
   foot = 26.5 - abs(at.x - 103) * 0.07 + (zigzag(at.x / 2.7, 5) - 0.5) * 3
   x = at.x + (zigzag(at.y * 0.4 + at.x * 0.11, 2) - 0.5) * min(below_crest * 0.4, 3.5)
   sunniness = smoothstep(0.04, -0.04, crest(x + 0.4) - crest(x))
-  gullies = noise(vec2(x * 0.8, at.y * 0.17))
+  gullies = noise(vec2((at.x - 105) / (at.y + 6) * 13, at.y * 0.22)) * 0.8 + noise(at * 1.1) * 0.2
   rock = shaded_granite.mix(granite, sunniness * 0.8 + noise(at * vec2(0.5, 1.1)) * 0.2)
   snowy = air.cover(max(at.y - air.snow_y + (gullies - 0.5) * 12, (gullies - 0.72) * 3))
   color.mix(rock.mix(snow_color(sunniness), snowy), air.cover(at.y - foot))

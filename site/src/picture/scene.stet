@@ -1,16 +1,22 @@
 // Draws the world, from far to near.
 import browser
-import graphics { Frame }
+import gpu
+import graphics { Frame, RenderPass }
 import shading { Camera2d, black }
 import ../life/world { World }
 import ../rules/snow
 import ./air { Air }
+import ./dens
 import ./land
+import ./rocks { Rock }
+import ./trees { Tree }
 
 // What the picture keeps from frame to frame. None of it is on the GPU, so it outlasts a lost one.
-pub type Scene { snow_line: F32, time: F64 = 0.0 }
+pub type Scene { rocks: List<Rock>, trees: List<Tree>, snow_line: F32, time: F64 = 0.0 }
 
-pub fn Scene.new(world: World) -> Scene { Scene { snow_line: snow_line_of(world) } }
+pub fn Scene.new(world: World) -> Scene {
+  Scene { rocks: rocks.all(), trees: trees.all(), snow_line: snow_line_of(world) }
+}
 
 fn snow_line_of(world: World) -> F32 { snow.exact_line(world.ledger.today, world.shift) }
 
@@ -26,5 +32,34 @@ pub fn Scene.draw(self, canvas: HTMLCanvasElement, world: World, view: Camera2d)
   frame.render_to_screen(black, (edit pass) => {
     pass.camera = view
     pass.fill(pixel => land.color_at(pixel.position_2d(), air))
+    @draw_dens(edit pass, world, air)
+    pass.draw_quads(
+      gpu.Buffer.of(@trees),
+      :alpha,
+      tree => tree.quad(),
+      (pixel, tree) => tree.color_at(pixel.position_2d(), air),
+    )
   })
+}
+
+fn Scene.draw_dens(self, edit pass: RenderPass, world: World, air: Air) {
+  hollows = gpu.Buffer.of(dens.all(world, air))
+  pass.draw_quads(
+    hollows,
+    :premultiplied,
+    den => den.quad(),
+    (pixel, den) => den.color_at(pixel.position_2d(), air),
+  )
+  pass.draw_quads(
+    gpu.Buffer.of(@rocks),
+    :premultiplied,
+    rock => rock.quad(),
+    (pixel, rock) => rock.color_at(pixel.position_2d(), air),
+  )
+  pass.draw_quads(
+    hollows,
+    :add,
+    den => den.quad(),
+    (pixel, den) => den.glow_at(pixel.position_2d(), air),
+  )
 }
