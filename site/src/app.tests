@@ -1,7 +1,10 @@
 import shading { Vec2, vec2 }
 import test_tabs { BrowserTab, TestColor, css, open_blank_tab, role, wait }
 import ./life/place
-import ./rules/slope
+import ./life/world { World }
+import ./page/session
+import ./rules/flora { Species }
+import ./rules/slope { Plot }
 
 with test_tabs
 
@@ -61,6 +64,43 @@ test "every den has a slab over a dark hollow, and there's a forest below them a
   }
 
   expect is_dark(color_at(tab, vec2(10, 119)))
+}
+
+// Whether any pixel close to this point passes the test. Flowers sway, and pikas fidget.
+fn shows_near(tab: BrowserTab, at: Vec2, is_wanted: fn(TestColor) -> Bool) -> Bool {
+  [vec2(0, 0), vec2(0.25, 0), vec2(-0.25, 0), vec2(0, 0.25), vec2(0, -0.25)].any(
+    offset => is_wanted(color_at(tab, at + offset))
+  )
+}
+
+fn looks_like(color: TestColor, species: Species) -> Bool {
+  TestColor { r, g, b, .. } = color
+  match species {
+    :clover => r > 170 and b > 130 and g < b - 20
+    :daisy => r > 190 and g > 190 and b > 170
+    :paintbrush => r > 180 and g < 130 and b < 90
+    :avens => r > 190 and g > 150 and b < 100
+    :gentian => b > 180 and r < b - 50
+  }
+}
+
+test "each kind of flower is drawn in its own color where it grows" {
+  set_time_limit(3m)
+  tab = open_world()
+  ledger = World(session.seed).ledger
+  for species in Species.all {
+    plots = List
+      .filled_by(slope.plot_count, plot => Plot(plot))
+      .filter(plot => ledger.plants[plot].species == species and ledger.plants[plot].sprigs == 4)
+    seen = plots[..8].count(
+      plot => shows_near(
+        tab,
+        place.root_of(plot) - vec2(0.1, 0.85),
+        color => looks_like(color, species),
+      )
+    )
+    expect seen >= 6
+  }
 }
 
 test "a browser with no GPU is told so" {

@@ -8,7 +8,7 @@ import ../picture/scene { Scene }
 import ./camera { Camera }
 
 const step_seconds = 1.0 / 60.0
-const seed = 1
+pub const seed = 1
 
 var screen: HTMLCanvasElement? = none
 pub var has_gpu: Bool? = none

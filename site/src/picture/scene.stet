@@ -7,8 +7,11 @@ import ../life/world { World }
 import ../rules/snow
 import ./air { Air }
 import ./dens
+import ./flowers
+import ./haypiles
 import ./land
 import ./rocks { Rock }
+import ./sprigs { Stalk }
 import ./trees { Tree }
 
 // What the picture keeps from frame to frame. None of it is on the GPU, so it outlasts a lost one.
@@ -33,6 +36,8 @@ pub fn Scene.draw(self, canvas: HTMLCanvasElement, world: World, view: Camera2d)
     pass.camera = view
     pass.fill(pixel => land.color_at(pixel.position_2d(), air))
     @draw_dens(edit pass, world, air)
+    draw_flowers(edit pass, world, air)
+    draw_stalks(edit pass, haypiles.stored(world), air)
     pass.draw_quads(
       gpu.Buffer.of(@trees),
       :alpha,
@@ -61,5 +66,24 @@ fn Scene.draw_dens(self, edit pass: RenderPass, world: World, air: Air) {
     :add,
     den => den.quad(),
     (pixel, den) => den.glow_at(pixel.position_2d(), air),
+  )
+}
+
+fn draw_flowers(edit pass: RenderPass, world: World, air: Air) {
+  var stalks = gpu.Buffer.of(flowers.growing(world.ledger, world.exact_day()))
+  stalks.each((_, edit stalk) => { stalk = flowers.in_the_weather(stalk, air) })
+  draw_buffer(edit pass, stalks, air)
+}
+
+fn draw_stalks(edit pass: RenderPass, stalks: [Stalk], air: Air) {
+  draw_buffer(edit pass, gpu.Buffer.of(stalks), air)
+}
+
+fn draw_buffer(edit pass: RenderPass, stalks: gpu.Buffer<Stalk>, air: Air) {
+  pass.draw_quads(
+    stalks,
+    :premultiplied,
+    stalk => stalk.quad(),
+    (pixel, stalk) => stalk.color_at(pixel.position_2d(), air),
   )
 }
