@@ -22,7 +22,7 @@ const sight = 3
 pub type Task = rest | explore(Plot) | gather(Plot) | graze(Plot) | go_home
 
 // What it's eating, and for how many more steps.
-pub data Bite { species: Species, steps_left: Int }
+pub data Bite { sprig: Sprig, steps_left: Int }
 pub const steps_per_bite = 34
 
 pub type Pika {
@@ -75,7 +75,7 @@ pub fn Pika.is_at_home(self) -> Bool { (@at - place.door_of(@den)).length() < 3 
 
 fn Pika.swallow(edit self, sprig: Sprig, energy: Int) {
   @energy = min(@energy + energy, most_energy)
-  @bite = Bite { species: sprig.species, steps_left: steps_per_bite }
+  @bite = Bite { sprig, steps_left: steps_per_bite }
 }
 
 // ## Each step

@@ -68,7 +68,13 @@ pub fn World.run_days(edit self, days: Int) {
 }
 
 pub fn World.step(edit self) {
-  for edit pika in @pikas { pika.step(edit @ledger, edit @rng, @shift) }
+  snow_row = @snow_row()
+  for edit pika in @pikas {
+    pika.step(edit @ledger, edit @rng, @shift)
+
+    // Each has its own mealtime, so that they don't all chew in step.
+    if @step_of_day == pika.den * 7 % steps_per_day { pika.live_a_day(edit @ledger, snow_row) }
+  }
 
   @step_of_day = (@step_of_day + 1) % steps_per_day
   if @step_of_day == 0 { @begin_day() }
@@ -76,9 +82,7 @@ pub fn World.step(edit self) {
 
 fn World.begin_day(edit self) {
   @ledger.next_day()
-  snow_row = @snow_row()
-  meadow.grow_for_a_day(edit @ledger, edit @rng, snow_row)
-  for edit pika in @pikas { pika.live_a_day(edit @ledger, snow_row) }
+  meadow.grow_for_a_day(edit @ledger, edit @rng, @snow_row())
   @remove_starved()
   @resettle(Den(@rng.below(slope.den_count)))
 }

@@ -4,7 +4,7 @@ import ../life/place
 import ../life/world { World }
 import ../rules/slope
 import ./air { Air, snow_color }
-import ./shapes { oval, paint }
+import ./shapes { grit, oval, paint }
 
 const gravel = srgb(0x8a8478)
 const cave = srgb(0x16121c)
@@ -29,15 +29,15 @@ pub fn Hollow.quad(self) -> Quad { Quad.rectangle(@door - vec2(0, 1.5), vec2(32,
 
 pub fn Hollow.color_at(self, at: Vec2, air: Air) -> Rgba {
   local = at - @door
-  grit = noise(at * 2.6)
-  apron = smoothstep(0.6, -0.8, oval(local, vec2(0, -0.6), vec2(11.5, 4.8)) + (grit - 0.5) * 2.2)
-  ground = (gravel * (0.6 + grit * 0.5) * air.light_at(at)).opaque()
+  grain = grit(at * 2.6)
+  apron = smoothstep(0.6, -0.8, oval(local, vec2(0, -0.6), vec2(11.5, 4.8)) + (grain - 0.5) * 2.2)
+  ground = (gravel * (0.6 + grain * 0.5) * air.light_at(at)).opaque()
     * (apron * 0.8 * air.cover(air.snow_depth(at)))
 
   floor = oval(local, vec2(0, 0.2), vec2(8, 1.5))
   vault = max(oval(local, vec2(0, 0), vec2(8.4, 7.7)), local.y - 0.2)
   glow = exp(-(local * vec2(0.2, 0.24)).length_squared())
-  inside = cave.mix(earth * (0.7 + grit * 0.5), smoothstep(0.3, -0.9, floor))
+  inside = cave.mix(earth * (0.7 + grain * 0.5), smoothstep(0.3, -0.9, floor))
     + hearth * (@warmth * (glow * 0.17 + 0.008))
   paint(with_drift(ground, at, local, air), inside, air.cover(min(floor, vault)))
 }

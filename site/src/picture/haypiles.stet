@@ -36,7 +36,7 @@ fn fan(pile: [Hay], den: Den, winter: Winter, day: F32) -> List<Stalk> {
       species: hay.sprig.species,
       foot: head.mix(door, 0.5),
       head,
-      size: 0.52,
+      size: 0.5,
       age: age_of(hay.sprig, day),
       shelter: 0.8,
     })
@@ -53,7 +53,7 @@ fn place_in_fan(week: Int, height: Int, winter: Winter, den: Den) -> Vec2 {
   lean = clamp((F32(week) - middle) / F32(max(winter.end - winter.first, 12)) * 2, -1.1, 1.1)
   seed = (den * weeks_per_year + week) * 32 + height * 2
   angle = lean * spread + (random(seed) - 0.5) * 0.07
-  radius = min(2.9 + F32(height) * 0.68, 7.6) + (random(seed + 1) - 0.5) * 0.45
+  radius = min(2.8 + F32(height) * 0.62, 7.2) + (random(seed + 1) - 0.5) * 0.45
   direction(angle - pi / 2) * vec2(radius, radius * 0.92)
 }
 

@@ -4,7 +4,7 @@ import shading { Quad, Rgba, Vec2, direction, noise, random, rgb, smoothstep, sr
 import ../life/place
 import ../rules/slope
 import ./air { Air, snow_color }
-import ./shapes { oval, paint }
+import ./shapes { grit, oval, paint }
 
 const warm_stone = srgb(0xc9bbae)
 const cool_stone = srgb(0x969cb0)
@@ -92,9 +92,8 @@ pub fn Rock.color_at(self, at: Vec2, air: Air) -> Rgba {
   (off_top, facing) = @outline(at + @radii * vec2(0.12, 0.22))
   side_light = 0.42 + facing.dot(vec2(-0.2, -0.26))
   sunniness = shading.mix(side_light, 0.9, air.cover(off_top + @radii.y * 0.33))
-  grain = noise(at * 1.4 + F32(@seed % 97))
-  stone =
-    warm_stone.mix(cool_stone, random(@seed)).mix(lichen, smoothstep(0.76, 0.82, grain) * 0.55)
+  grain = grit(at * 1.4 + F32(@seed % 97))
+  stone = warm_stone.mix(cool_stone, random(@seed)).mix(lichen, smoothstep(0.7, 0.76, grain) * 0.55)
   lit = stone * rgb(0.1, 0.12, 0.2).mix(rgb(1, 1, 1), sunniness * sunniness) * (0.85 + grain * 0.25)
 
   // Snow settles on the top first, and buries a small rock altogether.
@@ -102,7 +101,7 @@ pub fn Rock.color_at(self, at: Vec2, air: Air) -> Rgba {
   (under_cap, _) = @outline(at + vec2(0, 0.3 * settled))
   cap_edge = @at.y - @radii.y * 1.6 + settled * (@radii.y * 1.2 + 0.75) + (grain - 0.5) * 0.7
   cap = air.cover(max(min(outside, under_cap) - 0.1, at.y - cap_edge)) * smoothstep(0, 0.1, settled)
-  showing = 1 - settled * smoothstep(0.95, 0.75, @radii.y)
+  showing = 1 - settled * shading.step(@radii.y, 0.85)
 
   light = air.light_at(at)
   shade = smoothstep(0.25, -0.4, oval(at, @at + @radii * vec2(0.15, 0.55), @radii * vec2(1.1, 0.7)))

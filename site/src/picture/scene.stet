@@ -10,6 +10,7 @@ import ./dens
 import ./flowers
 import ./haypiles
 import ./land
+import ./pikas
 import ./rocks { Rock }
 import ./sprigs { Stalk }
 import ./trees { Tree }
@@ -38,6 +39,7 @@ pub fn Scene.draw(self, canvas: HTMLCanvasElement, world: World, view: Camera2d)
     @draw_dens(edit pass, world, air)
     draw_flowers(edit pass, world, air)
     draw_stalks(edit pass, haypiles.stored(world), air)
+    draw_pikas(edit pass, world, air)
     pass.draw_quads(
       gpu.Buffer.of(@trees),
       :alpha,
@@ -73,6 +75,17 @@ fn draw_flowers(edit pass: RenderPass, world: World, air: Air) {
   var stalks = gpu.Buffer.of(flowers.growing(world.ledger, world.exact_day()))
   stalks.each((_, edit stalk) => { stalk = flowers.in_the_weather(stalk, air) })
   draw_buffer(edit pass, stalks, air)
+}
+
+fn draw_pikas(edit pass: RenderPass, world: World, air: Air) {
+  figures = world.pikas.map(pika => pikas.figure_of(pika, world.exact_day()))
+  pass.draw_quads(
+    gpu.Buffer.of(figures),
+    :premultiplied,
+    figure => figure.quad(),
+    (pixel, figure) => figure.color_at(pixel.position_2d(), air),
+  )
+  draw_stalks(edit pass, pikas.mouthfuls(world), air)
 }
 
 fn draw_stalks(edit pass: RenderPass, stalks: [Stalk], air: Air) {

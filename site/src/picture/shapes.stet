@@ -28,6 +28,11 @@ pub fn clouds(at: Vec2) -> F32 {
   noise(at) * 0.55 + noise(at * 2.1 + 7) * 0.3 + noise(at * 4.7 + 3) * 0.15
 }
 
+// Noise whose square lattice doesn't show.
+pub fn grit(at: Vec2) -> F32 {
+  noise(at.rotate(vec2(0.8, 0.6))) * 0.6 + noise(at.rotate(vec2(0.6, -1.6))) * 0.4
+}
+
 // A random number for each unit square.
 pub fn speckle(at: Vec2) -> F32 {
   random(at.x.floor().to_int_clamped(-9999, 9999) * 7919 + at.y.floor().to_int_clamped(-9999, 9999))

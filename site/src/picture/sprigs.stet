@@ -1,10 +1,12 @@
 // How a sprig looks, whether it's growing, carried or stored.
-import shading { Quad, Rgb, Rgba, Vec2, abs, cos, gray, sin, smoothstep, srgb, transparent, vec2 }
+import shading {
+  Quad, Rgb, Rgba, Vec2, abs, cos, fract, gray, sin, smoothstep, srgb, transparent, vec2,
+}
 import ../rules/flora { Species }
 import ./air { Air }
 import ./shapes { disc, oval, paint, segment }
 
-const leaf = srgb(0x3f8a3c)
+const leaf = srgb(0x5fae4a)
 const straw = srgb(0xc9a35c)
 const rot = srgb(0x4e3a2a)
 const pollen = srgb(0xffc21a)
@@ -66,8 +68,9 @@ pub fn flower(species: Species, at: Vec2) -> (F32, Rgb) {
       color.mix(pollen, smoothstep(0.4, 0.3, radius)),
     )
     :paintbrush => {
-      flame = oval(at, vec2(0, 0.1), vec2(0.72, 1.1)) - abs(sin(at.y * 5 - abs(at.x) * 5)) * 0.2
-      (flame + 0.08, color.mix(pollen, smoothstep(0.3, 1.4, at.y) * 0.35) * (0.9 + at.y * 0.25))
+      flame = oval(at, vec2(0, 0.1), vec2(0.5, 1.1))
+        - fract(at.y * 1.7 - abs(at.x) * 1.5) * 0.36 * smoothstep(1.2, 0.4, at.y)
+      (flame, color.mix(pollen, smoothstep(0.3, 1.4, at.y) * 0.35) * (0.9 + at.y * 0.25))
     }
     :avens => (
       radius - 0.62 - abs(cos(angle * 2.5)) * 0.38,
