@@ -1,14 +1,37 @@
 // The page: the picture, with the controls and the figures laid over it.
 import browser
+import extra/gestures
+import widgets/tooltips { Tooltips }
+import ./page/controls
 import ./page/session
+import ./page/toolbar { Toolbar }
 
 view Page() {
-  <main>
-    <canvas
-      role="img"
-      aria-label="A mountainside where pikas gather flowers into haypiles, and eat them under the snow."
-      on.mount={session.attach(element)}
-    ></canvas>
-    if session.has_gpu == false { <p role="alert">"This page needs a browser with WebGPU."</p> }
+  <main class="dark">
+    <Picture/>
+    <Toolbar shift={session.shift}/>
+    if session.has_gpu == false {
+      <p class="panel" role="alert">"This page needs a browser with WebGPU."</p>
+    }
+    <Tooltips/>
   </main>
+}
+
+view Picture() {
+  <canvas
+    role="img"
+    aria-label="A mountainside where pikas gather flowers into haypiles, and eat them under the snow."
+    tabindex="0"
+    class.looking={controls.tool is :look}
+    class.snowing={controls.tool is :snow}
+    on.mount={session.attach(element)}
+    on.pointerdown={controls.press(event)}
+    on.pointermove={controls.move(event)}
+    on.pointerup={controls.lift(event)}
+    on.pointercancel={controls.cancel(event)}
+    on.pointerleave={controls.leave()}
+    on.wheel.prevent={controls.move_camera(gestures.wheel(event, always_zooms: true))}
+    on.contextmenu={event.prevent_default()}
+    on.keydown={controls.press_key(event)}
+  ></canvas>
 }

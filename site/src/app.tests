@@ -103,6 +103,67 @@ test "each kind of flower is drawn in its own color where it grows" {
   }
 }
 
+fn point_at(tab: BrowserTab, at: Vec2) {
+  tab.point_at(canvas, F64(at.x) * scale, F64(at.y) * scale)
+}
+
+fn drag(tab: BrowserTab, from: Vec2, to: Vec2) {
+  point_at(tab, from)
+  tab.pointer_down()
+  point_at(tab, to)
+  tab.pointer_up()
+}
+
+// How many of the points along a line show this flower.
+fn count_along(tab: BrowserTab, from: Vec2, to: Vec2, species: Species) -> Int {
+  List
+    .filled_by(40, k => from.mix(to, F32(k) / 40))
+    .count(at => looks_like(color_at(tab, at), species))
+}
+
+test "dragging sows the chosen flower all along the way" {
+  set_time_limit(3m)
+  tab = open_world()
+  (from, middle, to) = (vec2(4, 48), vec2(14, 48), vec2(24, 48))
+  expect count_along(tab, from, to, :avens) == 0
+  tab.click("Avens")
+  drag(tab, from, to)
+  wait(2s)
+  draw(tab)
+  expect count_along(tab, from, middle, :avens) >= 4 and count_along(tab, middle, to, :avens) >= 4
+}
+
+test "dragging the snow line covers what's above it, until it's reset" {
+  set_time_limit(3m)
+  tab = open_world()
+  tab.click("Snow")
+  drag(tab, vec2(100, 30), vec2(100, 67))
+  wait(2s)
+  draw(tab)
+  expect is_white(color_at(tab, vec2(5, 60))) and not is_white(color_at(tab, vec2(160, 104)))
+  expect tab.texts(css("output")) == ["230 m lower"]
+
+  tab.click("Reset")
+  wait(2s)
+  draw(tab)
+  expect is_green(color_at(tab, vec2(5, 60))) and tab.is_visible("The usual snow line")
+}
+
+test "the wheel zooms in, and the hand drags a den into view" {
+  set_time_limit(3m)
+  tab = open_world()
+  for _ in 0..8 { tab.scroll_by(canvas, 0.0, -300.0) }
+  tab.click("Look")
+  drag(tab, vec2(150, 50), vec2(50, 50))
+  draw(tab)
+
+  // A test turns the wheel over the middle of the window, and this many turns magnify by six.
+  middle = vec2(96, 60)
+  hollow = middle + (place.door_of(7) - vec2(0, 5.2) - middle) * 6 - vec2(100, 0)
+  for across in [-7, 0, 7] { expect is_dark(color_at(tab, hollow + vec2(F32(across), 0))) }
+  expect is_stone(color_at(tab, hollow - vec2(0, 18)))
+}
+
 test "a browser with no GPU is told so" {
   tab = test_tabs.open_tab("/")
   wait(100ms)

@@ -25,11 +25,14 @@ const names: [Str; _] = [
   "Tuft",
 ]
 
+// What the viewer can do to the world. The snow line is put at a row, or shifted by some rows.
+pub type Order = sow(Vec2, Species) | put_snow_line(Int) | shift_snow(Shift)
+
 pub type World {
   pub readonly ledger: Ledger,
   pub readonly pikas: List<Pika> = [],
   pub readonly starved: Int = 0,
-  pub shift: Shift = 0,
+  pub readonly shift: Shift = 0,
   step_of_day: Int = 0,
   births: Int = 0,
   rng: Rng,
@@ -59,8 +62,14 @@ pub fn World.snow_row(self) -> Int { snow.line(@ledger.today, @shift) }
 // Today, and the part of it that has passed.
 pub fn World.exact_day(self) -> F32 { F32(@ledger.today) + F32(@step_of_day) / steps_per_day }
 
-pub fn World.sow(edit self, at: Vec2, species: Species) {
-  meadow.sow(edit @ledger, at, species, @snow_row())
+pub fn World.obey(edit self, order: Order) {
+  match order {
+    :sow(at, species) => meadow.sow(edit @ledger, at, species, @snow_row())
+    :shift_snow(shift) => @shift = shift
+    :put_snow_line(row) => {
+      @shift = Shift((row - snow.line(@ledger.today, 0)).clamp(-snow.most_shift, snow.most_shift))
+    }
+  }
 }
 
 pub fn World.run_days(edit self, days: Int) {

@@ -91,11 +91,21 @@ test "a pika with only clover wishes for more, and gathers what the viewer sows"
   expect world.pikas[5].wish is some(:paintbrush | :avens | :gentian)
 
   sown_on = world.ledger.today
-  world.sow(place.door_of(5) + vec2(0, 9), :gentian)
+  world.obey(:sow(place.door_of(5) + vec2(0, 9), :gentian))
   world.run_days(28)
   expect world.ledger.larders[5].pile.any(
     hay => hay.sprig.species == :gentian and hay.sprig.picked_on >= sown_on
   )
+}
+
+test "the snow line can be put at any row in any season, and then moves on with the season" {
+  var world = World.new(1)
+  world.run_to(each("August", "January"))
+  row = each(0, 20, slope.rows)
+  world.obey(:put_snow_line(row))
+  expect world.snow_row() == row
+  world.run_days(80)
+  expect world.snow_row() != row
 }
 
 type Meddling = sow(u8, u8, Species) | move_snow(Shift) | wait(u8)
@@ -106,7 +116,7 @@ test "whatever the viewer does, pikas stay on the slope and no spoiled hay is ke
   var world = World.new(3)
   for step in steps {
     match step {
-      :sow(x, y, species) => world.sow(vec2(F32(x), F32(y)), species)
+      :sow(x, y, species) => world.obey(:sow(vec2(F32(x), F32(y)), species))
       :move_snow(shift) => world.shift = shift
       :wait(days) => world.run_days(days % 40)
     }

@@ -7,7 +7,11 @@ const most_zoom: F32 = 6
 const world_size = vec2(place.width, place.height)
 
 // `window` is in CSS pixels, as are the points that the methods take.
-pub type Camera { window: Vec2 = vec2(960, 600), center: Vec2 = world_size / 2, zoom: F32 = 1 }
+pub type Camera {
+  pub readonly window: Vec2 = vec2(960, 600),
+  center: Vec2 = world_size / 2,
+  zoom: F32 = 1,
+}
 
 pub fn Camera.new() -> Camera { Camera {} }
 

@@ -5,14 +5,15 @@ import graphics
 import shading { vec2 }
 import ../life/world { World }
 import ../picture/scene { Scene }
-import ./camera { Camera }
+import ../rules/snow { Shift }
+import ./controls
 
 const step_seconds = 1.0 / 60.0
 pub const seed = 1
 
 var screen: HTMLCanvasElement? = none
 pub var has_gpu: Bool? = none
-var camera = Camera()
+pub var shift: Shift = 0
 
 pub fn attach(canvas: HTMLCanvasElement) { @screen = canvas }
 
@@ -41,17 +42,19 @@ task play {
     // A hidden tab gets no frames, so the gap is limited.
     seconds = min((now - last_frame) / 1000.0, 0.25)
     last_frame = now
-    unspent += seconds
+    for order in controls.take_orders() { world.obey(order) }
+    unspent += seconds * controls.pace.speed
     while unspent >= step_seconds {
       world.step()
       unspent -= step_seconds
     }
 
     scene.advance(world, seconds)
+    @shift = world.shift
+    controls.resize(vec2(F32(canvas.client_width), F32(canvas.client_height)))
     if @has_gpu == true {
       graphics.resize_to_display(canvas, most_pixels: 3_000_000)
-      @camera.resize(vec2(F32(canvas.client_width), F32(canvas.client_height)))
-      scene.draw(canvas, world, @camera.view())
+      scene.draw(canvas, world, controls.camera.view())
     }
   }
 }

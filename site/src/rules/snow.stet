@@ -2,7 +2,7 @@
 import ./calendar { days_per_week, days_per_year, midwinter, weeks_per_year }
 import ./slope { Plot }
 
-pub const most_shift = 44
+pub const most_shift = 52
 
 // How many rows the viewer has moved the snow line down from where the season would put it.
 pub type Shift = Int where -most_shift <= it <= most_shift

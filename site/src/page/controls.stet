@@ -1,0 +1,97 @@
+// What the viewer is doing: the tool in hand, the pace, the camera, and orders for the world.
+import shading { Vec2, vec2 }
+import extra/gestures { Motion }
+import ../life/place
+import ../life/world { Order }
+import ../rules/flora { Species }
+import ./camera { Camera }
+
+pub type Tool = look | sow(Species) | snow
+
+pub table Pace | label: Str | speed: F64 {
+  paused       | "Pause"    | 0.0
+  normal       | "Play"     | 1.0
+  fast         | "Hurry"    | 5.0
+}
+
+// A drag sows a handful this often, in the world's units, so that a quick one leaves no gaps.
+const sowing_gap: F32 = 3
+
+pub var tool = Tool.sow(:gentian)
+pub var pace = Pace.normal
+pub var camera = Camera()
+
+// Where the pointer is in the window, if it's over the picture.
+pub var pointer: Vec2? = none
+
+var pointers = gestures.Pointers.new()
+var is_panning = false
+var orders: List<Order> = []
+
+pub fn choose_tool(tool: Tool) { @tool = tool }
+
+pub fn set_pace(pace: Pace) { @pace = pace }
+
+pub fn resize(window: Vec2) { @camera.resize(window) }
+
+pub fn give(order: Order) { @orders.push(order) }
+
+pub fn take_orders() -> List<Order> { replace(edit @orders, []) }
+
+fn point(x: F64, y: F64) -> Vec2 { vec2(F32(x), F32(y)) }
+
+// ## The pointer
+
+pub fn press(event: PointerEvent) {
+  @pointers.press(event)
+
+  // A finger that's left over from a pinch goes on panning, and doesn't start to sow.
+  @is_panning = @tool is :look or event.button != 0 or @pointers.count() > 1
+}
+
+pub fn move(event: PointerEvent) {
+  @pointer = point(event.x, event.y)
+  motion = @pointers.move(event) else return
+  if @is_panning { return move_camera(motion) }
+
+  from = @camera.to_world(point(motion.x - motion.dx, motion.y - motion.dy))
+  to = @camera.to_world(point(motion.x, motion.y))
+  handfuls = ((to - from).length() / sowing_gap).to_int_clamped(0, 100) + 1
+  for k in 0..=handfuls { use_tool(from.mix(to, F32(k) / F32(handfuls))) }
+}
+
+pub fn lift(event: PointerEvent) {
+  if @pointers.lift(event) and event.button == 0 { tap(point(event.x, event.y)) }
+  if event.touch { @pointer = none }
+}
+
+pub fn cancel(event: PointerEvent) {
+  @pointers.cancel(event)
+  leave()
+}
+
+pub fn leave() { @pointer = none }
+
+pub fn move_camera(motion: Motion) {
+  to = point(motion.x, motion.y)
+  @camera.drag(to - point(motion.dx, motion.dy), to, F32(motion.scale))
+}
+
+fn tap(at: Vec2) { use_tool(@camera.to_world(at)) }
+
+fn use_tool(at: Vec2) {
+  match @tool {
+    :look => {}
+    :sow(species) => give(:sow(at, species))
+    :snow => give(:put_snow_line(place.row_at(at.y).round().to_int_clamped(-99, 99)))
+  }
+}
+
+// The arrows, + and - move the camera, and Enter uses the tool in the middle of the window.
+pub fn press_key(event: KeyEvent) {
+  window = @camera.window
+  if event.key == "Enter" { return tap(window / 2) }
+  motion = gestures.key(event, F64(window.x), F64(window.y)) else return
+  event.prevent_default()
+  move_camera(motion)
+}
