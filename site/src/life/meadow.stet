@@ -3,10 +3,13 @@ import random { Rng }
 import shading { Vec2, vec2 }
 import ../rules/flora { Species }
 import ../rules/ledger { Ledger }
-import ../rules/slope { Plot }
+import ../rules/slope { Den, Plot }
 import ./place
 
 const drift_count = 120
+
+// Nothing bitter grows wild round these dens, so their pikas depend on the viewer.
+pub const poor_dens: [Den; _] = [0, 9]
 
 // The chance of another sprig on any day, by how many the plant has already.
 const sprouting_chances: [F64; _] = [0.25, 0.12, 0.08, 0.06, 0.0]
@@ -18,9 +21,14 @@ pub fn plant_wild(edit ledger: Ledger, edit rng: Rng) {
     center = place.root_of(Plot(rng.below(slope.plot_count)))
     radius = F32(5.0 + rng.float() * 5.0)
     for plot in plots_in_oval(center, vec2(radius * 1.3, radius * 0.6)) {
-      if rng.chance(0.62) { ledger.sow(plot, species) }
+      if rng.chance(0.62) { ledger.sow(plot, wild_species(plot, species)) }
     }
   }
+}
+
+fn wild_species(plot: Plot, drift: Species) -> Species {
+  is_poor = poor_dens.any(den => slope.is_reachable(plot, slope.door_of(den), 0))
+  if not is_poor or drift.is_mild() { drift } else if drift is :avens { :clover } else { :daisy }
 }
 
 fn plots_in_oval(center: Vec2, radii: Vec2) -> List<Plot> {

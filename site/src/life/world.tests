@@ -108,6 +108,24 @@ test "the snow line can be put at any row in any season, and then moves on with 
   expect world.snow_row() != row
 }
 
+test "the pikas with no bitter flowers starve, unless the viewer sows what they wish for" {
+  is_helped = each(false, true)
+  var world = World.new(1)
+  for week in 0..46 {
+    for den in meadow.poor_dens {
+      wish = world.pika_in(den)?.wish else continue
+
+      // Each kind has a bed of its own, below the door.
+      bed = place.door_of(den) + vec2(F32(Int(wish)) * 7 - 16, 8)
+      if is_helped and week % 2 == 0 { world.obey(:sow(bed, wish)) }
+    }
+
+    world.run_days(7)
+  }
+
+  expect world.starved == (if is_helped { 0 } else { meadow.poor_dens.size })
+}
+
 type Meddling = sow(u8, u8, Species) | move_snow(Shift) | wait(u8)
 
 test "whatever the viewer does, pikas stay on the slope and no spoiled hay is kept" (
