@@ -28,3 +28,14 @@ canvas.snowing { cursor: ns-resize; }
 .snow-slider { display: grid; width: 9.5rem; padding: 0 0.5rem; text-align: center; }
 .snow-slider input { width: 100%; min-height: 0; height: 1.4rem; accent-color: #bcd7ff; }
 .snow-slider small, .snow-slider button { font-size: 0.75rem; }
+
+.banner { position: fixed; inset: 0 0 auto; display: flex; justify-content: space-between; align-items: start; gap: 0.5rem 1rem; padding: 0.8rem 1rem 2.5rem; color: white; background: linear-gradient(rgb(8 20 60 / 0.5), transparent); pointer-events: none; }
+.banner hgroup { display: block; text-shadow: 0 1px 3px rgb(6 14 40 / 0.8), 0 0 12px rgb(6 14 40 / 0.6); }
+.banner h1 { margin: 0; font: 600 1.7rem/1.15 var(--font-heading); }
+.banner p { margin: 0.1rem 0 0; color: inherit; }
+.banner .trouble { width: fit-content; margin-top: 0.3rem; padding: 0.1rem 0.6rem; font-size: 0.85rem; color: #2a1a08; background: #ffe2a3; border-radius: 0.8rem; text-shadow: none; }
+.banner .date { font-weight: 600; }
+.tally { display: flex; margin: 0; padding: 0.4rem 0.5rem; text-align: center; }
+.tally div { min-width: 4rem; }
+.tally dt { font-size: 0.72rem; color: #b9c3dc; }
+.tally dd { margin: 0; font-weight: 600; font-variant-numeric: tabular-nums; }

@@ -2,6 +2,7 @@
 import browser
 import extra/gestures
 import widgets/tooltips { Tooltips }
+import ./page/banner { Banner }
 import ./page/controls
 import ./page/session
 import ./page/toolbar { Toolbar }
@@ -9,7 +10,10 @@ import ./page/toolbar { Toolbar }
 view Page() {
   <main class="dark">
     <Picture/>
-    <Toolbar shift={session.shift}/>
+    if session.report is some(report) {
+      <Banner report={report}/>
+      <Toolbar shift={report.shift}/>
+    }
     if session.has_gpu == false {
       <p class="panel" role="alert">"This page needs a browser with WebGPU."</p>
     }

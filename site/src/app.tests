@@ -4,6 +4,7 @@ import ./life/place
 import ./life/world { World }
 import ./page/session
 import ./rules/flora { Species }
+import ./rules/ledger { Tally }
 import ./rules/slope { Plot }
 
 with test_tabs
@@ -162,6 +163,54 @@ test "the wheel zooms in, and the hand drags a den into view" {
   hollow = middle + (place.door_of(7) - vec2(0, 5.2) - middle) * 6 - vec2(100, 0)
   for across in [-7, 0, 7] { expect is_dark(color_at(tab, hollow + vec2(F32(across), 0))) }
   expect is_stone(color_at(tab, hollow - vec2(0, 18)))
+}
+
+// The world runs without a GPU too, which is much quicker for a test that only reads.
+fn open_unpainted() -> BrowserTab {
+  tab = test_tabs.open_tab("/")
+  tab.set_frame_rate(5)
+  wait(600ms)
+  tab
+}
+
+test "the page counts the sprigs in each state, and holds still while it's paused" {
+  tab = test_tabs.open_tab("/")
+  wait(40ms)
+  tab.click("Pause")
+  wait(1s)
+  expect tab.texts(css(".date")) == ["June, year 1 · 20 pikas"]
+  expect tab.texts(css(".tally dt")) == ["Growing", "Carried", "Stored", "Eaten", "Spoiled"]
+  shown = tab.texts(css(".tally dd"))
+  var world = World(session.seed), tallies = List<List<Text>>()
+  for _ in 0..4 {
+    Tally { growing, carried, stored, eaten, spoiled } = world.ledger.tally()
+    tallies.push([growing, carried, stored, eaten, spoiled].map(count => count.with_commas()))
+    world.step()
+  }
+
+  expect tallies.has(shown)
+  wait(10s)
+  expect tab.texts(css(".tally dd")) == shown
+}
+
+test "a month takes 18 seconds, and a fifth of that in a hurry" {
+  tab = open_unpainted()
+  wait(18s)
+  expect tab.has_text(css(".date"), "July")
+  tab.click("Hurry")
+  wait(20s)
+  expect tab.has_text(css(".date"), "December")
+  expect tab.texts(css(".tally dd"))[0] == "0"
+}
+
+test "the slider brings the snow down" {
+  tab = open_unpainted()
+  expect tab.has_text(css(".trouble"), "Sorrel can't find enough")
+  tab.type("Snow line", "52")
+  wait(3s)
+  expect tab.texts(css("output")) == ["520 m lower"]
+  expect tab.has_text(css(".news"), "Wide awake under the snow")
+  expect tab.count(css(".trouble")) == 0
 }
 
 test "a browser with no GPU is told so" {

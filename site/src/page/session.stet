@@ -5,15 +5,16 @@ import graphics
 import shading { vec2 }
 import ../life/world { World }
 import ../picture/scene { Scene }
-import ../rules/snow { Shift }
 import ./controls
+import ./report { Report }
 
 const step_seconds = 1.0 / 60.0
+const report_gap_ms = 150.0
 pub const seed = 1
 
 var screen: HTMLCanvasElement? = none
 pub var has_gpu: Bool? = none
-pub var shift: Shift = 0
+pub var report: Report? = none
 
 pub fn attach(canvas: HTMLCanvasElement) { @screen = canvas }
 
@@ -35,14 +36,15 @@ task play {
 
   var world = World(seed)
   var scene = Scene(world)
-  var last_frame = await Window.next_frame(), unspent = step_seconds / 4.0
+  var last_frame = await Window.next_frame(), unspent = step_seconds / 4.0, next_report = 0.0
   loop {
     now = await Window.next_frame()
 
     // A hidden tab gets no frames, so the gap is limited.
     seconds = min((now - last_frame) / 1000.0, 0.25)
     last_frame = now
-    for order in controls.take_orders() { world.obey(order) }
+    orders = controls.take_orders()
+    for order in orders { world.obey(order) }
     unspent += seconds * controls.pace.speed
     while unspent >= step_seconds {
       world.step()
@@ -50,7 +52,11 @@ task play {
     }
 
     scene.advance(world, seconds)
-    @shift = world.shift
+    if not orders.is_empty() or now >= next_report {
+      @report = Report(world)
+      next_report = now + report_gap_ms
+    }
+
     controls.resize(vec2(F32(canvas.client_width), F32(canvas.client_height)))
     if @has_gpu == true {
       graphics.resize_to_display(canvas, most_pixels: 3_000_000)

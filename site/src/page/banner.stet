@@ -1,0 +1,24 @@
+// The title, the date and the count of sprigs, which lie over the sky.
+import ./report { Report }
+
+pub view Banner(report: Report) {
+  <header class="banner">
+    <hgroup>
+      <h1>"Hay Above the Tree Line"</h1>
+      <p class="date">"{report.date} · {report.pikas.with_noun("pika", "pikas")}"</p>
+      <p class="news">{report.news}</p>
+      if report.trouble is some(trouble) { <p class="trouble">{trouble}</p> }
+    </hgroup>
+    <dl class="panel tally" aria-label="Sprigs">
+      <Count label="Growing" sprigs={report.tally.growing}/>
+      <Count label="Carried" sprigs={report.tally.carried}/>
+      <Count label="Stored" sprigs={report.tally.stored}/>
+      <Count label="Eaten" sprigs={report.tally.eaten}/>
+      <Count label="Spoiled" sprigs={report.tally.spoiled}/>
+    </dl>
+  </header>
+}
+
+view Count(label: Str, sprigs: Int) {
+  <div><dt>{label}</dt><dd>{sprigs.with_commas()}</dd></div>
+}

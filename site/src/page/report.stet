@@ -1,0 +1,56 @@
+// What the page says about the whole slope.
+import ../life/world { World }
+import ../rules/calendar
+import ../rules/ledger { Tally }
+import ../rules/slope
+import ../rules/snow { Shift }
+
+pub data Report { date: Text, pikas: Int, tally: Tally, shift: Shift, news: Text, trouble: Text? }
+
+pub fn Report.new(world: World) -> Report {
+  today = world.ledger.today
+  Report {
+    date: "{calendar.month_of(today)}, year {calendar.year_of(today)}",
+    pikas: world.pikas.size,
+    tally: world.ledger.tally(),
+    shift: world.shift,
+    news: season(world),
+    trouble: trouble(world),
+  }
+}
+
+// Trouble that the viewer could do something about, the worst first.
+fn trouble(world: World) -> Text? {
+  for pika in world.pikas {
+    pile = world.ledger.larders[pika.den].pile
+    if not pika.is_hungry() or pile.any(hay => hay.sprig.taste(world.ledger.today) == :good) {
+      continue
+    }
+
+    cause = if pile.is_empty() { "with no hay left" } else { "beside hay that's still too bitter" }
+    return "{pika.name} is starving, {cause}."
+  }
+
+  for pika in world.pikas {
+    wish = pika.wish else continue
+    return "{pika.name} can't find enough {wish.name}. Sow some near the den."
+  }
+
+  none
+}
+
+fn season(world: World) -> Text {
+  snowed_in = world.pikas.count(pika => slope.is_snowed(pika.door(), world.snow_row()))
+  from_midwinter = calendar.day_of_year(world.ledger.today) - calendar.midwinter
+  if world.pikas.is_empty() {
+    "The dens are empty. Pikas will return when there's a summer, and mild flowers to graze."
+  } else if snowed_in == world.pikas.size {
+    "Wide awake under the snow, each pika eats its way from west to east."
+  } else if snowed_in > 0 {
+    "{snowed_in.with_noun("pika is", "pikas are")} snowed in, and living on hay."
+  } else if -130 < from_midwinter < 0 {
+    "Winter is close enough now for mild flowers to keep."
+  } else {
+    "Bitter flowers are gathered first. They'll have mellowed by winter."
+  }
+}
