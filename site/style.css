@@ -39,3 +39,18 @@ canvas.snowing { cursor: ns-resize; }
 .tally div { min-width: 4rem; }
 .tally dt { font-size: 0.72rem; color: #b9c3dc; }
 .tally dd { margin: 0; font-weight: 600; font-variant-numeric: tabular-nums; }
+
+.den-card { position: fixed; right: 1rem; bottom: 5.2rem; width: min(21rem, 100% - 2rem); padding: 0.6rem 0.9rem 0.7rem; font-size: 0.875rem; background: rgb(12 18 36 / 0.92); }
+.den-card.west { right: auto; left: 1rem; }
+.den-card header { display: flex; align-items: center; gap: 0.6rem; }
+.den-card h2 { flex: 1; margin: 0; font-size: 1.25rem; }
+.den-card meter { width: 5rem; }
+.den-card p { margin: 0.2rem 0; }
+.weeks { display: flex; gap: 1px; height: 5.6rem; margin-top: 0.4rem; }
+.week { display: flex; flex: 1; flex-direction: column-reverse; gap: 2px; min-width: 0; padding: 1px; overflow: hidden; background: rgb(255 255 255 / 0.05); border-radius: 5px; }
+.week.leanest { background: rgb(255 226 163 / 0.3); outline: 1px solid #ffe2a3; }
+.portion { flex: none; height: 0.62rem; background: var(--petal); border: 2px solid var(--petal); border-radius: 5px; }
+.portion.bitter { background: none; }
+.months, .key { display: flex; justify-content: space-between; }
+.lean { color: #ffe2a3; }
+.key .portion { display: inline-block; width: 0.62rem; margin-right: 0.35rem; }

@@ -3,6 +3,7 @@ import browser
 import extra/gestures
 import widgets/tooltips { Tooltips }
 import ./page/banner { Banner }
+import ./page/card { Card }
 import ./page/controls
 import ./page/session
 import ./page/toolbar { Toolbar }
@@ -14,6 +15,7 @@ view Page() {
       <Banner report={report}/>
       <Toolbar shift={report.shift}/>
     }
+    if session.portrait is some(portrait) { <Card portrait={portrait}/> }
     if session.has_gpu == false {
       <p class="panel" role="alert">"This page needs a browser with WebGPU."</p>
     }

@@ -213,6 +213,28 @@ test "the slider brings the snow down" {
   expect tab.count(css(".trouble")) == 0
 }
 
+test "tapping a haypile shows its pika's plan, and sows nothing" {
+  tab = open_unpainted()
+  tab.resize(960, 600)
+  tab.click("Pause")
+  wait(1s)
+  tally = tab.texts(css(".tally dd"))
+  point_at(tab, place.door_of(1) - vec2(0, 3))
+  tab.pointer_down()
+  tab.pointer_up()
+  wait(1s)
+  expect tab.texts(css("h2")) == ["Pebble"] and tab.texts(css(".tally dd")) == tally
+  expect tab.texts(css(".months small")) == ["November", "27 weeks, at 6 sprigs each", "May"]
+  expect tab.count(css(".week")) == 27 and tab.count(css(".week.leanest")) == 1
+  expect tab.count(css(".week .portion.bitter")) > 20
+  lean = tab.count(css(".week.leanest .portion"))
+  expect tab.has_text(css(".lean"), ", with {lean} sprig")
+
+  tab.click("Close")
+  wait(1s)
+  expect tab.count(css("h2")) == 0
+}
+
 test "a browser with no GPU is told so" {
   tab = test_tabs.open_tab("/")
   wait(100ms)

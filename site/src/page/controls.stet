@@ -4,6 +4,7 @@ import extra/gestures { Motion }
 import ../life/place
 import ../life/world { Order }
 import ../rules/flora { Species }
+import ../rules/slope { Den }
 import ./camera { Camera }
 
 pub type Tool = look | sow(Species) | snow
@@ -19,6 +20,7 @@ const sowing_gap: F32 = 3
 
 pub var tool = Tool.sow(:gentian)
 pub var pace = Pace.normal
+pub var chosen_den: Den? = none
 pub var camera = Camera()
 
 // Where the pointer is in the window, if it's over the picture.
@@ -29,6 +31,8 @@ var is_panning = false
 var orders: List<Order> = []
 
 pub fn choose_tool(tool: Tool) { @tool = tool }
+
+pub fn choose_den(den: Den?) { @chosen_den = den }
 
 pub fn set_pace(pace: Pace) { @pace = pace }
 
@@ -77,7 +81,12 @@ pub fn move_camera(motion: Motion) {
   @camera.drag(to - point(motion.dx, motion.dy), to, F32(motion.scale))
 }
 
-fn tap(at: Vec2) { use_tool(@camera.to_world(at)) }
+// A tap on a haypile chooses its den, whatever tool is in hand.
+fn tap(in_window: Vec2) {
+  at = @camera.to_world(in_window)
+  den = place.den_at(at)
+  if den is not none or @tool is :look { choose_den(den) } else { use_tool(at) }
+}
 
 fn use_tool(at: Vec2) {
   match @tool {

@@ -6,6 +6,7 @@ import shading { vec2 }
 import ../life/world { World }
 import ../picture/scene { Scene }
 import ./controls
+import ./portrait { Portrait }
 import ./report { Report }
 
 const step_seconds = 1.0 / 60.0
@@ -15,6 +16,7 @@ pub const seed = 1
 var screen: HTMLCanvasElement? = none
 pub var has_gpu: Bool? = none
 pub var report: Report? = none
+pub var portrait: Portrait? = none
 
 pub fn attach(canvas: HTMLCanvasElement) { @screen = canvas }
 
@@ -54,6 +56,7 @@ task play {
     scene.advance(world, seconds)
     if not orders.is_empty() or now >= next_report {
       @report = Report(world)
+      @portrait = controls.chosen_den.map(den => Portrait(world, den))
       next_report = now + report_gap_ms
     }
 

@@ -1,0 +1,52 @@
+// The card for the den that the viewer has chosen.
+import icons { Icon }
+import ../life/place
+import ../rules/plan
+import ./controls
+import ./portrait { Portrait, Week }
+
+pub view Card(portrait: Portrait) {
+  // It keeps to the far side of the window from its den.
+  <aside class="panel den-card" class.west={place.door_of(portrait.den).x > place.width / 2} aria-label="Chosen den">
+    <header>
+      <h2>{portrait.name}</h2>
+      if portrait.fullness is some(percent) {
+        <meter aria-label="How well fed" min="0" max="100" low="33" high="50" optimum="100" value={percent}></meter>
+      }
+      <button class="ghost icon small" aria-label="Close" on.click={controls.choose_den(none)}>
+        <Icon name={icons.x}/>
+      </button>
+    </header>
+    <p class="doing">{portrait.doing}</p>
+    if portrait.weeks.is_empty() { <p class="lean">"There are no weeks of winter to plan for."</p> }
+    <Weeks weeks={portrait.weeks}/>
+    <p class="key">
+      <span><i class="portion daisy"></i>"{portrait.ready} ready to eat"</span>
+      <span><i class="portion daisy bitter"></i>"{portrait.bitter} still bitter"</span>
+    </p>
+  </aside>
+}
+
+view Weeks(weeks: List<Week>) {
+  (some(first), some(last)) = (weeks.first(), weeks.last()) else return
+
+  <div class="weeks" role="img" aria-label="The sprigs set aside for each week of winter">
+    for week in weeks {
+      <div class="week" class.leanest={week.is_leanest}>
+        for k, portion in week.portions key k {
+          <i class="portion {portion.species.name}" class.bitter={portion.is_bitter}></i>
+        }
+      </div>
+    }
+  </div>
+  <p class="months">
+    <small>{first.month()}</small>
+    <small>"{weeks.size.with_noun("week", "weeks")}, at {plan.ration} sprigs each"</small>
+    <small>{last.month()}</small>
+  </p>
+  if weeks.first_where(week => week.is_leanest) is some(week) {
+    <p class="lean">"Its leanest week is in {week.month()}, with {week.portions.size.with_noun("sprig", "sprigs")}."</p>
+  } else {
+    <p class="lean">"Every week has plenty."</p>
+  }
+}

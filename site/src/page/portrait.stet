@@ -1,0 +1,68 @@
+// What the page says about one den: its pika, and the winter that the pika has planned.
+import ../life/pika { Pika, most_energy, planned_winter }
+import ../life/world { World }
+import ../rules/calendar
+import ../rules/flora { Species }
+import ../rules/larder { Larder }
+import ../rules/slope { Den }
+
+pub data Portion { species: Species, is_bitter: Bool }
+pub data Week { key number: Int, portions: List<Portion>, is_leanest: Bool }
+
+// `fullness` is a percentage, and an empty den has none.
+pub data Portrait {
+  den: Den,
+  name: Text,
+  doing: Text,
+  fullness: Int?,
+  ready: Int,
+  bitter: Int,
+  weeks: List<Week>,
+}
+
+pub fn Portrait.new(world: World, den: Den) -> Portrait {
+  (larder, today) = (world.ledger.larders[den], world.ledger.today)
+  winter = planned_winter(den, world.ledger, world.shift)
+  leanest = winter.first_shortage(none)?.week
+  var portrait = Portrait {
+    den,
+    name: "An empty den",
+    doing: "A young pika may settle here in early summer.",
+    fullness: none,
+    ready: larder.pile.count(hay => hay.sprig.taste(today) == :good),
+    bitter: larder.pile.count(hay => hay.sprig.taste(today) == :bitter),
+    weeks: List.filled_by(winter.sprigs.size, index => {
+      number = winter.first + index
+      Week { number, portions: portions_for(larder, number, today), is_leanest: leanest == number }
+    }),
+  }
+
+  if world.pika_in(den) is some(pika) {
+    (portrait.name, portrait.doing) = (pika.name, doing(pika, world))
+    portrait.fullness = max(pika.energy, 0) * 100 / most_energy
+  }
+
+  portrait
+}
+
+fn portions_for(larder: Larder, week: Int, today: Int) -> List<Portion> {
+  (larder.pile + larder.mouth).filter(hay => hay.week == week).map(hay => Portion {
+    species: hay.sprig.species,
+    is_bitter: hay.sprig.taste(today) == :bitter,
+  })
+}
+
+pub fn Week.month(self) -> Str { calendar.month_of(@number * calendar.days_per_week + 3) }
+
+fn doing(pika: Pika, world: World) -> Text {
+  carried = world.ledger.larders[pika.den].mouth.size
+  match pika.task {
+    :gather(plot) => "Gathering {world.ledger.plants[plot].species?.name else "hay"}."
+    :graze(plot) => "Grazing on {world.ledger.plants[plot].species?.name else "flowers"}."
+    _ if carried > 0 => "Carrying {carried.with_noun("sprig", "sprigs")} home."
+    _ if slope.is_snowed(pika.door(), world.snow_row()) => "Snowed in, and wide awake."
+    _ if pika.wish is some(wish) => "Searching for {wish.name}."
+    :explore(_) => "Exploring."
+    :rest | :go_home => "Taking it easy."
+  }
+}
