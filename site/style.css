@@ -29,7 +29,7 @@ canvas.snowing { cursor: ns-resize; }
 .snow-slider input { width: 100%; min-height: 0; height: 1.4rem; accent-color: #bcd7ff; }
 .snow-slider small, .snow-slider button { font-size: 0.75rem; }
 
-.banner { position: fixed; inset: 0 0 auto; display: flex; justify-content: space-between; align-items: start; gap: 0.5rem 1rem; padding: 0.8rem 1rem 2.5rem; color: white; background: linear-gradient(rgb(8 20 60 / 0.5), transparent); pointer-events: none; }
+.banner { position: fixed; inset: 0 0 auto; display: flex; justify-content: space-between; align-items: start; gap: 0.5rem 1rem; padding: 0.8rem 1rem 2.5rem; color: white; background: radial-gradient(38rem 100% at top left, rgb(8 24 70 / 0.6), transparent); pointer-events: none; }
 .banner hgroup { display: block; text-shadow: 0 1px 3px rgb(6 14 40 / 0.8), 0 0 12px rgb(6 14 40 / 0.6); }
 .banner h1 { margin: 0; font: 600 1.7rem/1.15 var(--font-heading); }
 .banner p { margin: 0.1rem 0 0; color: inherit; }

@@ -3,6 +3,7 @@ import test_tabs { BrowserTab, TestColor, css, open_blank_tab, role, wait }
 import ./life/place
 import ./life/world { World }
 import ./page/session
+import ./picture/marks
 import ./rules/flora { Species }
 import ./rules/ledger { Tally }
 import ./rules/slope { Plot }
@@ -233,6 +234,24 @@ test "tapping a haypile shows its pika's plan, and sows nothing" {
   tab.click("Close")
   wait(1s)
   expect tab.count(css("h2")) == 0
+}
+
+fn is_cream(color: TestColor) -> Bool { color.r > 235 and color.g > 205 and 130 < color.b < 190 }
+
+test "a wish, the chosen den and the handful of seed are marked" {
+  set_time_limit(3m)
+  tab = open_world()
+  expect looks_like(color_at(tab, marks.wish_place(9)), :paintbrush)
+  ring = place.door_of(6) + vec2(-12.5, -3)
+  expect not is_cream(color_at(tab, ring))
+
+  point_at(tab, place.door_of(6) - vec2(0, 3))
+  tab.pointer_down()
+  tab.pointer_up()
+  point_at(tab, vec2(84, 58))
+  draw(tab)
+  expect is_cream(color_at(tab, ring))
+  expect looks_like(color_at(tab, vec2(84, 58 - 3.2)), :gentian)
 }
 
 test "a browser with no GPU is told so" {

@@ -37,7 +37,7 @@ pub fn decide(pika: Pika, ledger: Ledger, edit rng: Rng, shift: Shift) -> (Task,
     )
   }
 
-  wish = wish_for(winter, found, ledger.today)
+  wish = wish_for(winter, species_at_hand(pika, ledger, snow_row), ledger.today)
   is_searching = rng.chance(if wish is none { 0.05 } else { 0.25 })
   if is_searching { return (search(pika, ledger, edit rng, snow_row), wish) }
   if can_dawdle(winter, ledger.today) { return (idle(pika, ledger, edit rng, snow_row), wish) }
@@ -78,11 +78,29 @@ fn can_dawdle(winter: Plan, today: Int) -> Bool {
   missing == 0 or missing < (winter.first - calendar.week_of(today) - 4) * easy_pace
 }
 
-// A pika wishes for a flower when its leanest week is short of a ration, and it has nothing to
-// gather or has already run well ahead with other weeks.
-fn wish_for(winter: Plan, found: Errand?, today: Int) -> Species? {
-  leanest = try winter.first_shortage(none)
-  if leanest.sprigs >= plan.ration { return none }
-  if found is some(next) and next.shortage.sprigs < leanest.sprigs + 2 { return none }
-  Species.all.first_where(species => Sprig { species, picked_on: today }.covers(leanest.week))
+// The kinds of flower that the pika could pick today.
+fn species_at_hand(pika: Pika, ledger: Ledger, snow_row: Int) -> List<Species> {
+  Species.all.filter(
+    species => pika.known.any(
+      plot => ledger.sprig_at(plot)?.species == species
+        and slope.is_reachable(plot, pika.door(), snow_row)
+    )
+  )
+}
+
+// A pika wishes for a flower when a week has fallen behind the others, and nothing at hand covers
+// it. It's the mildest flower that would cover the leanest such week.
+fn wish_for(winter: Plan, at_hand: [Species], today: Int) -> Species? {
+  fullest = try winter.sprigs.max()
+  var wish: Species? = none, leanest = min(max(fullest - 1, 1), plan.ration)
+  for index, sprigs in winter.sprigs {
+    if sprigs >= leanest { continue }
+    useful = Species.all.filter(
+      species => Sprig { species, picked_on: today }.covers(winter.first + index)
+    )
+    if useful.is_empty() or useful.any(species => at_hand.has(species)) { continue }
+    (wish, leanest) = (useful[0], sprigs)
+  }
+
+  wish
 }

@@ -1,17 +1,18 @@
-fn errand_for(sprigs: Int) -> Errand {
-  Errand { plot: 0, shortage: plan.Shortage { week: 30, sprigs } }
-}
-
 test "a pika wishes for the mildest flower that would cover its leanest week" {
-  expect wish_for(Plan { first: 5, sprigs: [0] }, none, 0) == :clover
-  expect wish_for(Plan { first: 20, sprigs: [0] }, none, 0) == :paintbrush
-  expect wish_for(Plan { first: 39, sprigs: [3, 0] }, none, 0) == :gentian
+  expect wish_for(Plan { first: 5, sprigs: [0] }, [], 0) == :clover
+  expect wish_for(Plan { first: 20, sprigs: [0] }, [], 0) == :paintbrush
+  expect wish_for(Plan { first: 39, sprigs: [3, 0] }, [], 0) == :gentian
 }
 
-test "it has no wish while it's keeping up, or once every week has a ration" {
-  expect wish_for(Plan { first: 30, sprigs: [2, 1] }, errand_for(2), 0) is none
-  expect wish_for(Plan { first: 30, sprigs: [3, 1] }, errand_for(3), 0) == :avens
-  expect wish_for(Plan { first: 30, sprigs: [6, 6] }, none, 0) is none
+test "it wishes for what a later week lacks, even while it has work to do for an earlier one" {
+  expect wish_for(Plan { first: 15, sprigs: [3, 0, 0] }, [:daisy], 0) == :paintbrush
+}
+
+test "it has no wish while it's keeping up, has a flower that will do, or has a ration" {
+  expect wish_for(Plan { first: 30, sprigs: [2, 1] }, [], 0) is none
+  expect wish_for(Plan { first: 30, sprigs: [3, 1] }, [], 0) == :avens
+  expect wish_for(Plan { first: 30, sprigs: [3, 1] }, [:gentian], 0) is none
+  expect wish_for(Plan { first: 30, sprigs: [6, 6] }, [], 0) is none
 }
 
 test "it dawdles in spring, and not when the same work is left in autumn" {

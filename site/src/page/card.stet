@@ -7,18 +7,32 @@ import ./portrait { Portrait, Week }
 
 pub view Card(portrait: Portrait) {
   // It keeps to the far side of the window from its den.
-  <aside class="panel den-card" class.west={place.door_of(portrait.den).x > place.width / 2} aria-label="Chosen den">
+  <aside
+    class="panel den-card"
+    class.west={place.door_of(portrait.den).x > place.width / 2}
+    aria-label="Chosen den"
+  >
     <header>
       <h2>{portrait.name}</h2>
       if portrait.fullness is some(percent) {
-        <meter aria-label="How well fed" min="0" max="100" low="33" high="50" optimum="100" value={percent}></meter>
+        <meter
+          aria-label="How well fed"
+          min="0"
+          max="100"
+          low="33"
+          high="50"
+          optimum="100"
+          value={percent}
+        ></meter>
       }
       <button class="ghost icon small" aria-label="Close" on.click={controls.choose_den(none)}>
         <Icon name={icons.x}/>
       </button>
     </header>
     <p class="doing">{portrait.doing}</p>
-    if portrait.weeks.is_empty() { <p class="lean">"There are no weeks of winter to plan for."</p> }
+    if portrait.weeks.is_empty() {
+      <p class="lean">"There are no weeks of winter to plan for."</p>
+    }
     <Weeks weeks={portrait.weeks}/>
     <p class="key">
       <span><i class="portion daisy"></i>"{portrait.ready} ready to eat"</span>
@@ -28,7 +42,8 @@ pub view Card(portrait: Portrait) {
 }
 
 view Weeks(weeks: List<Week>) {
-  (some(first), some(last)) = (weeks.first(), weeks.last()) else return
+  first = weeks.first() else return
+  last = weeks.last() else return
 
   <div class="weeks" role="img" aria-label="The sprigs set aside for each week of winter">
     for week in weeks {
@@ -45,7 +60,9 @@ view Weeks(weeks: List<Week>) {
     <small>{last.month()}</small>
   </p>
   if weeks.first_where(week => week.is_leanest) is some(week) {
-    <p class="lean">"Its leanest week is in {week.month()}, with {week.portions.size.with_noun("sprig", "sprigs")}."</p>
+    <p class="lean">
+      "Its leanest week is in {week.month()}, with {week.portions.size.with_noun("sprig", "sprigs")}."
+    </p>
   } else {
     <p class="lean">"Every week has plenty."</p>
   }

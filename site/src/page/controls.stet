@@ -3,6 +3,7 @@ import shading { Vec2, vec2 }
 import extra/gestures { Motion }
 import ../life/place
 import ../life/world { Order }
+import ../picture/scene { Focus }
 import ../rules/flora { Species }
 import ../rules/slope { Den }
 import ./camera { Camera }
@@ -24,7 +25,7 @@ pub var chosen_den: Den? = none
 pub var camera = Camera()
 
 // Where the pointer is in the window, if it's over the picture.
-pub var pointer: Vec2? = none
+var pointer: Vec2? = none
 
 var pointers = gestures.Pointers.new()
 var is_panning = false
@@ -41,6 +42,16 @@ pub fn resize(window: Vec2) { @camera.resize(window) }
 pub fn give(order: Order) { @orders.push(order) }
 
 pub fn take_orders() -> List<Order> { replace(edit @orders, []) }
+
+pub fn focus() -> Focus {
+  Focus { den: @chosen_den, handful: handful(), is_on_snow_line: @tool is :snow }
+}
+
+fn handful() -> (Vec2, Species)? {
+  :sow(species) = @tool else return none
+  at = @camera.to_world(try @pointer)
+  if place.plot_at(at) is none or place.den_at(at) is not none { none } else { (at, species) }
+}
 
 fn point(x: F64, y: F64) -> Vec2 { vec2(F32(x), F32(y)) }
 

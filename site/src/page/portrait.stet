@@ -56,11 +56,13 @@ pub fn Week.month(self) -> Str { calendar.month_of(@number * calendar.days_per_w
 
 fn doing(pika: Pika, world: World) -> Text {
   carried = world.ledger.larders[pika.den].mouth.size
+  is_snowed_in = slope.is_snowed(pika.door(), world.snow_row())
   match pika.task {
     :gather(plot) => "Gathering {world.ledger.plants[plot].species?.name else "hay"}."
     :graze(plot) => "Grazing on {world.ledger.plants[plot].species?.name else "flowers"}."
     _ if carried > 0 => "Carrying {carried.with_noun("sprig", "sprigs")} home."
-    _ if slope.is_snowed(pika.door(), world.snow_row()) => "Snowed in, and wide awake."
+    _ if is_snowed_in and pika.is_at_home() => "Snowed in, and wide awake."
+    _ if is_snowed_in => "Running home through the snow."
     _ if pika.wish is some(wish) => "Searching for {wish.name}."
     :explore(_) => "Exploring."
     :rest | :go_home => "Taking it easy."

@@ -31,12 +31,11 @@ fn trouble(world: World) -> Text? {
     return "{pika.name} is starving, {cause}."
   }
 
-  for pika in world.pikas {
-    wish = pika.wish else continue
-    return "{pika.name} can't find enough {wish.name}. Sow some near the den."
-  }
-
-  none
+  // Of the pikas with a wish, the one with the least hay needs it most.
+  (_, name, wish) = try world.pikas
+    .filter_map(pika => (world.ledger.larders[pika.den].pile.size, pika.name, try pika.wish))
+    .min_by(((hay, _, _)) => hay)
+  "{name} can't find enough {wish.name}. Sow some near the den."
 }
 
 fn season(world: World) -> Text {

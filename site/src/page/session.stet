@@ -63,7 +63,7 @@ task play {
     controls.resize(vec2(F32(canvas.client_width), F32(canvas.client_height)))
     if @has_gpu == true {
       graphics.resize_to_display(canvas, most_pixels: 3_000_000)
-      scene.draw(canvas, world, controls.camera.view())
+      scene.draw(canvas, world, controls.camera.view(), controls.focus())
     }
   }
 }

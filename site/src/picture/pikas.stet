@@ -47,7 +47,7 @@ pub fn figure_of(pika: Pika, day: F32) -> Figure {
   Figure {
     at: pika.at + vec2(0, 0.7),
     facing: if pika.is_facing_west { -1 } else { 1 },
-    size: 0.7 + 0.4 * saturate((day - F32(pika.born_on)) / days_to_grow_up),
+    size: 0.75 + 0.47 * saturate((day - F32(pika.born_on)) / days_to_grow_up),
     hop,
     pitch,
     chew: sin(F32(pika.bite?.steps_left else 0) * 0.9),

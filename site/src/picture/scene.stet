@@ -2,14 +2,17 @@
 import browser
 import gpu
 import graphics { Frame, RenderPass }
-import shading { Camera2d, black }
+import shading { Camera2d, Vec2, black }
 import ../life/world { World }
+import ../rules/flora { Species }
+import ../rules/slope { Den }
 import ../rules/snow
 import ./air { Air }
 import ./dens
 import ./flowers
 import ./haypiles
 import ./land
+import ./marks
 import ./pikas
 import ./rocks { Rock }
 import ./sprigs { Stalk }
@@ -17,6 +20,9 @@ import ./trees { Tree }
 
 // What the picture keeps from frame to frame. None of it is on the GPU, so it outlasts a lost one.
 pub type Scene { rocks: List<Rock>, trees: List<Tree>, snow_line: F32, time: F64 = 0.0 }
+
+// What the viewer is attending to. `handful` is where some seed would land.
+pub data Focus { den: Den?, handful: (Vec2, Species)?, is_on_snow_line: Bool }
 
 pub fn Scene.new(world: World) -> Scene {
   Scene { rocks: rocks.all(), trees: trees.all(), snow_line: snow_line_of(world) }
@@ -30,7 +36,7 @@ pub fn Scene.advance(edit self, world: World, seconds: F64) {
   @snow_line += (snow_line_of(world) - @snow_line) * F32(1.0 - (-5.0 * seconds).exp())
 }
 
-pub fn Scene.draw(self, canvas: HTMLCanvasElement, world: World, view: Camera2d) {
+pub fn Scene.draw(self, canvas: HTMLCanvasElement, world: World, view: Camera2d, focus: Focus) {
   frame = Frame.new(canvas)
   air = Air(world.exact_day(), @snow_line, F32(@time % 3600.0), view.size.y / F32(frame.height))
   frame.render_to_screen(black, (edit pass) => {
@@ -46,6 +52,7 @@ pub fn Scene.draw(self, canvas: HTMLCanvasElement, world: World, view: Camera2d)
       tree => tree.quad(),
       (pixel, tree) => tree.color_at(pixel.position_2d(), air),
     )
+    draw_marks(edit pass, world, focus, air)
   })
 }
 
@@ -86,6 +93,19 @@ fn draw_pikas(edit pass: RenderPass, world: World, air: Air) {
     (pixel, figure) => figure.color_at(pixel.position_2d(), air),
   )
   draw_stalks(edit pass, pikas.mouthfuls(world), air)
+}
+
+fn draw_marks(edit pass: RenderPass, world: World, focus: Focus, air: Air) {
+  var shown = focus.den.map(den => marks.chosen(world, den)) else []
+  shown.append(marks.wishes(world))
+  if focus.handful is some((at, species)) { shown.push(marks.handful(at, species)) }
+  if focus.is_on_snow_line { shown.push(marks.snow_line(air)) }
+  pass.draw_quads(
+    gpu.Buffer.of(shown),
+    :premultiplied,
+    mark => mark.quad(),
+    (pixel, mark) => mark.color_at(pixel.position_2d(), air),
+  )
 }
 
 fn draw_stalks(edit pass: RenderPass, stalks: [Stalk], air: Air) {

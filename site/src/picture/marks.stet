@@ -1,0 +1,102 @@
+// What's drawn over the world for the viewer's sake: wishes, the chosen den, and the tool in hand.
+import shading { Quad, Rgb, Rgba, Vec2, abs, fract, gray, sin, smoothstep, srgb, transparent, vec2 }
+import ../life/meadow
+import ../life/pika { Pika }
+import ../life/place
+import ../life/world { World }
+import ../rules/flora { Species }
+import ../rules/slope { Den }
+import ./air { Air }
+import ./shapes { disc, oval, paint }
+import ./sprigs
+
+const highlight = srgb(0xffe2a3)
+const bubble = srgb(0xfffaf0)
+const inside_bubble = srgb(0x1c2a3c)
+const alarm = srgb(0xff5a4a)
+
+pub type Shape = ring | dot | dashes | wish | hunger
+
+// Only a wish has any use for `species`.
+pub data Mark { shape: Shape, at: Vec2, radii: Vec2, color: Rgb, species: Species = :clover }
+
+// A wish hangs over the den, where the flower is needed, and holds still while the pika runs about.
+pub fn wishes(world: World) -> List<Mark> {
+  world.pikas.filter_map(pika => {
+    (at, radii) = (wish_place(pika.den), vec2(2.5, 2.5))
+    if pika.wish is some(species) {
+      return Mark { shape: :wish, at, radii, color: bubble, species }
+    }
+
+    if pika.is_hungry() { Mark { shape: :hunger, at, radii, color: alarm } } else { none }
+  })
+}
+
+pub fn wish_place(den: Den) -> Vec2 { place.door_of(den) + vec2(6.5, -9.5) }
+
+// A ring round the den, and a dot at each plant that its pika knows and can reach.
+pub fn chosen(world: World, den: Den) -> List<Mark> {
+  var marks: List<Mark> = [ring(place.door_of(den) - vec2(0, 3), vec2(12.5, 8.5), highlight)]
+  pika = world.pika_in(den) else return marks
+  for plot in pika.known {
+    if not slope.is_reachable(plot, pika.door(), world.snow_row()) { continue }
+    marks.push(Mark {
+      shape: :dot,
+      at: place.root_of(plot),
+      radii: vec2(0.34, 0.24),
+      color: highlight,
+    })
+  }
+
+  marks.push(ring(pika.at - vec2(0, 0.8), vec2(3.2, 3.2), highlight))
+  if pika.task is :gather(plot) {
+    marks.push(ring(place.root_of(plot) - vec2(0, 1.2), vec2(1.8, 1.8), bubble))
+  }
+
+  marks
+}
+
+fn ring(at: Vec2, radii: Vec2, color: Rgb) -> Mark { Mark { shape: :ring, at, radii, color } }
+
+pub fn handful(at: Vec2, species: Species) -> Mark {
+  ring(at, meadow.handful_radii, sprigs.petal_color(species))
+}
+
+pub fn snow_line(air: Air) -> Mark {
+  Mark {
+    shape: :dashes,
+    at: vec2(place.width / 2, air.snow_y),
+    radii: vec2(place.width / 2, 0.2),
+    color: highlight,
+  }
+}
+
+pub fn Mark.quad(self) -> Quad { Quad.rectangle(@at, @radii * 2 + 4, 0) }
+
+pub fn Mark.color_at(self, at: Vec2, air: Air) -> Rgba {
+  local = at - @at
+  match @shape {
+    :ring => @outlined(abs(oval(local, vec2(0, 0), @radii)) - air.pixel * 0.9, air)
+    :dot => @outlined(oval(local, vec2(0, 0), @radii), air)
+    :dashes => @outlined(max(abs(local.y) - @radii.y, abs(fract(local.x / 3) - 0.5) * 3 - 0.9), air)
+    :wish | :hunger => @thought(local - vec2(0, sin(air.time * 2.5 + @at.x) * 0.25), air)
+  }
+}
+
+// A dark edge lets a mark show on snow as well as on turf.
+fn Mark.outlined(self, outside: F32, air: Air) -> Rgba {
+  paint(gray(0).with_alpha(air.cover(outside - air.pixel) * 0.5), @color, air.cover(outside))
+}
+
+fn Mark.thought(self, at: Vec2, air: Air) -> Rgba {
+  trail = min(disc(at, vec2(-2.2, 2.5), 0.55), disc(at, vec2(-3.1, 3.5), 0.32))
+  outside = at.length() - @radii.x
+  empty = paint(@outlined(min(outside, trail), air), inside_bubble, air.cover(outside + 0.35))
+  if @shape is :hunger {
+    exclamation = min(oval(at, vec2(0, -0.45), vec2(0.38, 1.05)), disc(at, vec2(0, 1.2), 0.36))
+    return paint(empty, @color, air.cover(exclamation))
+  }
+
+  (off_flower, petals) = sprigs.flower(@species, at * vec2(1, -1) / 1.55)
+  paint(empty, petals, air.cover(off_flower * 1.55))
+}
