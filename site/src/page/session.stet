@@ -45,15 +45,19 @@ task play {
     // A hidden tab gets no frames, so the gap is limited.
     seconds = min((now - last_frame) / 1000.0, 0.25)
     last_frame = now
+    scene.advance(world, seconds)
     orders = controls.take_orders()
-    for order in orders { world.obey(order) }
+    for order in orders {
+      world.obey(order)
+      scene.show_order(order)
+    }
+
     unspent += seconds * controls.pace.speed
     while unspent >= step_seconds {
       world.step()
       unspent -= step_seconds
     }
 
-    scene.advance(world, seconds)
     if not orders.is_empty() or now >= next_report {
       @report = Report(world)
       @portrait = controls.chosen_den.map(den => Portrait(world, den))

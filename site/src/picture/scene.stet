@@ -3,7 +3,8 @@ import browser
 import gpu
 import graphics { Frame, RenderPass }
 import shading { Camera2d, Vec2, black }
-import ../life/world { World }
+import ../life/place
+import ../life/world { Order, World }
 import ../rules/flora { Species }
 import ../rules/slope { Den }
 import ../rules/snow
@@ -15,11 +16,12 @@ import ./land
 import ./marks
 import ./pikas
 import ./rocks { Rock }
+import ./specks { Throw }
 import ./sprigs { Stalk }
 import ./trees { Tree }
 
 // What the picture keeps from frame to frame. None of it is on the GPU, so it outlasts a lost one.
-pub type Scene { rocks: List<Rock>, trees: List<Tree>, snow_line: F32, time: F64 = 0.0 }
+pub type Scene { rocks: List<Rock>, trees: List<Tree>, throws: List<Throw> = [], snow_line: F32, time: F64 = 0.0 }
 
 // What the viewer is attending to. `handful` is where some seed would land.
 pub data Focus { den: Den?, handful: (Vec2, Species)?, is_on_snow_line: Bool }
@@ -33,7 +35,14 @@ fn snow_line_of(world: World) -> F32 { snow.exact_line(world.ledger.today, world
 // The world's snow line moves in jumps, and the picture's glides after it.
 pub fn Scene.advance(edit self, world: World, seconds: F64) {
   @time += seconds
+  @throws.retain(throw => @time - throw.time < specks.throw_seconds)
   @snow_line += (snow_line_of(world) - @snow_line) * F32(1.0 - (-5.0 * seconds).exp())
+}
+
+pub fn Scene.show_order(edit self, order: Order) {
+  if order is :sow(at, species) and place.plot_at(at) is not none {
+    @throws.push(Throw { at, species, time: @time })
+  }
 }
 
 pub fn Scene.draw(self, canvas: HTMLCanvasElement, world: World, view: Camera2d, focus: Focus) {
@@ -52,6 +61,7 @@ pub fn Scene.draw(self, canvas: HTMLCanvasElement, world: World, view: Camera2d,
       tree => tree.quad(),
       (pixel, tree) => tree.color_at(pixel.position_2d(), air),
     )
+    @draw_specks(edit pass, air)
     draw_marks(edit pass, world, focus, air)
   })
 }
@@ -93,6 +103,12 @@ fn draw_pikas(edit pass: RenderPass, world: World, air: Air) {
     (pixel, figure) => figure.color_at(pixel.position_2d(), air),
   )
   draw_stalks(edit pass, pikas.mouthfuls(world), air)
+}
+
+fn Scene.draw_specks(self, edit pass: RenderPass, air: Air) {
+  var shown = List.filled_by(specks.flake_count, number => specks.flake(number, air))
+  for throw in @throws { shown.extend(throw.seeds(@time)) }
+  pass.draw_quads(gpu.Buffer.of(shown), :alpha, speck => speck.quad(), (pixel, speck) => speck.color_at(pixel.position_2d()))
 }
 
 fn draw_marks(edit pass: RenderPass, world: World, focus: Focus, air: Air) {
