@@ -20,7 +20,7 @@ canvas.snowing { cursor: ns-resize; }
 .petals { color: var(--petal); fill: color-mix(in srgb, var(--petal) 40%, transparent); }
 
 .toolbar { position: fixed; inset: auto 0 0.6rem; display: flex; flex-wrap: wrap; justify-content: center; gap: 0.4rem; pointer-events: none; }
-.toolbar .panel { display: flex; align-items: center; gap: 2px; padding: 4px; pointer-events: auto; }
+.toolbar > .panel { display: flex; align-items: center; gap: 2px; padding: 4px; pointer-events: auto; }
 .tool { flex-direction: column; gap: 2px; height: auto; min-width: 3.4rem; padding: 0.35rem 0.5rem 0.25rem; font-size: 0.75rem; color: inherit; background: none; border: 0; border-radius: 10px; box-shadow: none; }
 .tool svg { width: 1.35rem; height: 1.35rem; }
 .tool:hover { background: rgb(255 255 255 / 0.08); }
@@ -54,3 +54,24 @@ canvas.snowing { cursor: ns-resize; }
 .months, .key { display: flex; justify-content: space-between; }
 .lean { color: #ffe2a3; }
 .key .portion { display: inline-block; width: 0.62rem; margin-right: 0.35rem; }
+
+.hint { order: -1; flex-basis: 100%; margin: 0; text-align: center; }
+.hint span { display: inline-block; padding: 0.25rem 0.9rem; font-size: 0.875rem; }
+
+.guide { width: min(34rem, 100% - 1.5rem); }
+.guide header { display: flex; justify-content: space-between; align-items: center; }
+.timelines { display: grid; gap: 0.6rem; padding: 0; list-style: none; }
+.timelines li { display: flex; flex-wrap: wrap; justify-content: space-between; gap: 0.2rem; margin: 0; }
+.timelines b { display: flex; align-items: center; gap: 0.4rem; }
+.weeks-kept { display: flex; flex-basis: 100%; }
+
+@media (max-width: 50rem) {
+  .banner { flex-direction: column; padding: 0.5rem 0.7rem 2rem; font-size: 0.85rem; }
+  .banner h1 { font-size: 1.25rem; }
+  .tally { padding: 0.15rem 0.2rem; }
+  .tally div { min-width: 3.5rem; }
+  .toolbar { gap: 0.25rem; }
+  .tool { min-width: 2.4rem; padding-inline: 0.3rem; font-size: 0.7rem; }
+  .snow-slider { width: 7.6rem; padding: 0 0.2rem; }
+  .den-card { bottom: 8.6rem; }
+}

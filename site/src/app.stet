@@ -5,11 +5,13 @@ import widgets/tooltips { Tooltips }
 import ./page/banner { Banner }
 import ./page/card { Card }
 import ./page/controls
+import ./page/guide { Guide }
+import ./page/keys
 import ./page/session
 import ./page/toolbar { Toolbar }
 
 view Page() {
-  <main class="dark">
+  <main class="dark" on.keydown={keys.press(event)}>
     <Picture/>
     if session.report is some(report) {
       <Banner report={report}/>
@@ -19,6 +21,7 @@ view Page() {
     if session.has_gpu == false {
       <p class="panel" role="alert">"This page needs a browser with WebGPU."</p>
     }
+    if controls.shows_guide { <Guide/> }
     <Tooltips/>
   </main>
 }

@@ -254,6 +254,45 @@ test "a wish, the chosen den and the handful of seed are marked" {
   expect looks_like(color_at(tab, vec2(84, 58 - 3.2)), :gentian)
 }
 
+test "the guide says how long each flower is bitter, and how long it keeps" {
+  tab = open_unpainted()
+  tab.click("Guide")
+  expect tab.texts(css(".timelines b")) == ["Clover", "Daisy", "Paintbrush", "Avens", "Gentian"]
+  expect tab.texts(css(".timelines small")) == [
+    "Mild, and spoils at 11 weeks",
+    "Mild, and spoils at 17 weeks",
+    "Bitter for 10 weeks, and spoils at 25 weeks",
+    "Bitter for 19 weeks, and spoils at 34 weeks",
+    "Bitter for 28 weeks, and spoils at 50 weeks",
+  ]
+  tab.click("Close the guide")
+  expect tab.count(role(:dialog)) == 0
+}
+
+test "keys choose the seed, pause, and go from den to den" {
+  tab = open_unpainted()
+  for key in ["3", "p", "n", "n"] { tab.press(key) }
+  wait(1s)
+  expect tab.texts(css("[aria-pressed=true]")) == ["Paintbrush", "Pause"]
+  expect tab.texts(css("h2")) == ["Pebble"]
+  for key in ["p", "escape"] { tab.press(key) }
+  wait(1s)
+  expect tab.texts(css("[aria-pressed=true]")) == ["Paintbrush", "Play"]
+    and tab.count(css("h2")) == 0
+}
+
+test "on a phone, the card, the figures and the buttons all fit" {
+  tab = open_unpainted()
+  tab.resize(390, 800)
+  tab.press("n")
+  wait(1s)
+  boxes = tab.bounding_boxes(css(".panel:not([role=alert])"))
+  for index, box in boxes {
+    expect box.x >= 0 and box.x + box.width <= 390 and box.y + box.height <= 800
+    expect not boxes[..index].any(other => other.overlaps(box))
+  }
+}
+
 test "a browser with no GPU is told so" {
   tab = test_tabs.open_tab("/")
   wait(100ms)

@@ -22,6 +22,8 @@ const sowing_gap: F32 = 3
 pub var tool = Tool.sow(:gentian)
 pub var pace = Pace.normal
 pub var chosen_den: Den? = none
+pub var shows_guide = false
+pub var has_touched = false
 pub var camera = Camera()
 
 // Where the pointer is in the window, if it's over the picture.
@@ -34,6 +36,8 @@ var orders: List<Order> = []
 pub fn choose_tool(tool: Tool) { @tool = tool }
 
 pub fn choose_den(den: Den?) { @chosen_den = den }
+
+pub fn show_guide(is_shown: Bool) { @shows_guide = is_shown }
 
 pub fn set_pace(pace: Pace) { @pace = pace }
 
@@ -59,6 +63,7 @@ fn point(x: F64, y: F64) -> Vec2 { vec2(F32(x), F32(y)) }
 
 pub fn press(event: PointerEvent) {
   @pointers.press(event)
+  @has_touched = true
 
   // A finger that's left over from a pinch goes on panning, and doesn't start to sow.
   @is_panning = @tool is :look or event.button != 0 or @pointers.count() > 1

@@ -4,7 +4,7 @@ import ../rules/flora { Species }
 import ../rules/snow { Shift }
 import ./controls { Pace, Tool }
 
-table icon_of(species: Species) -> Drawing {
+pub table icon_of(species: Species) -> Drawing {
   :clover     => icons.clover
   :daisy      => icons.flower
   :paintbrush => icons.flame
@@ -18,7 +18,7 @@ table icon_of_pace(pace: Pace) -> Drawing {
   :fast   => icons.fast_forward
 }
 
-fn keeping_qualities(species: Species) -> Text {
+pub fn keeping_qualities(species: Species) -> Text {
   taste = if species.is_mild() { "Mild" } else { "Bitter for {species.mellows} weeks" }
   "{taste}, and spoils at {species.keeps} weeks"
 }
@@ -52,7 +52,11 @@ pub view Toolbar(shift: Shift) {
           {pace.label}
         </button>
       }
+      <button class="tool" on.click={controls.show_guide(true)}><Icon name={icons.book_open}/>"Guide"</button>
     </div>
+    if not controls.has_touched and controls.chosen_den is none {
+      <p class="hint"><span class="panel">"Drag to sow flowers. Tap a haypile to see its pika's plan."</span></p>
+    }
   </footer>
 }
 

@@ -1,0 +1,52 @@
+// The field guide, which says how to read the picture.
+import icons { Icon }
+import widgets/dialog { Dialog }
+import widgets/shortcuts
+import ../rules/flora { Species }
+import ./controls
+import ./keys
+import ./toolbar
+
+pub view Guide() {
+  <Dialog class="guide" aria-label="Field guide" on.close={controls.show_guide(false)}>
+    <header>
+      <h2>"Field guide"</h2>
+      <button class="ghost icon small" aria-label="Close the guide" on.click={controls.show_guide(false)}>
+        <Icon name={icons.x}/>
+      </button>
+    </header>
+    <p>
+      "Pikas are small relatives of rabbits, and they stay awake all winter under the rocks. "
+      "Mild flowers can be eaten at once, but soon spoil. Bitter ones keep, and mellow with age."
+    </p>
+    <ul class="timelines">
+      for species in Species.all { <Timeline species={species}/> }
+    </ul>
+    <p>
+      "Each haypile is a calendar, with a spoke for every week of winter from left to right. "
+      "Its pika finds the leanest week, and fetches a flower that will be just right by then."
+    </p>
+    <p>
+      "A bubble over a den shows a flower that's missing, so sow some nearby. "
+      "Lower the snow line, and the pikas plan for a longer winter, if they still have time."
+    </p>
+    <details>
+      <summary>"Keys"</summary>
+      <shortcuts.Sheet commands={keys.commands}/>
+      <p><small>"On the picture, the arrows, + and − move the view, and Enter touches its middle."</small></p>
+    </details>
+  </Dialog>
+}
+
+// The bar is as long as the longest that any flower keeps.
+view Timeline(species: Species) {
+  longest = Species.gentian.keeps
+  <li class={species.name}>
+    <b><Icon name={toolbar.icon_of(species)} class="petals"/>{species.label}</b>
+    <small>{toolbar.keeping_qualities(species)}</small>
+    <div class="weeks-kept">
+      if not species.is_mild() { <i class="portion bitter" style.width="{species.mellows * 100 / longest}%"></i> }
+      <i class="portion" style.width="{(species.keeps - species.mellows) * 100 / longest}%"></i>
+    </div>
+  </li>
+}
