@@ -33,7 +33,7 @@ canvas.snowing { cursor: ns-resize; }
 .banner hgroup { display: block; text-shadow: 0 1px 3px rgb(6 14 40 / 0.8), 0 0 12px rgb(6 14 40 / 0.6); }
 .banner h1 { margin: 0; font: 600 1.7rem/1.15 var(--font-heading); }
 .banner p { margin: 0.1rem 0 0; color: inherit; }
-.banner .trouble { width: fit-content; margin-top: 0.3rem; padding: 0.1rem 0.6rem; font-size: 0.85rem; color: #2a1a08; background: #ffe2a3; border-radius: 0.8rem; text-shadow: none; }
+.banner .trouble { width: fit-content; margin-top: 0.3rem; padding: 0.1rem 0.6rem; font-size: 0.85rem; color: #2a1a08; background: #ffe2a3; border-radius: 0.8rem; text-shadow: none; cursor: pointer; pointer-events: auto; }
 .banner .date { font-weight: 600; }
 .tally { display: flex; margin: 0; padding: 0.4rem 0.5rem; text-align: center; }
 .tally div { min-width: 4rem; }

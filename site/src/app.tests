@@ -251,7 +251,7 @@ test "a wish, the chosen den and the handful of seed are marked" {
   point_at(tab, vec2(84, 58))
   draw(tab)
   expect is_cream(color_at(tab, ring))
-  expect looks_like(color_at(tab, vec2(84, 58 - 3.2)), :gentian)
+  expect looks_like(color_at(tab, vec2(84, 58 - 3.2)), :paintbrush)
 }
 
 test "the guide says how long each flower is bitter, and how long it keeps" {
@@ -271,14 +271,20 @@ test "the guide says how long each flower is bitter, and how long it keeps" {
 
 test "keys choose the seed, pause, and go from den to den" {
   tab = open_unpainted()
-  for key in ["3", "p", "n", "n"] { tab.press(key) }
+  for key in ["4", "p", "n", "n"] { tab.press(key) }
   wait(1s)
-  expect tab.texts(css("[aria-pressed=true]")) == ["Paintbrush", "Pause"]
+  expect tab.texts(css("[aria-pressed=true]")) == ["Avens", "Pause"]
   expect tab.texts(css("h2")) == ["Pebble"]
   for key in ["p", "escape"] { tab.press(key) }
   wait(1s)
-  expect tab.texts(css("[aria-pressed=true]")) == ["Paintbrush", "Play"]
-    and tab.count(css("h2")) == 0
+  expect tab.texts(css("[aria-pressed=true]")) == ["Avens", "Play"] and tab.count(css("h2")) == 0
+}
+
+test "pressing the news of trouble goes to that pika's den" {
+  tab = open_unpainted()
+  tab.click("Sorrel can't find enough paintbrush. Sow some near the den.")
+  wait(400ms)
+  expect tab.texts(css("h2")) == ["Sorrel"] and tab.texts(css(".doing")) == ["Grazing on daisy."]
 }
 
 test "on a phone, the card, the figures and the buttons all fit" {

@@ -4,6 +4,10 @@ import ../rules/slope { Den, Plot }
 
 pub const width: F32 = 192
 pub const height: F32 = 120
+
+// The picture has this much forest past each side of the slope, for wide windows.
+pub const margin: F32 = 36
+
 pub const plot_size: F32 = 2
 pub const slope_top: F32 = 27
 

@@ -1,4 +1,5 @@
 // The title, the date and the count of sprigs, which lie over the sky.
+import ./controls
 import ./report { Report }
 
 pub view Banner(report: Report) {
@@ -7,7 +8,9 @@ pub view Banner(report: Report) {
       <h1>"Hay Above the Tree Line"</h1>
       <p class="date">"{report.date} · {report.pikas.with_noun("pika", "pikas")}"</p>
       <p class="news">{report.news}</p>
-      if report.trouble is some(trouble) { <p class="trouble">{trouble}</p> }
+      if report.trouble is some(trouble) {
+        <button class="plain trouble" on.click={controls.visit_den(trouble.den)}>{trouble.text}</button>
+      }
     </hgroup>
     <dl class="panel tally" aria-label="Sprigs">
       <Count label="Growing" sprigs={report.tally.growing}/>

@@ -1,9 +1,11 @@
-// The part of the world that the window shows. It always fills the window, and never leaves the
-// world.
+// The part of the world that the window shows. The world always fills the window.
 import shading { Camera2d, Vec2, clamp, vec2 }
 import ../life/place
 
 const most_zoom: F32 = 6
+
+// A wide window shows the margins, so that it can keep this much of the height in view.
+const least_height: F32 = 114
 const world_size = vec2(place.width, place.height)
 
 // `window` is in CSS pixels, as are the points that the methods take.
@@ -16,7 +18,9 @@ pub type Camera {
 pub fn Camera.new() -> Camera { Camera {} }
 
 fn Camera.units_per_pixel(self) -> F32 {
-  min(world_size.x / @window.x, world_size.y / @window.y) / @zoom
+  wanted = max(place.width / @window.x, least_height / @window.y)
+  available = min((place.width + 2 * place.margin) / @window.x, place.height / @window.y)
+  min(wanted, available) / @zoom
 }
 
 pub fn Camera.view(self) -> Camera2d {
@@ -41,7 +45,12 @@ pub fn Camera.drag(edit self, from: Vec2, to: Vec2, scale: F32) {
   @keep_inside()
 }
 
+pub fn Camera.center_on(edit self, at: Vec2) {
+  @center = at
+  @keep_inside()
+}
+
 fn Camera.keep_inside(edit self) {
-  half = @view().size / 2
+  half = @view().size.min(world_size) / 2
   @center = @center.max(half).min(world_size - half)
 }

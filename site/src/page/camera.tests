@@ -2,6 +2,13 @@ test "a window of the world's shape shows all of it" {
   expect (Camera().to_world(vec2(960, 600)) - vec2(192, 120)).length() < 0.001
 }
 
+test "a wide window keeps both the summit and the trees in view" {
+  var camera = Camera()
+  camera.resize(vec2(1920, 900))
+  expect camera.to_world(vec2(0, 0)).y < 4 and camera.to_world(vec2(0, 900)).y > 116
+  expect camera.to_world(vec2(960, 0)).x.is_near(96, 0.001)
+}
+
 test "zooming keeps the point under the pointer where it is" {
   var camera = Camera()
   camera.drag(vec2(200, 400), vec2(200, 400), 3)
@@ -9,7 +16,14 @@ test "zooming keeps the point under the pointer where it is" {
   expect camera.view().size.x.is_near(64, 0.001)
 }
 
-test "no window or gesture shows anything outside the world" (
+test "a narrow window can be moved to a den at the edge" {
+  var camera = Camera()
+  camera.resize(vec2(390, 800))
+  camera.center_on(vec2(19, 42))
+  expect camera.to_world(vec2(0, 0)).length() < 0.001
+}
+
+test "no window or gesture shows anything beyond the margins" (
   width: u16,
   height: u16,
   drags: List<(i16, i16, u8)>,
@@ -21,6 +35,6 @@ test "no window or gesture shows anything outside the world" (
   }
 
   Camera2d { top_left, size } = camera.view()
-  expect top_left.x > -0.01 and top_left.y > -0.01
-  expect top_left.x + size.x < 192.01 and top_left.y + size.y < 120.01
+  expect top_left.x > -36.01 and top_left.y > -0.01
+  expect top_left.x + size.x < 228.01 and top_left.y + size.y < 120.01
 }

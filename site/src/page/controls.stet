@@ -19,7 +19,7 @@ pub table Pace | label: Str | speed: F64 {
 // A drag sows a handful this often, in the world's units, so that a quick one leaves no gaps.
 const sowing_gap: F32 = 3
 
-pub var tool = Tool.sow(:gentian)
+pub var tool = Tool.sow(:paintbrush)
 pub var pace = Pace.normal
 pub var chosen_den: Den? = none
 pub var shows_guide = false
@@ -36,6 +36,11 @@ var orders: List<Order> = []
 pub fn choose_tool(tool: Tool) { @tool = tool }
 
 pub fn choose_den(den: Den?) { @chosen_den = den }
+
+pub fn visit_den(den: Den) {
+  choose_den(den)
+  @camera.center_on(place.door_of(den))
+}
 
 pub fn show_guide(is_shown: Bool) { @shows_guide = is_shown }
 

@@ -31,7 +31,7 @@ pub fn press(event: KeyEvent) {
   match @listener.press(event, commands) else return {
     :use_tool(tool) => controls.choose_tool(tool)
     :toggle_pace(pace) => controls.set_pace(if controls.pace == pace { :normal } else { pace })
-    :next_den => controls.choose_den(Den(((controls.chosen_den else -1) + 1) % slope.den_count))
+    :next_den => controls.visit_den(Den(((controls.chosen_den else -1) + 1) % slope.den_count))
     :close_card => controls.choose_den(none)
     :show_guide => controls.show_guide(true)
   }

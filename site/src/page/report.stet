@@ -2,10 +2,19 @@
 import ../life/world { World }
 import ../rules/calendar
 import ../rules/ledger { Tally }
-import ../rules/slope
+import ../rules/slope { Den }
 import ../rules/snow { Shift }
 
-pub data Report { date: Text, pikas: Int, tally: Tally, shift: Shift, news: Text, trouble: Text? }
+pub data Trouble { den: Den, text: Text }
+
+pub data Report {
+  date: Text,
+  pikas: Int,
+  tally: Tally,
+  shift: Shift,
+  news: Text,
+  trouble: Trouble?,
+}
 
 pub fn Report.new(world: World) -> Report {
   today = world.ledger.today
@@ -20,7 +29,7 @@ pub fn Report.new(world: World) -> Report {
 }
 
 // Trouble that the viewer could do something about, the worst first.
-fn trouble(world: World) -> Text? {
+fn trouble(world: World) -> Trouble? {
   for pika in world.pikas {
     pile = world.ledger.larders[pika.den].pile
     if not pika.is_hungry() or pile.any(hay => hay.sprig.taste(world.ledger.today) == :good) {
@@ -28,14 +37,14 @@ fn trouble(world: World) -> Text? {
     }
 
     cause = if pile.is_empty() { "with no hay left" } else { "beside hay that's still too bitter" }
-    return "{pika.name} is starving, {cause}."
+    return Trouble { den: pika.den, text: "{pika.name} is starving, {cause}." }
   }
 
   // Of the pikas with a wish, the one with the least hay needs it most.
-  (_, name, wish) = try world.pikas
-    .filter_map(pika => (world.ledger.larders[pika.den].pile.size, pika.name, try pika.wish))
-    .min_by(((hay, _, _)) => hay)
-  "{name} can't find enough {wish.name}. Sow some near the den."
+  (den, name, wish) = try world.pikas
+    .filter_map(pika => (pika.den, pika.name, try pika.wish))
+    .min_by(((home, _, _)) => world.ledger.larders[home].pile.size)
+  Trouble { den, text: "{name} can't find enough {wish.name}. Sow some near the den." }
 }
 
 fn season(world: World) -> Text {
@@ -44,7 +53,7 @@ fn season(world: World) -> Text {
   if world.pikas.is_empty() {
     "The dens are empty. Pikas will return when there's a summer, and mild flowers to graze."
   } else if snowed_in == world.pikas.size {
-    "Wide awake under the snow, each pika eats its way from west to east."
+    "Wide awake under the snow, each pika eats through its hay from left to right."
   } else if snowed_in > 0 {
     "{snowed_in.with_noun("pika is", "pikas are")} snowed in, and living on hay."
   } else if -130 < from_midwinter < 0 {

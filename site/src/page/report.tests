@@ -7,7 +7,7 @@ test "the news follows a colony that's snowed in too soon" {
 
   var causes = Set<Text>()
   while not world.pikas.is_empty() {
-    if Report(world).trouble?.cut(',') is some((_, some(cause))) { causes.add(cause) }
+    if Report(world).trouble?.text.cut(',') is some((_, some(cause))) { causes.add(cause) }
     world.run_days(1)
   }
 
@@ -16,7 +16,8 @@ test "the news follows a colony that's snowed in too soon" {
 }
 
 test "it names a pika that lacks a flower" {
-  expect Report(World(1)).trouble == "Sorrel can't find enough paintbrush. Sow some near the den."
+  expect Report(World(1)).trouble?.text
+    == "Sorrel can't find enough paintbrush. Sow some near the den."
 }
 
 test "it counts the pikas above the snow line" {

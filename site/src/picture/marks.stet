@@ -66,7 +66,7 @@ pub fn snow_line(air: Air) -> Mark {
   Mark {
     shape: :dashes,
     at: vec2(place.width / 2, air.snow_y),
-    radii: vec2(place.width / 2, 0.2),
+    radii: vec2(place.width / 2 + place.margin, 0.2),
     color: highlight,
   }
 }

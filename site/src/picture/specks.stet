@@ -8,14 +8,15 @@ import ./sprigs
 
 pub data Speck { at: Vec2, radius: F32, color: Rgb, opacity: F32 }
 
-pub const flake_count = 1100
+pub const flake_count = 1400
 
 // A flake has no state, since the time alone says where it is. It only falls above the snow line.
 pub fn flake(number: Int, air: Air) -> Speck {
   nearness = random(number * 3).powi(3)
   y = fract(random(number * 3 + 1) + air.time * (0.03 + nearness * 0.05)) * place.height
   drift = air.time * (1.2 + nearness * 2) + sin(y * 0.25 + F32(number)) * 1.2
-  at = vec2(fract(random(number * 3 + 2) + drift / place.width) * place.width, y)
+  width = place.width + 2 * place.margin
+  at = vec2(fract(random(number * 3 + 2) + drift / width) * width - place.margin, y)
   flurry = 0.65 + sin(air.time * 0.21 + at.x * 0.02) * 0.35
   Speck {
     at,

@@ -1,4 +1,4 @@
-// The tree line, along the foot of the slope.
+// The tree line, along the foot of the slope and up its sides.
 import shading { Quad, Rgba, Vec2, abs, fract, noise, random, smoothstep, srgb, vec2 }
 import ../life/place
 import ./air { Air, snow_color }
@@ -10,20 +10,35 @@ const larch = srgb(0xd8a02c)
 // `nearness` runs from 0 for the stunted trees at the top, to 1.
 pub data Tree { foot: Vec2, height: F32, nearness: F32, seed: F32 }
 
-pub fn all() -> List<Tree> {
-  List.filled_by(200, k => {
-    nearness = F32(k) / 200
-    x = fract(F32(k) * 0.618 + random(k) * 0.03) * (place.width + 4) - 2
+const foot_count = 270
+const flank_count = 300
 
-    // The forest climbs higher at both ends.
-    climb = (abs(x / place.width - 0.5) * 2).powi(3) * 3 + noise(vec2(x * 0.09, 0)) * 5 - 3.5
-    Tree {
-      foot: vec2(x, 110.5 + nearness * 16 - climb + random(k + 900) * 2),
-      height: 4 + nearness * 8 + random(k + 300).powi(2) * 6,
-      nearness,
-      seed: random(k + 600),
-    }
-  })
+// They're in order from far to near.
+pub fn all() -> List<Tree> {
+  var trees = List.filled_by(flank_count, on_flank) + List.filled_by(foot_count, along_foot)
+  trees.sort_by(tree => (tree.foot.y * 100).to_int_clamped())
+  trees
+}
+
+fn along_foot(number: Int) -> Tree {
+  nearness = F32(number) / foot_count
+  across = fract(F32(number) * 0.618 + random(number) * 0.03)
+  x = across * (place.width + 2 * place.margin) - place.margin
+  y = 112 + nearness * 16 - noise(vec2(x * 0.09, 0)) * 5 + random(number + 900) * 2
+  tree_at(vec2(x, y), nearness, number)
+}
+
+// The forest climbs the margins, where no pika goes.
+fn on_flank(number: Int) -> Tree {
+  out = 2.5 + random(number + 2000) * place.margin
+  x = if number % 2 == 0 { -out } else { place.width + out }
+  y = 112 - random(number + 3000) * min(22 + out * 2.6, 76)
+  tree_at(vec2(x, y), smoothstep(30, 112, y) * 0.35, number + 4000)
+}
+
+fn tree_at(foot: Vec2, nearness: F32, seed: Int) -> Tree {
+  height = 4 + nearness * 8 + random(seed + 300).powi(2) * 6
+  Tree { foot, height, nearness, seed: random(seed + 600) }
 }
 
 pub fn Tree.quad(self) -> Quad {
