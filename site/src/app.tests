@@ -14,13 +14,15 @@ with test_tabs
 const scale = 5.0
 const canvas = css("canvas")
 
-fn open_world() -> BrowserTab {
+// A world that's paused from the start is just the one that `World(session.seed)` gives.
+fn open_world(is_paused: Bool = false) -> BrowserTab {
   tab = open_blank_tab()
   tab.add_gpu()
   tab.resize(960, 600)
   tab.set_frame_rate(5)
   tab.set_gpu_drawing(false)
   tab.visit("/")
+  if is_paused { tab.press("p") }
   draw(tab)
   tab
 }
@@ -176,20 +178,13 @@ fn open_unpainted() -> BrowserTab {
 
 test "the page counts the sprigs in each state, and holds still while it's paused" {
   tab = test_tabs.open_tab("/")
-  wait(40ms)
-  tab.click("Pause")
+  tab.press("p")
   wait(1s)
   expect tab.texts(css(".date")) == ["June, year 1 · 20 pikas"]
   expect tab.texts(css(".tally dt")) == ["Growing", "Carried", "Stored", "Eaten", "Spoiled"]
   shown = tab.texts(css(".tally dd"))
-  var world = World(session.seed), tallies = List<List<Text>>()
-  for _ in 0..4 {
-    Tally { growing, carried, stored, eaten, spoiled } = world.ledger.tally()
-    tallies.push([growing, carried, stored, eaten, spoiled].map(count => count.with_commas()))
-    world.step()
-  }
-
-  expect tallies.has(shown)
+  Tally { growing, carried, stored, eaten, spoiled } = World(session.seed).ledger.tally()
+  expect shown == [growing, carried, stored, eaten, spoiled].map(count => count.with_commas())
   wait(10s)
   expect tab.texts(css(".tally dd")) == shown
 }
@@ -297,6 +292,76 @@ test "on a phone, the card, the figures and the buttons all fit" {
     expect box.x >= 0 and box.x + box.width <= 390 and box.y + box.height <= 800
     expect not boxes[..index].any(other => other.overlaps(box))
   }
+}
+
+fn is_fur(color: TestColor) -> Bool {
+  color.r > 130 and color.r > color.g + 10 and color.g > color.b + 10 and color.b > 60
+}
+
+test "pikas are drawn where they are, with their mouthfuls and their haypiles" {
+  set_time_limit(3m)
+  tab = open_world(is_paused: true)
+  world = World(session.seed)
+  var carriers = 0, piles = 0
+  for pika in world.pikas {
+    // The buttons cover the bottom of the slope, and a bubble may cover a pika.
+    if pika.at.y > 98 or (pika.at - marks.wish_place(pika.den)).length() < 5 { continue }
+    expect is_fur(color_at(tab, pika.at - vec2(0, 1.1)))
+    if world.ledger.larders[pika.den].mouth.first() is some(hay) {
+      // A running pika holds it higher, at the top of a hop.
+      ahead = vec2(if pika.is_facing_west { -3 } else { 3 }, -2.3)
+      expect [0, 1, 2, 3].any(
+        up => shows_near(
+          tab,
+          pika.at + ahead - vec2(0, F32(up) * 0.5),
+          color => looks_like(color, hay.sprig.species),
+        )
+      )
+      carriers += 1
+    }
+  }
+
+  // In June, the middle and the end of winter are being stocked with gentian.
+  for den in 0..slope.den_count {
+    door = place.door_of(den)
+    has_gentian = world.ledger.larders[den].pile.count(hay => hay.sprig.species == :gentian) > 12
+    if not has_gentian or world.pikas.any(pika => (pika.at - door).length() < 6) { continue }
+    expect shows_near(tab, door + vec2(1.4, -2.3), color => looks_like(color, :gentian))
+    piles += 1
+  }
+
+  expect carriers >= 3 and piles >= 5
+}
+
+test "in February it's night, and the dens glow, with the first half of each haypile gone" {
+  set_time_limit(5m)
+  tab = open_world()
+  tab.click("Hurry")
+  wait(29s)
+  tab.click("Pause")
+  draw(tab)
+  expect tab.has_text(css(".date"), "February")
+  expect is_dark(color_at(tab, vec2(84, 0.4))) and is_blue(color_at(tab, vec2(5, 60)))
+  for den in [1, 5, 6, 7, 8] {
+    west = color_at(tab, place.door_of(den) + vec2(-4, -2.6))
+    east = color_at(tab, place.door_of(den) + vec2(3.4, -3))
+    expect west.r > west.b + 15 and west.r < 130
+    expect max(east.r, east.b) > 140
+  }
+
+  // Only a snowflake is this bright against the night's snow.
+  expect List.filled_by(400, k => vec2(F32(k) * 0.45, 27.5)).any(at => color_at(tab, at).r > 150)
+}
+
+test "the world goes on while the GPU is lost, and is drawn again afterward" {
+  set_time_limit(3m)
+  tab = open_world()
+  tab.lose_gpu(missing_for: 15s)
+  wait(16s)
+  tab.type("Snow line", "30")
+  wait(4s)
+  draw(tab)
+  expect tab.has_text(css(".date"), "July") and is_white(color_at(tab, vec2(5, 60)))
 }
 
 test "a browser with no GPU is told so" {

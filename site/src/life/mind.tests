@@ -1,3 +1,44 @@
+import ./world { World }
+
+// The leanest and then earliest week that the plot could help, worked out the slow way from the
+// sprigs themselves.
+fn best_use(world: World, pika: Pika, plot: Plot) -> (Int, Int)? {
+  (today, plant) = (world.ledger.today, world.ledger.plants[plot])
+  species = try plant.species
+  if plant.sprigs == 0 or not slope.is_reachable(plot, pika.door(), world.snow_row()) {
+    return none
+  }
+
+  hay = world.ledger.larders[pika.den].pile + world.ledger.larders[pika.den].mouth
+  winter = snow.winter_ahead(today, pika.door(), world.shift)
+  var uses = List<(Int, Int)>()
+  for week in max(winter.first, today / 7 + 1)..winter.end {
+    age = week * 7 - today
+    sprigs = hay.count(item => item.week == week)
+    if sprigs < 7 and species.mellows * 7 <= age and age + 7 <= species.keeps * 7 {
+      uses.push((sprigs, week))
+    }
+  }
+
+  uses.min()
+}
+
+test "all summer, a pika that goes gathering picks the best plant that it knows" {
+  var world = World(1), rng = random.new(7), errands = 0
+  for _ in 0..16 {
+    for pika in world.pikas {
+      (:gather(plot), _) = decide(pika, world.ledger, edit rng, world.shift) else continue
+      best = pika.known.filter_map(other => best_use(world, pika, other)).min()
+      expect pika.known.has(plot) and best is not none and best_use(world, pika, plot) == best
+      errands += 1
+    }
+
+    world.run_days(10)
+  }
+
+  expect errands > 50
+}
+
 test "a pika wishes for the mildest flower that would cover its leanest week" {
   expect wish_for(Plan { first: 5, sprigs: [0] }, [], 0) == :clover
   expect wish_for(Plan { first: 20, sprigs: [0] }, [], 0) == :paintbrush
