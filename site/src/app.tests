@@ -2,6 +2,7 @@ import shading { Vec2, vec2 }
 import test_tabs { BrowserTab, TestColor, css, open_blank_tab, role, wait }
 import ./life/place
 import ./life/world { World }
+import ./page/portrait { Portrait }
 import ./page/session
 import ./picture/marks
 import ./rules/flora { Species }
@@ -61,12 +62,19 @@ fn is_stone(color: TestColor) -> Bool { color.r > 80 and color.b > 80 and color.
 
 test "every den has a slab over a dark hollow, and there's a forest below them all" {
   set_time_limit(3m)
-  tab = open_world()
+  tab = open_world(is_paused: true)
+  pikas = World(session.seed).pikas
+  var checked = 0
   for den in 0..slope.den_count {
-    expect is_stone(color_at(tab, place.door_of(den) - vec2(0, 8.2)))
-    expect is_dark(color_at(tab, place.door_of(den) - vec2(0, 5.6)))
+    slab = place.door_of(den) - vec2(0, 8.2)
+
+    // A pika that's climbing over the den would be in the way.
+    if pikas.any(pika => (pika.at - slab - vec2(0, 2.5)).length() < 5) { continue }
+    expect is_stone(color_at(tab, slab)) and is_dark(color_at(tab, slab + vec2(0, 2.6)))
+    checked += 1
   }
 
+  expect checked >= 15
   expect is_dark(color_at(tab, vec2(10, 119)))
 }
 
@@ -276,10 +284,13 @@ test "keys choose the seed, pause, and go from den to den" {
 }
 
 test "pressing the news of trouble goes to that pika's den" {
-  tab = open_unpainted()
+  tab = test_tabs.open_tab("/")
+  tab.press("p")
+  wait(400ms)
   tab.click("Sorrel can't find enough paintbrush. Sow some near the den.")
   wait(400ms)
-  expect tab.texts(css("h2")) == ["Sorrel"] and tab.texts(css(".doing")) == ["Grazing on daisy."]
+  expect tab.texts(css("h2")) == ["Sorrel"]
+  expect tab.texts(css(".doing")) == [Portrait(World(session.seed), 0).doing]
 }
 
 test "on a phone, the card, the figures and the buttons all fit" {

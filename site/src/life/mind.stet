@@ -28,13 +28,11 @@ pub fn decide(pika: Pika, ledger: Ledger, edit rng: Rng, shift: Shift) -> (Task,
   if carried > 0 { return (top_up(pika, carried, found), pika.wish) }
 
   if pika.energy < peckish {
-    if nearest_mild_plant(pika, ledger, snow_row) is some(plot) { return (:graze(plot), pika.wish) }
+    if nearest_mild_plant(pika, pika.known, ledger, snow_row) is some(plot) {
+      return (:graze(plot), pika.wish)
+    }
 
-    // It looks in at home between searches, in case any of its hay is ready.
-    return (
-      if pika.is_at_home() { search(pika, ledger, edit rng, snow_row) } else { :go_home },
-      :clover,
-    )
+    return (look_for_a_meal(pika, ledger, snow_row), :clover)
   }
 
   wish = wish_for(winter, species_at_hand(pika, ledger, snow_row), ledger.today)
@@ -52,11 +50,17 @@ fn top_up(pika: Pika, carried: Int, found: Errand?) -> Task {
   if carried < larder.mouthful and is_close { :gather(next.plot) } else { :go_home }
 }
 
-fn nearest_mild_plant(pika: Pika, ledger: Ledger, snow_row: Int) -> Plot? {
-  pika.known
+fn nearest_mild_plant(pika: Pika, plots: [Plot], ledger: Ledger, snow_row: Int) -> Plot? {
+  plots
     .filter(plot => ledger.sprig_at(plot)?.species.is_mild() == true)
     .filter(plot => slope.is_reachable(plot, pika.door(), snow_row))
     .min_by(plot => (place.root_of(plot) - pika.at).length().to_int_clamped())
+}
+
+// It follows its nose to any mild flower in range. If there's none, it waits beside its hay.
+fn look_for_a_meal(pika: Pika, ledger: Ledger, snow_row: Int) -> Task {
+  in_range = slope.plots_near(pika.door(), slope.range)
+  :explore(nearest_mild_plant(pika, in_range, ledger, snow_row) else return :go_home)
 }
 
 fn idle(pika: Pika, ledger: Ledger, edit rng: Rng, snow_row: Int) -> Task {

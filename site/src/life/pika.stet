@@ -57,18 +57,21 @@ pub fn planned_winter(den: Den, ledger: Ledger, shift: Shift) -> Plan {
 
 // ## Each day
 
-// Hay is for the weeks under snow, or for when grazing has failed.
+// Under the snow, a pika eats one sprig of hay on each day that it has room for one.
 pub fn Pika.live_a_day(edit self, edit ledger: Ledger, snow_row: Int) {
   @energy -= energy_a_day
-  needs_hay = if slope.is_snowed(@door(), snow_row) {
-    @energy + energy_of_hay <= most_energy
-  } else {
-    @energy < most_energy / 2
-  }
-
-  if needs_hay and @is_at_home() and ledger.eat_hay(@den) is some(sprig) {
+  if not @is_at_home() { return }
+  has_room = @energy + energy_of_hay <= most_energy
+  if has_room and slope.is_snowed(@door(), snow_row) and ledger.eat_hay(@den) is some(sprig) {
     @swallow(sprig, energy_of_hay)
   }
+
+  @raid_pile(edit ledger)
+}
+
+// If grazing has failed, a pika that's at home eats enough hay to keep going.
+fn Pika.raid_pile(edit self, edit ledger: Ledger) {
+  while @energy < most_energy / 2 { @swallow(ledger.eat_hay(@den) else return, energy_of_hay) }
 }
 
 pub fn Pika.is_at_home(self) -> Bool { (@at - place.door_of(@den)).length() < 3 }
@@ -137,6 +140,7 @@ fn Pika.arrive(edit self, edit ledger: Ledger, edit rng: Rng, shift: Shift) {
     :explore(_) => (@task, @pause) = (:rest, rng.between(10, 30))
     :rest | :go_home => {
       ledger.store(@den)
+      @raid_pile(edit ledger)
       (@task, @pause) = (:rest, rng.between(8, 24))
     }
   }

@@ -8,3 +8,12 @@ test "a den is found by its haypile" (den: Den) {
   expect den_at(door_of(den) - vec2(0, 3)) == den
   expect den_at(door_of(den) + vec2(0, 5)) is none
 }
+
+// A pika stays one unit from the water, so it could never arrive at a plant that was nearer.
+test "every plant stands well back from the stream, on its own bank" {
+  for plot in 0..slope.plot_count {
+    if not slope.is_fertile(plot) { continue }
+    east = root_of(plot).x - stream_x(root_of(plot).y)
+    expect if slope.is_west_of_stream(plot) { east < -1 } else { east > 1 }
+  }
+}

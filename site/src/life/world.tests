@@ -126,6 +126,23 @@ test "the pikas with no bitter flowers starve, unless the viewer sows what they 
   expect world.starved == (if is_helped { 0 } else { meadow.poor_dens.size })
 }
 
+test "with nothing to graze, no pika starves while it has hay that's good to eat" {
+  var world = World.new(1)
+  world.run_to("October")
+  world.replant(:gentian)
+  world.obey(:shift_snow(-snow.most_shift))
+  for _ in 0..150 {
+    dens = world.pikas.map(pika => pika.den)
+    world.run_days(1)
+    for den in dens.filter(den => world.pika_in(den) is none) {
+      yesterday = world.ledger.today - 1
+      expect world.ledger.larders[den].pile.all(hay => hay.sprig.taste(yesterday) != :good)
+    }
+  }
+
+  expect world.pikas.size >= 10
+}
+
 type Meddling = sow(u8, u8, Species) | move_snow(Shift) | wait(u8)
 
 test "whatever the viewer does, pikas stay on the slope and no spoiled hay is kept" (

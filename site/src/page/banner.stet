@@ -9,7 +9,9 @@ pub view Banner(report: Report) {
       <p class="date">"{report.date} · {report.pikas.with_noun("pika", "pikas")}"</p>
       <p class="news">{report.news}</p>
       if report.trouble is some(trouble) {
-        <button class="plain trouble" on.click={controls.visit_den(trouble.den)}>{trouble.text}</button>
+        <button class="plain trouble" on.click={controls.visit_den(trouble.den)}>
+          {trouble.text}
+        </button>
       }
     </hgroup>
     <dl class="panel tally" aria-label="Sprigs">

@@ -11,7 +11,11 @@ pub view Guide() {
   <Dialog class="guide" aria-label="Field guide" on.close={controls.show_guide(false)}>
     <header>
       <h2>"Field guide"</h2>
-      <button class="ghost icon small" aria-label="Close the guide" on.click={controls.show_guide(false)}>
+      <button
+        class="ghost icon small"
+        aria-label="Close the guide"
+        on.click={controls.show_guide(false)}
+      >
         <Icon name={icons.x}/>
       </button>
     </header>
@@ -33,7 +37,11 @@ pub view Guide() {
     <details>
       <summary>"Keys"</summary>
       <shortcuts.Sheet commands={keys.commands}/>
-      <p><small>"On the picture, the arrows, + and − move the view, and Enter touches its middle."</small></p>
+      <p>
+        <small>
+          "On the picture, the arrows, + and − move the view, and Enter touches its middle."
+        </small>
+      </p>
     </details>
   </Dialog>
 }
@@ -41,11 +49,14 @@ pub view Guide() {
 // The bar is as long as the longest that any flower keeps.
 view Timeline(species: Species) {
   longest = Species.gentian.keeps
+
   <li class={species.name}>
     <b><Icon name={toolbar.icon_of(species)} class="petals"/>{species.label}</b>
     <small>{toolbar.keeping_qualities(species)}</small>
     <div class="weeks-kept">
-      if not species.is_mild() { <i class="portion bitter" style.width="{species.mellows * 100 / longest}%"></i> }
+      if not species.is_mild() {
+        <i class="portion bitter" style.width="{species.mellows * 100 / longest}%"></i>
+      }
       <i class="portion" style.width="{(species.keeps - species.mellows) * 100 / longest}%"></i>
     </div>
   </li>

@@ -52,10 +52,14 @@ pub view Toolbar(shift: Shift) {
           {pace.label}
         </button>
       }
-      <button class="tool" on.click={controls.show_guide(true)}><Icon name={icons.book_open}/>"Guide"</button>
+      <button class="tool" on.click={controls.show_guide(true)}>
+        <Icon name={icons.book_open}/>"Guide"
+      </button>
     </div>
     if not controls.has_touched and controls.chosen_den is none {
-      <p class="hint"><span class="panel">"Drag to sow flowers. Tap a haypile to see its pika's plan."</span></p>
+      <p class="hint">
+        <span class="panel">"Drag to sow flowers. Tap a haypile to see its pika's plan."</span>
+      </p>
     }
   </footer>
 }

@@ -21,7 +21,13 @@ import ./sprigs { Stalk }
 import ./trees { Tree }
 
 // What the picture keeps from frame to frame. None of it is on the GPU, so it outlasts a lost one.
-pub type Scene { rocks: List<Rock>, trees: List<Tree>, throws: List<Throw> = [], snow_line: F32, time: F64 = 0.0 }
+pub type Scene {
+  rocks: List<Rock>,
+  trees: List<Tree>,
+  throws: List<Throw> = [],
+  snow_line: F32,
+  time: F64 = 0.0,
+}
 
 // What the viewer is attending to. `handful` is where some seed would land.
 pub data Focus { den: Den?, handful: (Vec2, Species)?, is_on_snow_line: Bool }
@@ -108,7 +114,12 @@ fn draw_pikas(edit pass: RenderPass, world: World, air: Air) {
 fn Scene.draw_specks(self, edit pass: RenderPass, air: Air) {
   var shown = List.filled_by(specks.flake_count, number => specks.flake(number, air))
   for throw in @throws { shown.extend(throw.seeds(@time)) }
-  pass.draw_quads(gpu.Buffer.of(shown), :alpha, speck => speck.quad(), (pixel, speck) => speck.color_at(pixel.position_2d()))
+  pass.draw_quads(
+    gpu.Buffer.of(shown),
+    :alpha,
+    speck => speck.quad(),
+    (pixel, speck) => speck.color_at(pixel.position_2d()),
+  )
 }
 
 fn draw_marks(edit pass: RenderPass, world: World, focus: Focus, air: Air) {
