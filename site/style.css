@@ -4,14 +4,30 @@
 :root { --radius: 12px; --font-heading: "Iowan Old Style", Palatino, Georgia, serif; }
 html, body { margin: 0; height: 100%; overflow: hidden; background: #0b1226; }
 
-canvas { position: fixed; inset: 0; width: 100%; height: 100%; touch-action: none; cursor: crosshair; outline-offset: -3px; }
+/* The picture */
+canvas {
+  position: fixed;
+  inset: 0;
+  width: 100%;
+  height: 100%;
+  touch-action: none;
+  cursor: crosshair;
+  outline-offset: -3px;
+}
 canvas.looking { cursor: grab; }
 canvas.snowing { cursor: ns-resize; }
 
-.panel { color: #f3f5fb; background: rgb(12 18 36 / 0.8); border: 1px solid rgb(255 255 255 / 0.12); border-radius: 14px; }
+/* Panels over the picture */
+.panel {
+  color: #f3f5fb;
+  background: rgb(12 18 36 / 0.8);
+  border: 1px solid rgb(255 255 255 / 0.12);
+  border-radius: 14px;
+}
 .panel small { color: #b9c3dc; }
 .panel[role=alert] { position: fixed; top: 45%; left: 50%; translate: -50%; padding: 1rem 1.5rem; }
 
+/* The flowers, in the colors that picture/sprigs.stet gives them */
 .clover { --petal: #ff7fc0; }
 .daisy { --petal: #ffffff; }
 .paintbrush { --petal: #ff5238; }
@@ -19,9 +35,36 @@ canvas.snowing { cursor: ns-resize; }
 .gentian { --petal: #6482ff; }
 .petals { color: var(--petal); fill: color-mix(in srgb, var(--petal) 40%, transparent); }
 
-.toolbar { position: fixed; inset: auto 0 0.6rem; display: flex; flex-wrap: wrap; justify-content: center; gap: 0.4rem; pointer-events: none; }
-.toolbar > .panel { display: flex; align-items: center; gap: 2px; padding: 4px; pointer-events: auto; }
-.tool { flex-direction: column; gap: 2px; height: auto; min-width: 3.4rem; padding: 0.35rem 0.5rem 0.25rem; font-size: 0.75rem; color: inherit; background: none; border: 0; border-radius: 10px; box-shadow: none; }
+/* The toolbar */
+.toolbar {
+  position: fixed;
+  inset: auto 0 0.6rem;
+  display: flex;
+  flex-wrap: wrap;
+  justify-content: center;
+  gap: 0.4rem;
+  pointer-events: none;
+}
+.toolbar > .panel {
+  display: flex;
+  align-items: center;
+  gap: 2px;
+  padding: 4px;
+  pointer-events: auto;
+}
+.tool {
+  flex-direction: column;
+  gap: 2px;
+  height: auto;
+  min-width: 3.4rem;
+  padding: 0.35rem 0.5rem 0.25rem;
+  font-size: 0.75rem;
+  color: inherit;
+  background: none;
+  border: 0;
+  border-radius: 10px;
+  box-shadow: none;
+}
 .tool svg { width: 1.35rem; height: 1.35rem; }
 .tool:hover { background: rgb(255 255 255 / 0.08); }
 .tool[aria-pressed=true] { background: rgb(255 255 255 / 0.2); }
@@ -29,42 +72,102 @@ canvas.snowing { cursor: ns-resize; }
 .snow-slider input { width: 100%; min-height: 0; height: 1.4rem; accent-color: #bcd7ff; }
 .snow-slider small, .snow-slider button { font-size: 0.75rem; }
 
-.banner { position: fixed; inset: 0 0 auto; display: flex; justify-content: space-between; align-items: start; gap: 0.5rem 1rem; padding: 0.8rem 1rem 2.5rem; color: white; background: radial-gradient(38rem 100% at top left, rgb(8 24 70 / 0.6), transparent); pointer-events: none; }
-.banner hgroup { display: block; text-shadow: 0 1px 3px rgb(6 14 40 / 0.8), 0 0 12px rgb(6 14 40 / 0.6); }
+/* The banner */
+.banner {
+  position: fixed;
+  inset: 0 0 auto;
+  display: flex;
+  justify-content: space-between;
+  align-items: start;
+  gap: 0.5rem 1rem;
+  padding: 0.8rem 1rem 2.5rem;
+  color: white;
+  background: radial-gradient(38rem 100% at top left, rgb(8 24 70 / 0.6), transparent);
+  pointer-events: none;
+}
+.banner hgroup {
+  display: block;
+  text-shadow: 0 1px 3px rgb(6 14 40 / 0.8), 0 0 12px rgb(6 14 40 / 0.6);
+}
 .banner h1 { margin: 0; font: 600 1.7rem/1.15 var(--font-heading); }
 .banner p { margin: 0.1rem 0 0; color: inherit; }
-.banner .trouble { width: fit-content; margin-top: 0.3rem; padding: 0.1rem 0.6rem; font-size: 0.85rem; color: #2a1a08; background: #ffe2a3; border-radius: 0.8rem; text-shadow: none; cursor: pointer; pointer-events: auto; }
+.banner .trouble {
+  width: fit-content;
+  margin-top: 0.3rem;
+  padding: 0.1rem 0.6rem;
+  font-size: 0.85rem;
+  color: #2a1a08;
+  background: #ffe2a3;
+  border-radius: 0.8rem;
+  text-shadow: none;
+  cursor: pointer;
+  pointer-events: auto;
+}
 .banner .date { font-weight: 600; }
 .tally { display: flex; margin: 0; padding: 0.4rem 0.5rem; text-align: center; }
 .tally div { min-width: 4rem; }
 .tally dt { font-size: 0.72rem; color: #b9c3dc; }
 .tally dd { margin: 0; font-weight: 600; font-variant-numeric: tabular-nums; }
 
-.den-card { position: fixed; right: 1rem; bottom: 5.2rem; width: min(21rem, 100% - 2rem); padding: 0.6rem 0.9rem 0.7rem; font-size: 0.875rem; background: rgb(12 18 36 / 0.92); }
+/* The chosen den's card */
+.den-card {
+  position: fixed;
+  right: 1rem;
+  bottom: 5.2rem;
+  width: min(21rem, 100% - 2rem);
+  padding: 0.6rem 0.9rem 0.7rem;
+  font-size: 0.875rem;
+  background: rgb(12 18 36 / 0.92);
+}
 .den-card.west { right: auto; left: 1rem; }
 .den-card header { display: flex; align-items: center; gap: 0.6rem; }
 .den-card h2 { flex: 1; margin: 0; font-size: 1.25rem; }
 .den-card meter { width: 5rem; }
 .den-card p { margin: 0.2rem 0; }
 .weeks { display: flex; gap: 1px; height: 5.6rem; margin-top: 0.4rem; }
-.week { display: flex; flex: 1; flex-direction: column-reverse; gap: 2px; min-width: 0; padding: 1px; overflow: hidden; background: rgb(255 255 255 / 0.05); border-radius: 5px; }
+.week {
+  display: flex;
+  flex: 1;
+  flex-direction: column-reverse;
+  gap: 2px;
+  min-width: 0;
+  padding: 1px;
+  overflow: hidden;
+  background: rgb(255 255 255 / 0.05);
+  border-radius: 5px;
+}
 .week.leanest { background: rgb(255 226 163 / 0.3); outline: 1px solid #ffe2a3; }
-.portion { flex: none; height: 0.62rem; background: var(--petal); border: 2px solid var(--petal); border-radius: 5px; }
+.portion {
+  flex: none;
+  height: 0.62rem;
+  background: var(--petal);
+  border: 2px solid var(--petal);
+  border-radius: 5px;
+}
 .portion.bitter { background: none; }
 .months, .key { display: flex; justify-content: space-between; }
 .lean { color: #ffe2a3; }
 .key .portion { display: inline-block; width: 0.62rem; margin-right: 0.35rem; }
 
+/* The hint for a first visit */
 .hint { order: -1; flex-basis: 100%; margin: 0; text-align: center; }
 .hint span { display: inline-block; padding: 0.25rem 0.9rem; font-size: 0.875rem; }
 
+/* The field guide */
 .guide { width: min(34rem, 100% - 1.5rem); }
 .guide header { display: flex; justify-content: space-between; align-items: center; }
 .timelines { display: grid; gap: 0.6rem; padding: 0; list-style: none; }
-.timelines li { display: flex; flex-wrap: wrap; justify-content: space-between; gap: 0.2rem; margin: 0; }
+.timelines li {
+  display: flex;
+  flex-wrap: wrap;
+  justify-content: space-between;
+  gap: 0.2rem;
+  margin: 0;
+}
 .timelines b { display: flex; align-items: center; gap: 0.4rem; }
 .weeks-kept { display: flex; flex-basis: 100%; }
 
+/* Phones */
 @media (max-width: 50rem) {
   .banner { flex-direction: column; padding: 0.5rem 0.7rem 2rem; font-size: 0.85rem; }
   .banner h1 { font-size: 1.25rem; }

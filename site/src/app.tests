@@ -207,7 +207,7 @@ test "a month takes 18 seconds, and a fifth of that in a hurry" {
   expect tab.texts(css(".tally dd"))[0] == "0"
 }
 
-test "the slider brings the snow down" {
+test "the slider brings the snow down, and a June winter empties the dens" {
   tab = open_unpainted()
   expect tab.has_text(css(".trouble"), "Sorrel can't find enough")
   tab.type("Snow line", "52")
@@ -215,6 +215,8 @@ test "the slider brings the snow down" {
   expect tab.texts(css("output")) == ["520 m lower"]
   expect tab.has_text(css(".news"), "Wide awake under the snow")
   expect tab.count(css(".trouble")) == 0
+  wait(25s)
+  expect tab.texts(css(".date")) == ["July, year 1 · 0 pikas · 20 lost so far"]
 }
 
 test "tapping a haypile shows its pika's plan, and sows nothing" {

@@ -10,6 +10,7 @@ pub data Trouble { den: Den, text: Text }
 pub data Report {
   date: Text,
   pikas: Int,
+  starved: Int,
   tally: Tally,
   shift: Shift,
   news: Text,
@@ -21,6 +22,7 @@ pub fn Report.new(world: World) -> Report {
   Report {
     date: "{calendar.month_of(today)}, year {calendar.year_of(today)}",
     pikas: world.pikas.size,
+    starved: world.starved,
     tally: world.ledger.tally(),
     shift: world.shift,
     news: season(world),

@@ -38,6 +38,8 @@ task play {
 
   var world = World(seed)
   var scene = Scene(world)
+
+  // Starting a little way into a step keeps uneven frames from taking none and then two.
   var last_frame = await Window.next_frame(), unspent = step_seconds / 4.0, next_report = 0.0
   loop {
     now = await Window.next_frame()

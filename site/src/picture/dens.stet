@@ -9,7 +9,7 @@ import ./shapes { grit, oval, paint }
 const gravel = srgb(0x8a8478)
 const cave = srgb(0x16121c)
 const earth = srgb(0x4a3628)
-pub const hearth = rgb(1, 0.46, 0.13)
+const hearth = rgb(1, 0.46, 0.13)
 
 // A den that has a pika in it glows under the snow.
 pub data Hollow { door: Vec2, warmth: F32 }

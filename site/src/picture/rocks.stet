@@ -1,4 +1,4 @@
-// The boulders: an arch over each den, the scree round it, and strays on the slope.
+// The boulders: an arch over each den, the scree round it, and the stones along the stream.
 import math { pi }
 import shading { Quad, Rgba, Vec2, direction, noise, random, rgb, smoothstep, srgb, vec2 }
 import ../life/place

@@ -53,6 +53,8 @@ pub fn Scene.show_order(edit self, order: Order) {
 
 pub fn Scene.draw(self, canvas: HTMLCanvasElement, world: World, view: Camera2d, focus: Focus) {
   frame = Frame.new(canvas)
+
+  // The time starts again each hour, since an F32 would lose its fractions.
   air = Air(world.exact_day(), @snow_line, F32(@time % 3600.0), view.size.y / F32(frame.height))
   frame.render_to_screen(black, (edit pass) => {
     pass.camera = view

@@ -25,7 +25,7 @@ pub fn Plan.new(larder: Larder, winter: Winter, today: Int) -> Plan {
   }
 }
 
-pub fn set_aside(larder: Larder, week: Int) -> Int {
+fn set_aside(larder: Larder, week: Int) -> Int {
   larder.pile.count(hay => hay.week == week) + larder.mouth.count(hay => hay.week == week)
 }
 
