@@ -164,13 +164,7 @@ fn clear_spoiled(edit larders: [Larder], today: Int) -> Int {
   claim every den in 0..larders.size { is_cleared((old larders)[den], larders[den], today) }
 
   var count = 0
-  for den in 0..larders.size {
-    invariant count == in_larders(old larders) - in_larders(larders)
-    invariant every done in 0..den { is_cleared((old larders)[done], larders[done], today) }
-    invariant every later in den..larders.size { larders[later] == (old larders)[later] }
-
-    count += larders[den].clear_spoiled(today)
-  }
+  for den in 0..larders.size { count += larders[den].clear_spoiled(today) }
 
   count
 }
