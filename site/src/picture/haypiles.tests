@@ -28,3 +28,10 @@ test "every stored sprig is drawn" {
   world = World(1)
   expect stored(world).size == world.ledger.tally().stored
 }
+
+test "hay is drawn older as the days pass, from picking until it spoils" {
+  var larder = Larder()
+  expect larder.carry(Sprig { species: :gentian, picked_on: 10 }, 35)
+  larder.store()
+  expect [10, 185, 360].map(day => fan(larder.pile, 0, winter, F32(day))[0].age) == [0, 0.5, 1]
+}

@@ -1,0 +1,32 @@
+import ./world { World, steps_per_day }
+import ../rules/calendar
+
+test "a lower snow line makes a pika plan for a longer winter" {
+  ledger = Ledger(calendar.opening_day)
+  den = each(0, 9, 19)
+  weeks = [-8, 0, 8].map(shift => planned_winter(den, ledger, shift).sprigs.size)
+  expect weeks[0] < weeks[1] < weeks[2]
+}
+
+test "each sprig that a pika clips is set aside for the first of the leanest weeks that it covers" {
+  var world = World(1), clipped = 0
+  world.obey(:shift_snow(each(-8, 0, 8)))
+  for _ in 0..30 * steps_per_day {
+    today = world.ledger.today
+    mouthfuls = world.ledger.larders.map(larder => larder.mouth.size)
+    world.step()
+    for den, larder in world.ledger.larders {
+      if larder.mouth.size <= mouthfuls[den] { continue }
+      newest = larder.mouth.last() else continue
+      earlier = larder.pile + larder.mouth[..mouthfuls[den]]
+      winter = snow.winter_ahead(today, slope.door_of(den), world.shift)
+      weeks = List
+        .filled_by(winter.end - winter.first, index => winter.first + index)
+        .filter(week => week > today / 7 and newest.sprig.covers(week))
+      expect weeks.min_by(week => (earlier.count(hay => hay.week == week), week)) == newest.week
+      clipped += 1
+    }
+  }
+
+  expect clipped > 200
+}
