@@ -37,13 +37,23 @@ pub fn Larder.take_meal(edit self, today: Int) -> Sprig? {
   claim @mouth == old @mouth
   claim (result is none) == (every hay in old @pile { hay.sprig.taste(today) != :good })
   claim if result is some(sprig) {
-    sprig.taste(today) == :good and @pile.size == old @pile.size - 1
+    is_meal_from(old @pile, @pile, sprig, today)
   } else {
     @pile == old @pile
   }
 
   index = try next_meal(@pile, today)
   @pile.remove(index).sprig
+}
+
+// Whether this very sprig left the pile, and nothing else did. It has to be good, and no other good
+// one can be meant for an earlier week.
+pub spec fn is_meal_from(before: [Hay], after: [Hay], sprig: Sprig, today: Int) -> Bool {
+  sprig.taste(today) == :good and any index, eaten in before {
+    eaten.sprig == sprig
+      and after == before.without(index)
+      and every hay in before { hay.sprig.taste(today) != :good or eaten.week <= hay.week }
+  }
 }
 
 fn next_meal(pile: [Hay], today: Int) -> Size? {

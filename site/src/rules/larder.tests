@@ -45,3 +45,11 @@ test "clover spoils long before gentian" {
   expect larder.clear_spoiled(11 * 7) == 2
   expect larder.pile.map(hay => hay.sprig.species) == [:gentian]
 }
+
+test "the sprig that's eaten is the one that leaves, however big the pile is" {
+  size = each(1, 150, 400)
+  gentians = List.filled(size, (Species.gentian, 30))
+  var larder = stocked(gentians + [(:daisy, 10)] + gentians)
+  expect larder.take_meal(10 * 7)?.species == :daisy
+  expect larder == stocked(gentians + gentians)
+}

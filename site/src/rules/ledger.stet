@@ -137,6 +137,14 @@ pub fn Ledger.graze(edit self, plot: Plot) -> Sprig? {
 // Eats a sprig from the den's haypile, and returns it. It's none only if nothing there is good.
 pub fn Ledger.eat_hay(edit self, den: Den) -> Sprig? {
   claim if result is some(sprig) { sprig.mellows_on() <= @today < sprig.spoils_on() }
+  claim if result is some(sprig) {
+    larder.is_meal_from(old @larders[den].pile, @larders[den].pile, sprig, @today)
+      and @larders[den].mouth == old @larders[den].mouth
+      and @larders == (old @larders).with_item_at(den, @larders[den])
+  } else {
+    @larders == old @larders
+  }
+
   claim (result is none)
     == (every hay in old @larders[den].pile { hay.sprig.taste(@today) != :good })
   claim @eaten.count == old @eaten.count + (if result is none { 0 } else { 1 })
