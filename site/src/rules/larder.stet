@@ -16,12 +16,21 @@ pub fn Larder.new() -> Larder { Larder {} }
 // Takes the sprig into the mouth, if there's room and it will be good for that week.
 pub fn Larder.carry(edit self, sprig: Sprig, week: Int) -> Bool {
   claim result == (old @mouth.size < mouthful and sprig.covers(week))
-  claim @pile == old @pile
-  claim @mouth == (if result { old @mouth + [Hay { sprig, week }] } else { old @mouth })
+  claim if result { is_carried(old self, self, sprig, week) } else { self == old self }
 
   if @mouth.size == mouthful or not sprig.covers(week) { return false }
   @mouth.push(Hay { sprig, week })
   true
+}
+
+// Whether the mouth has gained this sprig, for this week, and nothing else has changed.
+pub spec fn is_carried(before: Larder, after: Larder, sprig: Sprig, week: Int) -> Bool {
+  after.pile == before.pile
+    and after.mouth.size == before.mouth.size + 1
+    and before.mouth.is_prefix_of(after.mouth)
+    and after.mouth.last() is some(hay)
+    and hay.sprig == sprig
+    and hay.week == week
 }
 
 pub fn Larder.store(edit self) {

@@ -1,7 +1,7 @@
 // Every sprig in the world. Other modules can only move one through these methods, so the rules
 // here hold whatever the pikas, the weather or the viewer do.
 import ./flora { Species, Sprig }
-import ./larder { Larder }
+import ./larder { Hay, Larder }
 import ./meals { Meals }
 import ./slope { Den, Plot }
 
@@ -27,6 +27,18 @@ pub type Ledger {
 } where plants.size == slope.plot_count and larders.size == slope.den_count
   // Every sprig that has ever sprouted is growing, carried, stored, eaten or spoiled.
   claim @sprouted == on_plants(@plants) + in_larders(@larders) + @eaten.count + @spoiled
+  // No spoiled hay is ever kept.
+  claim every larder in @larders {
+    is_fresh(larder.mouth, @today) and is_fresh(larder.pile, @today)
+  }
+  // Time never runs back, and a sprig that's been eaten or has spoiled stays that way.
+  claim every method {
+    @today >= old @today and @eaten.count >= old @eaten.count and @spoiled >= old @spoiled
+  }
+
+spec fn is_fresh(hay: [Hay], today: Int) -> Bool {
+  every item in hay { today < item.sprig.spoils_on() }
+}
 
 spec fn on_plants(plants: [Plant]) -> Int { plants.sum(plant => plant.sprigs) }
 
@@ -38,6 +50,10 @@ pub data Tally { growing: Int, carried: Int, stored: Int, eaten: Int, spoiled: I
 
 pub fn Ledger.tally(self) -> Tally {
   claim result.growing + result.carried + result.stored + result.eaten + result.spoiled == @sprouted
+  claim result.growing == on_plants(@plants)
+  claim result.carried == @larders.sum(larder => larder.mouth.size)
+  claim result.stored == @larders.sum(larder => larder.pile.size)
+  claim result.eaten == @eaten.count and result.spoiled == @spoiled
 
   var carried = 0, stored = 0
   for den, larder in @larders {
@@ -63,18 +79,28 @@ pub fn Ledger.new(today: Int) -> Ledger {
 
 // Puts a seed in the plot, or with none clears it. Whatever was growing there spoils.
 pub fn Ledger.sow(edit self, plot: Plot, species: Species?) {
-  claim @plants[plot].species == species and @plants[plot].sprigs == 0
-  claim @spoiled == old (@spoiled + @plants[plot].sprigs)
-  claim @sprouted == old @sprouted and @eaten == old @eaten and @larders == old @larders
+  claim is_sown(old self, self, plot, species)
 
   @spoiled += @plants[plot].sprigs
   @plants[plot] = Plant { species, sprouted_on: @today }
 }
 
+spec fn is_sown(before: Ledger, after: Ledger, plot: Plot, species: Species?) -> Bool {
+  after.plants == before.plants.with_item_at(plot, Plant { species, sprouted_on: before.today })
+    and after.spoiled == before.spoiled + before.plants[plot].sprigs
+    and after.sprouted == before.sprouted
+    and after.eaten == before.eaten
+    and after.larders == before.larders
+    and after.today == before.today
+}
+
 pub fn Ledger.sprout(edit self, plot: Plot) {
   spec has_room = old (@plants[plot].species is not none and @plants[plot].sprigs < most_sprigs)
   claim @plants[plot].sprigs == old @plants[plot].sprigs + (if has_room { 1 } else { 0 })
+  claim @plants[plot].species == old @plants[plot].species
+  claim @plants == (old @plants).with_item_at(plot, @plants[plot])
   claim @spoiled == old @spoiled and @eaten == old @eaten and @larders == old @larders
+  claim @today == old @today
 
   plant = @plants[plot]
   if plant.species is none or plant.sprigs == most_sprigs { return }
@@ -83,7 +109,11 @@ pub fn Ledger.sprout(edit self, plot: Plot) {
 }
 
 // Frost spoils a plant's sprigs, but the root lives on.
-pub fn Ledger.wither(edit self, plot: Plot) { @sow(plot, @plants[plot].species) }
+pub fn Ledger.wither(edit self, plot: Plot) {
+  claim is_sown(old self, self, plot, old @plants[plot].species)
+
+  @sow(plot, @plants[plot].species)
+}
 
 // The sprig that a pika would get from this plot today.
 pub fn Ledger.sprig_at(self, plot: Plot) -> Sprig? {
@@ -96,14 +126,30 @@ pub fn Ledger.sprig_at(self, plot: Plot) -> Sprig? {
   Sprig { species: try @plants[plot].species, picked_on: @today }
 }
 
+// Whether the plot has one sprig fewer, and the meadow is otherwise as it was.
+pub spec fn is_plucked(before: [Plant], after: [Plant], plot: Plot) -> Bool {
+  after == before.with_item_at(plot, after[plot])
+    and after[plot].species == before[plot].species
+    and after[plot].sprigs == before[plot].sprigs - 1
+}
+
 // ## Gathering
 
 // Moves a sprig from the plot to the mouth of the den's pika, to be kept for that week.
 pub fn Ledger.pick(edit self, plot: Plot, den: Den, week: Int) -> Bool {
-  spec moved = if result { 1 } else { 0 }
-  claim @plants[plot].sprigs == old @plants[plot].sprigs - moved
-  claim @larders[den].mouth.size == old @larders[den].mouth.size + moved
+  spec offered = old @sprig_at(plot)
+  spec has_room = old @larders[den].mouth.size < larder.mouthful
+  claim result == (has_room and offered?.covers(week) == true)
+  claim if result and offered is some(sprig) {
+    is_plucked(old @plants, @plants, plot)
+      and larder.is_carried(old @larders[den], @larders[den], sprig, week)
+      and @larders == (old @larders).with_item_at(den, @larders[den])
+  } else {
+    self == old self
+  }
+
   claim @sprouted == old @sprouted and @spoiled == old @spoiled and @eaten == old @eaten
+  claim @today == old @today
 
   sprig = @sprig_at(plot) else return false
   if not @larders[den].carry(sprig, week) { return false }
@@ -113,7 +159,10 @@ pub fn Ledger.pick(edit self, plot: Plot, den: Den, week: Int) -> Bool {
 
 pub fn Ledger.store(edit self, den: Den) {
   claim @larders[den].pile == old (@larders[den].pile + @larders[den].mouth)
+  claim @larders[den].mouth.is_empty()
+  claim @larders == (old @larders).with_item_at(den, @larders[den])
   claim @sprouted == old @sprouted and @spoiled == old @spoiled and @eaten == old @eaten
+  claim @today == old @today and @plants == old @plants
 
   @larders[den].store()
 }
@@ -124,8 +173,15 @@ pub fn Ledger.store(edit self, den: Den) {
 pub fn Ledger.graze(edit self, plot: Plot) -> Sprig? {
   spec plant = old @plants[plot]
   claim (result is not none) == (plant.sprigs > 0 and plant.species is some(:clover | :daisy))
+  claim if result is some(sprig) {
+    sprig == old @sprig_at(plot) and is_plucked(old @plants, @plants, plot)
+  } else {
+    @plants == old @plants
+  }
+
   claim @eaten.count == old @eaten.count + (if result is none { 0 } else { 1 })
   claim @sprouted == old @sprouted and @spoiled == old @spoiled and @larders == old @larders
+  claim @today == old @today
 
   sprig = try @sprig_at(plot)
   if sprig.taste(@today) != :good { return none }
@@ -149,6 +205,7 @@ pub fn Ledger.eat_hay(edit self, den: Den) -> Sprig? {
     == (every hay in old @larders[den].pile { hay.sprig.taste(@today) != :good })
   claim @eaten.count == old @eaten.count + (if result is none { 0 } else { 1 })
   claim @sprouted == old @sprouted and @spoiled == old @spoiled and @plants == old @plants
+  claim @today == old @today
 
   sprig = try @larders[den].take_meal(@today)
   @eaten.add(sprig, @today)
@@ -179,4 +236,5 @@ fn clear_spoiled(edit larders: [Larder], today: Int) -> Int {
 
 spec fn is_cleared(before: Larder, after: Larder, today: Int) -> Bool {
   after.pile == before.pile.filter(hay => hay.sprig.taste(today) != :spoiled)
+    and after.mouth == before.mouth.filter(hay => hay.sprig.taste(today) != :spoiled)
 }
