@@ -1,5 +1,6 @@
 // What a pika does next. Eating comes first, then haying, and then exploring or sunning itself.
 import random { Rng }
+import ../rules/stomach { most_energy }
 import ../rules/calendar
 import ../rules/errand { Errand }
 import ../rules/flora { Species, Sprig }
@@ -8,7 +9,7 @@ import ../rules/ledger { Ledger }
 import ../rules/plan { Plan }
 import ../rules/slope { Plot }
 import ../rules/snow { Shift }
-import ./pika { Pika, Task, most_energy, planned_winter }
+import ./pika { Pika, Task, planned_winter }
 import ./place
 
 // A pika with less energy than this breaks off its haying to eat.
@@ -27,7 +28,7 @@ pub fn decide(pika: Pika, ledger: Ledger, edit rng: Rng, shift: Shift) -> (Task,
   carried = ledger.larders[pika.den].mouth.size
   if carried > 0 { return (top_up(pika, carried, found), pika.wish) }
 
-  if pika.energy < peckish {
+  if pika.stomach.energy < peckish {
     if nearest_mild_plant(pika, pika.known, ledger, snow_row) is some(plot) {
       return (:graze(plot), pika.wish)
     }

@@ -1,7 +1,8 @@
 // One pika's body: it runs, clips, eats and gets hungry. mind.stet decides where it goes.
 import random { Rng }
 import shading { Vec2, vec2 }
-import ../rules/flora { Species, Sprig }
+import ../rules/stomach { Stomach, most_energy }
+import ../rules/flora { Species }
 import ../rules/ledger { Ledger }
 import ../rules/plan { Plan }
 import ../rules/slope { Den, Plot }
@@ -9,21 +10,11 @@ import ../rules/snow { Shift }
 import ./mind
 import ./place
 
-// A pika burns a ration of hay each week, and lasts four weeks on nothing.
-pub const most_energy = 28 * plan.ration
-const energy_a_day = plan.ration
-const energy_of_hay = 7
-const energy_of_fresh_sprig = 28
-
 // How far it runs in a step, and how many plots it can see.
 const speed: F32 = 0.4
 const sight = 3
 
 pub type Task = rest | explore(Plot) | gather(Plot) | graze(Plot) | go_home
-
-// What it's eating, and for how many more steps.
-pub data Bite { sprig: Sprig, steps_left: Int }
-pub const steps_per_bite = 34
 
 pub type Pika {
   pub readonly den: Den,
@@ -33,9 +24,8 @@ pub type Pika {
   pub readonly is_facing_west: Bool = false,
   pub readonly distance_run: F32 = 0,
   pub readonly is_running: Bool = false,
-  pub readonly energy: Int = most_energy,
+  pub readonly stomach: Stomach = Stomach(),
   pub readonly task: Task = :go_home,
-  pub readonly bite: Bite? = none,
   pub readonly known: List<Plot> = [],
   // A flower that would cover a shortage, if only the pika could find one.
   pub readonly wish: Species? = none,
@@ -48,7 +38,7 @@ pub fn Pika.new(den: Den, name: Str, born_on: Int, at: Vec2) -> Pika {
 
 pub fn Pika.door(self) -> Plot { slope.door_of(@den) }
 
-pub fn Pika.is_hungry(self) -> Bool { @energy < most_energy / 3 }
+pub fn Pika.is_hungry(self) -> Bool { @stomach.energy < most_energy / 3 }
 
 pub fn planned_winter(den: Den, ledger: Ledger, shift: Shift) -> Plan {
   winter = snow.winter_ahead(ledger.today, slope.door_of(den), shift)
@@ -59,34 +49,25 @@ pub fn planned_winter(den: Den, ledger: Ledger, shift: Shift) -> Plan {
 
 // Under the snow, a pika eats one sprig of hay on each day that it has room for one.
 pub fn Pika.live_a_day(edit self, edit ledger: Ledger, snow_row: Int) {
-  @energy -= energy_a_day
+  @stomach.burn_a_day()
   if not @is_at_home() { return }
-  has_room = @energy + energy_of_hay <= most_energy
-  if has_room and slope.is_snowed(@door(), snow_row) and ledger.eat_hay(@den) is some(sprig) {
-    @swallow(sprig, energy_of_hay)
-  }
-
+  if slope.is_snowed(@door(), snow_row) { _ = @stomach.eat_hay(edit ledger, @den) }
   @raid_pile(edit ledger)
 }
 
 // If grazing has failed, a pika that's at home eats enough hay to keep going.
 fn Pika.raid_pile(edit self, edit ledger: Ledger) {
-  while @energy < most_energy / 2 { @swallow(ledger.eat_hay(@den) else return, energy_of_hay) }
+  while @stomach.energy < most_energy / 2 {
+    if not @stomach.eat_hay(edit ledger, @den) { return }
+  }
 }
 
 pub fn Pika.is_at_home(self) -> Bool { (@at - place.door_of(@den)).length() < 3 }
 
-fn Pika.swallow(edit self, sprig: Sprig, energy: Int) {
-  @energy = min(@energy + energy, most_energy)
-  @bite = Bite { sprig, steps_left: steps_per_bite }
-}
-
 // ## Each step
 
 pub fn Pika.step(edit self, edit ledger: Ledger, edit rng: Rng, shift: Shift) {
-  if edit @bite is some(bite) { bite.steps_left -= 1 }
-  if @bite?.steps_left == 0 { @bite = none }
-
+  @stomach.chew()
   @is_running = false
   if @pause > 0 {
     @pause -= 1
@@ -158,12 +139,7 @@ fn Pika.clip(edit self, edit ledger: Ledger, plot: Plot, shift: Shift) {
 }
 
 fn Pika.nibble(edit self, edit ledger: Ledger, plot: Plot) {
-  if @energy + energy_of_fresh_sprig <= most_energy and ledger.graze(plot) is some(sprig) {
-    @swallow(sprig, energy_of_fresh_sprig)
-    @pause = 12
-  } else {
-    @task = :rest
-  }
+  if @stomach.graze(edit ledger, plot) { @pause = 12 } else { @task = :rest }
 }
 
 fn Pika.decide(edit self, ledger: Ledger, edit rng: Rng, shift: Shift) {

@@ -99,12 +99,12 @@ fn World.begin_day(edit self) {
 // What a starved pika had gathered stays in its den, until it spoils or a newcomer eats it.
 fn World.remove_starved(edit self) {
   for pika in @pikas {
-    if pika.energy > 0 { continue }
+    if pika.stomach.energy > 0 { continue }
     @ledger.store(pika.den)
     @starved += 1
   }
 
-  @pikas.retain(pika => pika.energy > 0)
+  @pikas.retain(pika => pika.stomach.energy > 0)
 }
 
 // A young pika leaves the nearest den on that bank, or comes up from the trees if there's nobody

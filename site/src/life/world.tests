@@ -41,9 +41,9 @@ test "under the snow a pika eats six sprigs a week, and a seventh if it came in 
   var world = World.new(1)
   world.run_to("January")
   before = world.ledger.eaten.count
-  energy = world.pikas.sum(pika => pika.energy)
+  energy = world.pikas.sum(pika => pika.stomach.energy)
   world.run_days(7)
-  regained = (world.pikas.sum(pika => pika.energy) - energy) / 7
+  regained = (world.pikas.sum(pika => pika.stomach.energy) - energy) / 7
   expect world.ledger.eaten.count - before == 6 * world.pikas.size + regained
   expect 0 <= regained <= world.pikas.size
 }
@@ -161,4 +161,21 @@ test "whatever the viewer does, pikas stay on the slope and no spoiled hay is ke
   for larder in world.ledger.larders {
     expect larder.pile.all(hay => hay.sprig.taste(world.ledger.today) != :spoiled)
   }
+}
+
+test "a pika that's running to graze doesn't eat the gentian that's sown in its plant's place" {
+  var world = World.new(1), tricked = Set<Int>()
+  for _ in 0..10 * steps_per_day {
+    for task in world.pikas.map(pika => pika.task) {
+      :graze(plot) = task else continue
+      if tricked.has(plot) { continue }
+      world.obey(:sow(place.root_of(plot), :gentian))
+      tricked.add(plot)
+    }
+
+    world.step()
+    expect world.pikas.all(pika => pika.stomach.bite?.sprig.taste(world.ledger.today) != :bitter)
+  }
+
+  expect tricked.size > 30
 }

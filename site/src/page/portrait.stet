@@ -1,6 +1,7 @@
 // What the page says about one den: its pika, and the winter that the pika has planned.
-import ../life/pika { Pika, most_energy, planned_winter }
+import ../life/pika { Pika, planned_winter }
 import ../life/world { World }
+import ../rules/stomach { most_energy }
 import ../rules/calendar
 import ../rules/flora { Species }
 import ../rules/larder { Larder }
@@ -39,7 +40,7 @@ pub fn Portrait.new(world: World, den: Den) -> Portrait {
 
   if world.pika_in(den) is some(pika) {
     (portrait.name, portrait.doing) = (pika.name, doing(pika, world))
-    portrait.fullness = max(pika.energy, 0) * 100 / most_energy
+    portrait.fullness = max(pika.stomach.energy, 0) * 100 / most_energy
   }
 
   portrait

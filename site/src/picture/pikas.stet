@@ -2,9 +2,10 @@
 import shading {
   Quad, Rgb, Rgba, Vec2, abs, direction, gray, noise, random, saturate, sin, smoothstep, srgb, vec2,
 }
-import ../life/pika { Pika, most_energy, steps_per_bite }
+import ../life/pika { Pika }
 import ../life/place
 import ../life/world { World }
+import ../rules/stomach { most_energy, steps_per_bite }
 import ../rules/flora { Species }
 import ./air { Air }
 import ./haypiles
@@ -50,8 +51,8 @@ pub fn figure_of(pika: Pika, day: F32) -> Figure {
     size: 0.75 + 0.47 * saturate((day - F32(pika.born_on)) / days_to_grow_up),
     hop,
     pitch,
-    chew: sin(F32(pika.bite?.steps_left else 0) * 0.9),
-    plumpness: F32(pika.energy) / F32(most_energy),
+    chew: sin(F32(pika.stomach.bite?.steps_left else 0) * 0.9),
+    plumpness: F32(pika.stomach.energy) / F32(most_energy),
     coat: random(pika.den + pika.born_on),
     shelter: smoothstep(6, 3, (pika.at - place.door_of(pika.den)).length()) * 0.9,
   }
@@ -70,7 +71,7 @@ pub fn mouthfuls(world: World) -> List<Stalk> {
       stalks.push(figure.holding(hay.sprig.species, angle: F32(k) * 0.5 - 1.1, length: 1.6))
     }
 
-    if pika.bite is some(bite) {
+    if pika.stomach.bite is some(bite) {
       left = F32(bite.steps_left) / F32(steps_per_bite)
       stalk = figure.holding(bite.sprig.species, 0.1 + figure.chew * 0.1, 0.1 + left * 1.5)
       stalks.push(Stalk { ..stalk, age: haypiles.age_of(bite.sprig, world.exact_day()) })

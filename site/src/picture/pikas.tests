@@ -1,7 +1,7 @@
 test "a mouthful is drawn sprig for sprig, ahead of the pika that carries it" {
   world = World(1)
   expect world.ledger.tally().carried > 0
-  chewing = world.pikas.count(pika => pika.bite is not none)
+  chewing = world.pikas.count(pika => pika.stomach.bite is not none)
   expect mouthfuls(world).size == world.ledger.tally().carried + chewing
 
   for pika in world.pikas {

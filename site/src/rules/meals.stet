@@ -1,5 +1,5 @@
-// The count of sprigs that have been eaten. This is the only way to add to it, so any code that
-// feeds a pika has to prove that the sprig is neither bitter nor spoiled.
+// The count of sprigs that have been eaten. This is the only way to add to it, so a sprig is
+// never counted unless it's good. stomach.stet does the same for what a pika swallows.
 import ./flora { Sprig }
 
 pub type Meals { pub readonly count: Int = 0 }

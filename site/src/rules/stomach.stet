@@ -1,0 +1,99 @@
+// How well fed a pika is, and what it's chewing. Other modules can't put a sprig in it. They can
+// only point it at a plot or a haypile, and it takes what the ledger serves from there.
+import ./flora { Sprig }
+import ./larder { is_meal_from }
+import ./ledger { Ledger, is_plucked }
+import ./plan
+import ./slope { Den, Plot }
+
+// A pika burns a ration of hay each week, and lasts four weeks on nothing.
+pub const most_energy = 28 * plan.ration
+const energy_a_day = plan.ration
+pub const energy_of_hay = 7
+pub const energy_of_fresh_sprig = 28
+
+pub const steps_per_bite = 34
+
+// What it's eating, and for how many more steps.
+pub type Bite { pub readonly sprig: Sprig, pub readonly steps_left: Int }
+
+pub type Stomach { pub readonly energy: Int = most_energy, pub readonly bite: Bite? = none }
+  claim @energy <= most_energy
+  // There's no other way to gain energy, or to get something to chew.
+  claim every method except [graze, eat_hay, swallow] {
+    @energy <= old @energy and (@bite is none or @bite?.sprig == old @bite?.sprig)
+  }
+
+pub fn Stomach.new() -> Stomach { Stomach {} }
+
+// Eats a sprig straight from the plot, if it's mild and there's room for it.
+pub fn Stomach.graze(edit self, edit ledger: Ledger, plot: Plot) -> Bool {
+  spec has_room = old @energy + energy_of_fresh_sprig <= most_energy
+  claim result == (has_room and old ledger.sprig_at(plot)?.species is some(:clover | :daisy))
+  claim if result {
+    @bite is some(bite)
+      and bite.sprig == old ledger.sprig_at(plot)
+      and is_plucked(old ledger.plants, ledger.plants, plot)
+      and is_one_meal(old self, self, old ledger, ledger, energy_of_fresh_sprig)
+  } else {
+    self == old self and ledger == old ledger
+  }
+
+  if @energy + energy_of_fresh_sprig > most_energy { return false }
+  sprig = ledger.graze(plot) else return false
+  @swallow(sprig, ledger.today, energy_of_fresh_sprig)
+  true
+}
+
+// Eats a sprig from the den's haypile, if there's room for it and any is good.
+pub fn Stomach.eat_hay(edit self, edit ledger: Ledger, den: Den) -> Bool {
+  spec has_room = old @energy + energy_of_hay <= most_energy
+  spec pile = old ledger.larders[den].pile
+  claim result == (has_room and any hay in pile { hay.sprig.taste(ledger.today) == :good })
+  claim if result {
+    @bite is some(bite)
+      and is_meal_from(pile, ledger.larders[den].pile, bite.sprig, ledger.today)
+      and is_one_meal(old self, self, old ledger, ledger, energy_of_hay)
+  } else {
+    self == old self and ledger == old ledger
+  }
+
+  if @energy + energy_of_hay > most_energy { return false }
+  sprig = ledger.eat_hay(den) else return false
+  @swallow(sprig, ledger.today, energy_of_hay)
+  true
+}
+
+// Whether the pika is chewing a sprig that's good today, which has fed it and been counted once.
+spec fn is_one_meal(
+  hungry: Stomach,
+  fed: Stomach,
+  before: Ledger,
+  after: Ledger,
+  energy: Int,
+) -> Bool {
+  fed.bite?.sprig.taste(after.today) == :good
+    and fed.energy == hungry.energy + energy
+    and after.eaten.count == before.eaten.count + 1
+    and after.today == before.today
+}
+
+fn Stomach.swallow(edit self, sprig: Sprig, today: Int, energy: Int) {
+  proved require sprig.taste(today) == :good and @energy + energy <= most_energy
+
+  @energy += energy
+  @bite = Bite { sprig, steps_left: steps_per_bite }
+}
+
+pub fn Stomach.chew(edit self) {
+  claim @energy == old @energy
+
+  if edit @bite is some(bite) { bite.steps_left -= 1 }
+  if @bite?.steps_left == 0 { @bite = none }
+}
+
+pub fn Stomach.burn_a_day(edit self) {
+  claim @energy == old @energy - energy_a_day
+
+  @energy -= energy_a_day
+}
