@@ -16,6 +16,13 @@ const sight = 3
 
 pub type Task = rest | explore(Plot) | gather(Plot) | graze(Plot) | go_home
 
+pub fn Task.plot(self) -> Plot? {
+  match self {
+    :explore(plot) | :gather(plot) | :graze(plot) => plot
+    :rest | :go_home => none
+  }
+}
+
 pub type Pika {
   pub readonly den: Den,
   pub readonly name: Text,
@@ -67,6 +74,12 @@ pub fn Pika.is_at_home(self) -> Bool { (@at - place.door_of(@den)).length() < 3 
 // ## Each step
 
 pub fn Pika.step(edit self, edit ledger: Ledger, edit rng: Rng, shift: Shift) {
+  // If the snow has cut it off from where it was going, it gives that up and thinks again.
+  snow_row = snow.line(ledger.today, shift)
+  if @task.plot() is some(plot) and not slope.is_reachable(plot, @door(), snow_row) {
+    @task = :rest
+  }
+
   @stomach.chew()
   @is_running = false
   if @pause > 0 {
@@ -79,12 +92,7 @@ pub fn Pika.step(edit self, edit ledger: Ledger, edit rng: Rng, shift: Shift) {
   }
 }
 
-pub fn Pika.destination(self) -> Vec2 {
-  match @task {
-    :explore(plot) | :gather(plot) | :graze(plot) => place.root_of(plot)
-    :rest | :go_home => place.door_of(@den)
-  }
-}
+pub fn Pika.destination(self) -> Vec2 { @task.plot().map(place.root_of) else place.door_of(@den) }
 
 // Returns whether it has arrived. Where the stream bends across its way, it follows the bank.
 fn Pika.run_toward(edit self, goal: Vec2) -> Bool {
@@ -117,7 +125,7 @@ fn Pika.look_around(edit self, ledger: Ledger) {
 fn Pika.arrive(edit self, edit ledger: Ledger, edit rng: Rng, shift: Shift) {
   match @task {
     :gather(plot) => @clip(edit ledger, plot, shift)
-    :graze(plot) => @nibble(edit ledger, plot)
+    :graze(plot) => @nibble(edit ledger, plot, shift)
     :explore(_) => (@task, @pause) = (:rest, rng.between(10, 30))
     :rest | :go_home => {
       ledger.store(@den)
@@ -131,15 +139,16 @@ fn Pika.arrive(edit self, edit ledger: Ledger, edit rng: Rng, shift: Shift) {
 fn Pika.clip(edit self, edit ledger: Ledger, plot: Plot, shift: Shift) {
   if ledger.sprig_at(plot) is some(sprig)
       and planned_winter(@den, ledger, shift).first_shortage(sprig) is some(shortage)
-      and ledger.pick(plot, @den, shortage.week) {
+      and ledger.pick(plot, @den, shortage.week, snow.line(ledger.today, shift)) {
     @pause = 5
   } else {
     @task = :rest
   }
 }
 
-fn Pika.nibble(edit self, edit ledger: Ledger, plot: Plot) {
-  if @stomach.graze(edit ledger, plot) { @pause = 12 } else { @task = :rest }
+fn Pika.nibble(edit self, edit ledger: Ledger, plot: Plot, shift: Shift) {
+  snow_row = snow.line(ledger.today, shift)
+  if @stomach.graze(edit ledger, plot, @den, snow_row) { @pause = 12 } else { @task = :rest }
 }
 
 fn Pika.decide(edit self, ledger: Ledger, edit rng: Rng, shift: Shift) {

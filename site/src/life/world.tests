@@ -179,3 +179,40 @@ test "a pika that's running to graze doesn't eat the gentian that's sown in its 
 
   expect tricked.size > 30
 }
+
+test "when the snow falls on pikas that are out, they drop their errands and take their hay home" {
+  var world = World.new(1)
+  world.run_days(each(0, 40, 80, 120))
+  expect world.pikas.any(pika => pika.task is :gather(_))
+  before = world.ledger.tally()
+  world.obey(:shift_snow(snow.most_shift))
+  world.step()
+  expect world.pikas.all(pika => pika.task is :rest | :go_home)
+
+  // The flowers aren't frozen until the next morning, so they're still there to be taken.
+  for _ in 2..steps_per_day { world.step() }
+  expect world.ledger.tally().growing == before.growing
+
+  world.run_days(4)
+  expect world.pikas.all(pika => pika.is_at_home()) and world.ledger.tally().carried == 0
+}
+
+test "a pika whose plant is snowed over on the way goes on with its day below the snow" {
+  var world = World.new(1), cut_off = 0
+  for _ in 0..20 {
+    world.run_days(3)
+    for index, pika in world.pikas {
+      (:gather(plot) | :graze(plot)) = pika.task else continue
+      door_row = slope.row_of(pika.door())
+      if slope.row_of(plot) >= door_row or pika.stomach.bite is not none { continue }
+      var snowed = copy world
+      snowed.obey(:put_snow_line(door_row))
+      for _ in 0..6 { snowed.step() }
+      expect snowed.pikas[index].task != pika.task and snowed.pikas[index].task != :rest
+      expect snowed.ledger.plants[plot].sprigs == world.ledger.plants[plot].sprigs
+      cut_off += 1
+    }
+  }
+
+  expect cut_off > 20
+}

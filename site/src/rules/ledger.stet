@@ -135,11 +135,13 @@ pub spec fn is_plucked(before: [Plant], after: [Plant], plot: Plot) -> Bool {
 
 // ## Gathering
 
-// Moves a sprig from the plot to the mouth of the den's pika, to be kept for that week.
-pub fn Ledger.pick(edit self, plot: Plot, den: Den, week: Int) -> Bool {
+// Moves a sprig from the plot to the mouth of the den's pika, to be kept for that week. The plot
+// has to be in reach now, since the snow may have moved since the pika set out.
+pub fn Ledger.pick(edit self, plot: Plot, den: Den, week: Int, snow_row: Int) -> Bool {
   spec offered = old @sprig_at(plot)
+  spec is_in_reach = slope.is_reachable(plot, slope.door_of(den), snow_row)
   spec has_room = old @larders[den].mouth.size < larder.mouthful
-  claim result == (has_room and offered?.covers(week) == true)
+  claim result == (is_in_reach and has_room and offered?.covers(week) == true)
   claim if result and offered is some(sprig) {
     is_plucked(old @plants, @plants, plot)
       and larder.is_carried(old @larders[den], @larders[den], sprig, week)
@@ -151,6 +153,7 @@ pub fn Ledger.pick(edit self, plot: Plot, den: Den, week: Int) -> Bool {
   claim @sprouted == old @sprouted and @spoiled == old @spoiled and @eaten == old @eaten
   claim @today == old @today
 
+  if not slope.is_reachable(plot, slope.door_of(den), snow_row) { return false }
   sprig = @sprig_at(plot) else return false
   if not @larders[den].carry(sprig, week) { return false }
   @plants[plot].sprigs -= 1
@@ -169,10 +172,13 @@ pub fn Ledger.store(edit self, den: Den) {
 
 // ## Eating
 
-// Eats a sprig straight from the plot, and returns it. Only a mild one will do.
-pub fn Ledger.graze(edit self, plot: Plot) -> Sprig? {
+// Eats a sprig straight from the plot, and returns it. Only a mild one will do, and only if the
+// den's pika can reach it.
+pub fn Ledger.graze(edit self, plot: Plot, den: Den, snow_row: Int) -> Sprig? {
   spec plant = old @plants[plot]
-  claim (result is not none) == (plant.sprigs > 0 and plant.species is some(:clover | :daisy))
+  spec is_in_reach = slope.is_reachable(plot, slope.door_of(den), snow_row)
+  claim (result is not none)
+    == (is_in_reach and plant.sprigs > 0 and plant.species is some(:clover | :daisy))
   claim if result is some(sprig) {
     sprig == old @sprig_at(plot) and is_plucked(old @plants, @plants, plot)
   } else {
@@ -183,6 +189,7 @@ pub fn Ledger.graze(edit self, plot: Plot) -> Sprig? {
   claim @sprouted == old @sprouted and @spoiled == old @spoiled and @larders == old @larders
   claim @today == old @today
 
+  if not slope.is_reachable(plot, slope.door_of(den), snow_row) { return none }
   sprig = try @sprig_at(plot)
   if sprig.taste(@today) != :good { return none }
   @plants[plot].sprigs -= 1

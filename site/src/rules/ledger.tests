@@ -4,6 +4,7 @@ fn Ledger.counts(self) -> List<Int> {
   [growing, carried, stored, eaten, spoiled]
 }
 
+// Plot 5 is in the top row, in reach of den 0, whose door is in row 7.
 fn in_bloom(species: Species) -> Ledger {
   var ledger = Ledger(0)
   ledger.sow(5, species)
@@ -14,11 +15,11 @@ fn in_bloom(species: Species) -> Ledger {
 test "a plant's four sprigs are grazed, eaten as hay, left to spoil and frozen" {
   var ledger = in_bloom(:clover)
   expect ledger.counts() == [4, 0, 0, 0, 0]
-  expect ledger.graze(5) is not none and ledger.pick(5, 2, 3) and ledger.pick(5, 2, 4)
+  expect ledger.graze(5, 0, 0) is not none and ledger.pick(5, 0, 3, 0) and ledger.pick(5, 0, 4, 0)
   expect ledger.counts() == [1, 2, 0, 1, 0]
-  ledger.store(2)
+  ledger.store(0)
   expect ledger.counts() == [1, 0, 2, 1, 0]
-  expect ledger.eat_hay(1) is none and ledger.eat_hay(2) is not none
+  expect ledger.eat_hay(1) is none and ledger.eat_hay(0) is not none
   for _ in 0..11 * 7 { ledger.next_day() }
   expect ledger.counts() == [1, 0, 0, 2, 1]
   ledger.wither(5)
@@ -28,7 +29,7 @@ test "a plant's four sprigs are grazed, eaten as hay, left to spoil and frozen" 
 
 test "avens can't be grazed, or eaten as hay until it has mellowed" {
   var ledger = in_bloom(:avens)
-  expect ledger.graze(5) is none and ledger.pick(5, 0, 20)
+  expect ledger.graze(5, 0, 0) is none and ledger.pick(5, 0, 20, 0)
   ledger.store(0)
   for _ in 0..19 * 7 {
     expect ledger.eat_hay(0) is none
@@ -41,5 +42,12 @@ test "avens can't be grazed, or eaten as hay until it has mellowed" {
 test "bare soil grows nothing" {
   var ledger = Ledger(0)
   ledger.sprout(5)
-  expect ledger.sprouted == 0 and not ledger.pick(5, 0, 1)
+  expect ledger.sprouted == 0 and not ledger.pick(5, 0, 1, 0)
+}
+
+test "a plant can't be clipped or grazed from under the snow, or from a distant den" {
+  var ledger = in_bloom(:clover)
+  (den, snow_row) = each((0, 1), (1, 0))
+  expect not ledger.pick(5, den, 3, snow_row) and ledger.graze(5, den, snow_row) is none
+  expect ledger.counts() == [4, 0, 0, 0, 0]
 }

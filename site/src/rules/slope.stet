@@ -69,6 +69,13 @@ pub fn plots_near(center: Plot, radius: Int) -> List<Plot> {
 pub fn is_snowed(plot: Plot, snow_row: Int) -> Bool { row_of(plot) < snow_row }
 
 pub fn is_reachable(plot: Plot, door: Plot, snow_row: Int) -> Bool {
+  // Other claims rest on this one, so it's written in the README's terms.
+  spec across = plot % columns - door % columns
+  spec down = plot / columns - door / columns
+  spec is_near = across * across + down * down <= 12 * 12
+  spec is_clear = plot >= snow_row * columns and door >= snow_row * columns
+  claim result == (is_near and is_clear and is_west_of_stream(plot) == is_west_of_stream(door))
+
   distance_squared(door, plot) <= range * range
     and is_west_of_stream(plot) == is_west_of_stream(door)
     and not is_snowed(plot, snow_row)

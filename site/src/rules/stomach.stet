@@ -26,10 +26,11 @@ pub type Stomach { pub readonly energy: Int = most_energy, pub readonly bite: Bi
 
 pub fn Stomach.new() -> Stomach { Stomach {} }
 
-// Eats a sprig straight from the plot, if it's mild and there's room for it.
-pub fn Stomach.graze(edit self, edit ledger: Ledger, plot: Plot) -> Bool {
+// Eats a sprig straight from the plot, if it's mild and in reach, and there's room for it.
+pub fn Stomach.graze(edit self, edit ledger: Ledger, plot: Plot, den: Den, snow_row: Int) -> Bool {
+  spec is_mild = old ledger.sprig_at(plot)?.species is some(:clover | :daisy)
   spec has_room = old @energy + energy_of_fresh_sprig <= most_energy
-  claim result == (has_room and old ledger.sprig_at(plot)?.species is some(:clover | :daisy))
+  claim result == (is_mild and has_room and slope.is_reachable(plot, slope.door_of(den), snow_row))
   claim if result {
     @bite is some(bite)
       and bite.sprig == old ledger.sprig_at(plot)
@@ -40,7 +41,7 @@ pub fn Stomach.graze(edit self, edit ledger: Ledger, plot: Plot) -> Bool {
   }
 
   if @energy + energy_of_fresh_sprig > most_energy { return false }
-  sprig = ledger.graze(plot) else return false
+  sprig = ledger.graze(plot, den, snow_row) else return false
   @swallow(sprig, ledger.today, energy_of_fresh_sprig)
   true
 }

@@ -23,20 +23,20 @@ test "a full stomach lasts four weeks" {
 
 test "a hungry pika gets nothing from a bitter plant" {
   var ledger = in_bloom(each(Species.paintbrush, :avens, :gentian)), stomach = after_fasting(20)
-  expect not stomach.graze(edit ledger, plot)
+  expect not stomach.graze(edit ledger, plot, den, 0)
   expect stomach == after_fasting(20) and ledger.tally().growing == 4
 }
 
 test "a pika grazes until it has no room for another sprig" {
   var ledger = in_bloom(:daisy), stomach = after_fasting(10)
-  expect stomach.graze(edit ledger, plot) and stomach.graze(edit ledger, plot)
-  expect not stomach.graze(edit ledger, plot)
+  expect stomach.graze(edit ledger, plot, den, 0) and stomach.graze(edit ledger, plot, den, 0)
+  expect not stomach.graze(edit ledger, plot, den, 0)
   expect stomach.energy == 164 and ledger.tally().growing == 2
 }
 
 test "hay feeds a pika from the day that it mellows, and is chewed for a moment" {
   var ledger = in_bloom(:paintbrush), stomach = after_fasting(10)
-  expect ledger.pick(plot, den, 12)
+  expect ledger.pick(plot, den, 12, 0)
   ledger.store(den)
   for _ in 0..10 * 7 {
     expect not stomach.eat_hay(edit ledger, den)
