@@ -1,6 +1,5 @@
 // What a pika does next. Eating comes first, then haying, and then exploring or sunning itself.
 import random { Rng }
-import ../rules/stomach { most_energy }
 import ../rules/calendar
 import ../rules/errand { Errand }
 import ../rules/flora { Species, Sprig }
@@ -9,6 +8,7 @@ import ../rules/ledger { Ledger }
 import ../rules/plan { Plan }
 import ../rules/slope { Plot }
 import ../rules/snow { Shift }
+import ../rules/stomach { most_energy }
 import ./pika { Pika, Task, planned_winter }
 import ./place
 
@@ -20,6 +20,19 @@ const easy_pace = 5
 
 // Returns the pika's next task, and the flower that it wishes for.
 pub fn decide(pika: Pika, ledger: Ledger, edit rng: Rng, shift: Shift) -> (Task, Species?) {
+  spec line = snow.line(ledger.today, shift)
+  spec best =
+    errand.choose(planned_winter(pika.den, ledger, shift), ledger, pika.known, pika.door(), line)
+
+  // It only ever goes gathering for the plant that the rules choose.
+  claim if result.0 is :gather(plot) { best?.plot == plot }
+  claim if result.0 is :graze(plot) {
+    pika.known.has(plot) and ledger.sprig_at(plot)?.species is some(:clover | :daisy)
+  }
+
+  claim if result.0.plot() is some(plot) { slope.is_reachable(plot, pika.door(), line) }
+  claim if slope.is_snowed(pika.door(), line) { result.0 is :go_home }
+
   snow_row = snow.line(ledger.today, shift)
   if slope.is_snowed(pika.door(), snow_row) { return (:go_home, none) }
 

@@ -1,12 +1,13 @@
 // One pika's body: it runs, clips, eats and gets hungry. mind.stet decides where it goes.
 import random { Rng }
 import shading { Vec2, vec2 }
-import ../rules/stomach { Stomach, most_energy }
 import ../rules/flora { Species }
+import ../rules/larder { is_carried }
 import ../rules/ledger { Ledger }
 import ../rules/plan { Plan }
 import ../rules/slope { Den, Plot }
 import ../rules/snow { Shift }
+import ../rules/stomach { Stomach, most_energy }
 import ./mind
 import ./place
 
@@ -52,10 +53,26 @@ pub fn planned_winter(den: Den, ledger: Ledger, shift: Shift) -> Plan {
   Plan(ledger.larders[den], winter, ledger.today)
 }
 
+// Whether the pika has gained no more energy than the sprigs that were eaten could give it.
+spec fn is_fed_by(hungry: Pika, fed: Pika, before: Ledger, after: Ledger) -> Bool {
+  meals = after.eaten.count - before.eaten.count
+  fed.stomach.energy - hungry.stomach.energy <= meals * stomach.energy_of_fresh_sprig
+}
+
+// Whether every other den's hay is as it was.
+spec fn keeps_to_its_den(den: Den, before: Ledger, after: Ledger) -> Bool {
+  every other in 0..slope.den_count {
+    other == den or after.larders[other] == before.larders[other]
+  }
+}
+
 // ## Each day
 
 // Under the snow, a pika eats one sprig of hay on each day that it has room for one.
 pub fn Pika.live_a_day(edit self, edit ledger: Ledger, snow_row: Int) {
+  claim keeps_to_its_den(old @den, old ledger, ledger) and ledger.plants == old ledger.plants
+  claim is_fed_by(old self, self, old ledger, ledger)
+
   @stomach.burn_a_day()
   if not @is_at_home() { return }
   if slope.is_snowed(@door(), snow_row) { _ = @stomach.eat_hay(edit ledger, @den) }
@@ -64,6 +81,10 @@ pub fn Pika.live_a_day(edit self, edit ledger: Ledger, snow_row: Int) {
 
 // If grazing has failed, a pika that's at home eats enough hay to keep going.
 fn Pika.raid_pile(edit self, edit ledger: Ledger) {
+  claim keeps_to_its_den(old @den, old ledger, ledger)
+  claim @stomach.energy >= most_energy / 2
+    or every hay in ledger.larders[@den].pile { hay.sprig.taste(ledger.today) != :good }
+
   while @stomach.energy < most_energy / 2 {
     if not @stomach.eat_hay(edit ledger, @den) { return }
   }
@@ -74,6 +95,21 @@ pub fn Pika.is_at_home(self) -> Bool { (@at - place.door_of(@den)).length() < 3 
 // ## Each step
 
 pub fn Pika.step(edit self, edit ledger: Ledger, edit rng: Rng, shift: Shift) {
+  spec line = snow.line(old ledger.today, shift)
+
+  // A pika is never on its way to a plot that's out of reach.
+  claim if @task.plot() is some(plot) { slope.is_reachable(plot, @door(), line) }
+
+  // It only takes from the plant that it was going to, and only while that's in reach.
+  claim every plot in 0..slope.plot_count {
+    if ledger.plants[plot] != (old ledger.plants)[plot] {
+      old @task.plot() == plot and slope.is_reachable(plot, @door(), line)
+    }
+  }
+
+  claim keeps_to_its_den(old @den, old ledger, ledger) and @den == old @den
+  claim is_fed_by(old self, self, old ledger, ledger)
+
   // If the snow has cut it off from where it was going, it gives that up and thinks again.
   snow_row = snow.line(ledger.today, shift)
   if @task.plot() is some(plot) and not slope.is_reachable(plot, @door(), snow_row) {
@@ -137,6 +173,13 @@ fn Pika.arrive(edit self, edit ledger: Ledger, edit rng: Rng, shift: Shift) {
 
 // Takes one sprig, for the leanest week that it covers, or else moves on.
 fn Pika.clip(edit self, edit ledger: Ledger, plot: Plot, shift: Shift) {
+  spec before = old ledger.larders[@den]
+  spec winter = old planned_winter(@den, ledger, shift)
+  claim ledger == old ledger
+    or (old ledger.sprig_at(plot) is some(sprig)
+      and winter.first_shortage(sprig) is some(shortage)
+      and is_carried(before, ledger.larders[@den], sprig, shortage.week))
+
   if ledger.sprig_at(plot) is some(sprig)
       and planned_winter(@den, ledger, shift).first_shortage(sprig) is some(shortage)
       and ledger.pick(plot, @den, shortage.week, snow.line(ledger.today, shift)) {

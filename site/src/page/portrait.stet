@@ -1,11 +1,11 @@
 // What the page says about one den: its pika, and the winter that the pika has planned.
 import ../life/pika { Pika, planned_winter }
 import ../life/world { World }
-import ../rules/stomach { most_energy }
 import ../rules/calendar
 import ../rules/flora { Species }
 import ../rules/larder { Larder }
 import ../rules/slope { Den }
+import ../rules/stomach { most_energy }
 
 pub data Portion { species: Species, is_bitter: Bool }
 pub data Week { key number: Int, portions: List<Portion>, is_leanest: Bool }

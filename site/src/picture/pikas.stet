@@ -5,8 +5,8 @@ import shading {
 import ../life/pika { Pika }
 import ../life/place
 import ../life/world { World }
-import ../rules/stomach { most_energy, steps_per_bite }
 import ../rules/flora { Species }
+import ../rules/stomach { most_energy, steps_per_bite }
 import ./air { Air }
 import ./haypiles
 import ./shapes { blend, disc, oval, paint, segment }

@@ -19,6 +19,14 @@ pub fn choose(winter: Plan, ledger: Ledger, known: [Plot], door: Plot, snow_row:
     if slope.is_reachable(plot, door, snow_row) { is_no_better(winter, ledger, plot, result) }
   }
 
+  claim every plot in known {
+    if result is some(errand)
+        and slope.is_reachable(plot, door, snow_row)
+        and would_help(winter, ledger, plot, errand.shortage.week - winter.first) {
+      slope.distance_squared(door, errand.plot) <= slope.distance_squared(door, plot)
+    }
+  }
+
   var best: Errand? = none
   for plot in known {
     if not slope.is_reachable(plot, door, snow_row) { continue }
