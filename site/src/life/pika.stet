@@ -138,15 +138,8 @@ fn Pika.run_toward(edit self, goal: Vec2) -> Bool {
     return true
   }
 
-  next = @at + ahead.normalize_or_zero() * speed
-  stream = place.stream_x(next.y)
-  x = if slope.is_west_of_stream(@door()) {
-    min(next.x, stream - 1)
-  } else {
-    max(next.x, stream + 1)
-  }
-
-  (@at, @is_facing_west, @is_running) = (vec2(x, next.y), ahead.x < 0, true)
+  next = place.on_bank_of(@door(), @at + ahead.normalize_or_zero() * speed)
+  (@at, @is_facing_west, @is_running) = (next, ahead.x < 0, true)
   @distance_run += speed
   false
 }

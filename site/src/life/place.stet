@@ -40,3 +40,10 @@ pub fn den_at(at: Vec2) -> Den? {
 }
 
 pub fn stream_x(y: F32) -> F32 { (slope.stream_at(row_at(y) - 0.5) + 0.5) * plot_size }
+
+// The point itself, unless that's in the stream or across it from the door. Then it's on the bank.
+pub fn on_bank_of(door: Plot, at: Vec2) -> Vec2 {
+  stream = stream_x(at.y)
+  x = if slope.is_west_of_stream(door) { min(at.x, stream - 1) } else { max(at.x, stream + 1) }
+  vec2(x, at.y)
+}

@@ -116,8 +116,8 @@ fn World.resettle(edit self, den: Den) {
     .map(pika => pika.door())
     .filter(other => slope.is_west_of_stream(other) == slope.is_west_of_stream(door))
     .min_by(other => slope.distance_squared(other, door))
-  from = nearest.map(place.root_of) else vec2(place.door_of(den).x, place.height)
-  @add_pika(den, from, born_on: @ledger.today)
+  trees = place.on_bank_of(door, vec2(place.door_of(den).x, place.height))
+  @add_pika(den, nearest.map(place.root_of) else trees, born_on: @ledger.today)
 }
 
 // A den is worth taking if there's something to graze, and time to gather before its winter.

@@ -216,3 +216,18 @@ test "a pika whose plant is snowed over on the way goes on with its day below th
 
   expect cut_off > 20
 }
+
+test "a young pika from the trees starts on its den's side of the stream, and gets home" {
+  var world = World.new(1)
+  world.pikas.clear()
+  den = each(0..slope.den_count)
+  world.resettle(den)
+  at = world.pikas[0].at
+  expect (at.x < place.stream_x(at.y)) == slope.is_west_of_stream(slope.door_of(den))
+  for _ in 0..7 * steps_per_day {
+    if world.pikas[0].is_at_home() { break }
+    world.step()
+  }
+
+  expect world.pikas[0].is_at_home()
+}
