@@ -33,6 +33,12 @@ pub data Winter { first: Int, end: Int } where first <= end
 
 // The weeks of this year in which the door is under snow, and one more for the flowers to return.
 fn winter_of_year(year: Int, door: Plot, shift: Shift) -> Winter {
+  claim every day: Int {
+    if day.floor_div(days_per_year) == year and slope.is_snowed(door, line(day, shift)) {
+      result.first <= calendar.week_of(day) < result.end - 1
+    }
+  }
+
   depth = year * days_per_year + midwinter
   var half = 0
   while half < midwinter and slope.is_snowed(door, line(depth + half, shift)) { half += 1 }
@@ -43,6 +49,14 @@ fn winter_of_year(year: Int, door: Plot, shift: Shift) -> Winter {
 
 // The winter that a den is in, or else the next one.
 pub fn winter_ahead(today: Int, door: Plot, shift: Shift) -> Winter {
+  // Unless the viewer moves the line, no snow that's still to come this year is left out.
+  claim every day: Int {
+    is_to_come = today <= day and day.floor_div(days_per_year) == today.floor_div(days_per_year)
+    if is_to_come and slope.is_snowed(door, line(day, shift)) {
+      result.first <= calendar.week_of(day) < result.end
+    }
+  }
+
   year = today.floor_div(days_per_year)
   winter = winter_of_year(year, door, shift)
   if calendar.week_of(today) < winter.end { winter } else { winter_of_year(year + 1, door, shift) }

@@ -30,3 +30,18 @@ test "every day under snow is in the winter that was expected" (
     expect winter.first <= calendar.week_of(day) < winter.end
   }
 }
+
+test "a winter is just the weeks that the door is under snow, the week of the thaw, and one more" {
+  door = slope.door_of(each(0..slope.den_count))
+  for shift in -most_shift..=most_shift {
+    winter = winter_ahead(days_per_year, door, shift)
+    snowed = List
+      .filled_by(days_per_year, day => days_per_year + day)
+      .filter(day => slope.row_of(door) < line(day, shift))
+    if snowed.first() is some(first) and snowed.last() is some(last) {
+      expect winter == Winter { first: first / 7, end: (last + 1) / 7 + 2 }
+    } else {
+      expect winter.first == winter.end
+    }
+  }
+}
