@@ -40,3 +40,14 @@ test "seed waits under the snow, blooms after the melt, and spoils when the snow
   grow_for_a_day(edit ledger, edit rng, slope.rows)
   expect bloom > 10 and ledger.tally().growing == 0 and ledger.spoiled == bloom
 }
+
+test "nothing bitter grows wild in reach of the two poor dens" (seed: u8) {
+  var ledger = Ledger(0), rng = random.new(seed)
+  plant_wild(edit ledger, edit rng)
+  for door in poor_dens.map(slope.door_of) {
+    for plot in slope.plots_near(door, slope.range) {
+      if not slope.is_reachable(plot, door, 0) { continue }
+      expect ledger.plants[plot].species is none | some(:clover | :daisy)
+    }
+  }
+}

@@ -1,11 +1,10 @@
 // Watches every step of a whole world, for what the proofs leave out: where each pika is standing
 // when it acts, what it can see, and whether the world gives it the real snow line.
-import shading { vec2 }
 import ../rules/calendar
 import ../rules/flora { Species }
 import ../rules/slope { Plot }
 import ../rules/snow { Shift }
-import ../rules/stomach { steps_per_bite }
+import ../rules/stomach { energy_of_hay, most_energy, steps_per_bite }
 import ./pika { Pika }
 import ./place
 import ./world { World, steps_per_day }
@@ -25,6 +24,7 @@ fn Watch.step(edit self) {
     if now.born_on != was.born_on { continue }  // It starved, and its den was taken at once.
     @check_hay(before, was, now)
     @check_meal(before, was, now)
+    check_appetite(before, @world, was, now)
     check_knowledge(before, @world, was, now)
     expect (now.at.x < place.stream_x(now.at.y)) == slope.is_west_of_stream(now.door())
     expect (now.at - was.at).length() < 1
@@ -72,6 +72,23 @@ fn Watch.check_meal(edit self, before: World, was: Pika, now: Pika) {
   }
 }
 
+// A pika at home doesn't go without while it has good hay. It keeps itself full under the snow,
+// and otherwise only eats hay once it's half empty.
+fn check_appetite(before: World, after: World, was: Pika, now: Pika) {
+  if not now.is_at_home() { return }
+  (had, has) = (was.stomach.energy, now.stomach.energy)
+  is_snowed_in = slope.is_snowed(now.door(), before.snow_row())
+  if has > had and not is_snowed_in { expect has < most_energy / 2 + energy_of_hay }
+
+  has_come_in = was.is_running and now.at == place.door_of(now.den)
+  has_skipped_a_meal = has < had and is_snowed_in and has + energy_of_hay <= most_energy
+  if has_skipped_a_meal or (has < most_energy / 2 and (has < had or has_come_in)) {
+    expect after.ledger.larders[now.den].pile.all(
+      hay => hay.sprig.taste(before.ledger.today) != :good
+    )
+  }
+}
+
 // A pika learns of the plants within three plots of where it stops, and of no others.
 fn check_knowledge(before: World, after: World, was: Pika, now: Pika) {
   learned = now.known[was.known.size..]
@@ -80,6 +97,7 @@ fn check_knowledge(before: World, after: World, was: Pika, now: Pika) {
 
   expect not now.is_running and now.known[..was.known.size] == was.known
   in_sight = slope.plots_near(place.plot_at(now.at) else panic("it stopped off the slope"), 3)
+  expect not learned.any(plot => was.known.has(plot))
   expect learned.all(plot => in_sight.has(plot) and before.ledger.plants[plot].sprigs > 0)
 
   // Flowers sprout overnight, and a neighbor may take the last sprig first.
@@ -148,6 +166,16 @@ test "they keep to them while each plant that they set out for is sown over" {
   }
 
   expect watch.clipped > 100 and watch.grazed > 10
+}
+
+test "they keep to them through a mild winter with nothing to graze" {
+  set_time_limit(3m)
+  var watch = Watch { world: World(1) }
+  watch.world.run_days(110)
+  watch.world.obey(:shift_snow(-snow.most_shift))
+  for plot in 0..slope.plot_count by 2 { watch.world.obey(:sow(place.root_of(plot), :gentian)) }
+  watch.run_days(80)
+  expect watch.grazed == 0 and watch.hay_meals > 500
 }
 
 test "they keep to them while the whole colony starves, and young pikas come up from the trees" {

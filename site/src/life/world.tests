@@ -231,3 +231,57 @@ test "a young pika from the trees starts on its den's side of the stream, and ge
 
   expect world.pikas[0].is_at_home()
 }
+
+// One pika at its door, on a slope where nothing grows.
+fn barren(den: Den) -> World {
+  var world = World { ledger: Ledger(calendar.opening_day), rng: random.new(1) }
+  world.add_pika(den, place.door_of(den), born_on: 0)
+  world
+}
+
+test "a pika with no food starves after four weeks, to the day" {
+  var world = barren(each(0..slope.den_count))
+  world.run_days(27)
+  expect world.pikas.size == 1 and world.starved == 0
+  world.run_days(1)
+  expect world.pikas.is_empty() and world.starved == 1
+}
+
+test "a pika with nothing to graze wishes for clover" {
+  var world = barren(5)
+  world.run_days(14)
+  expect world.pikas[0].wish == :clover
+}
+
+test "what a pika was carrying when it starved is left in its den" {
+  var world = barren(5)
+  plot = slope.door_of(5) + 6
+  world.ledger.sow(plot, :gentian)
+  world.ledger.sprout(plot)
+  expect world.ledger.pick(plot, 5, 52 + 30, 0)
+  for _ in 0..28 { world.pikas[0].live_a_day(edit world.ledger, 0) }
+  world.remove_starved()
+  expect world.pikas.is_empty()
+  expect world.ledger.larders[5].mouth.is_empty() and world.ledger.larders[5].pile.size == 1
+}
+
+test "nobody settles until there's a mild flower in reach" {
+  var world = barren(0)
+  for (east, species, is_enough) in [
+    (6, Species.gentian, false),
+    (13, Species.daisy, false),
+    (7, Species.daisy, true),
+  ] {
+    world.ledger.sow(slope.door_of(5) + east, species)
+    world.ledger.sprout(slope.door_of(5) + east)
+    world.resettle(5)
+    expect (world.pika_in(5) is not none) == is_enough
+  }
+}
+
+test "seed that the viewer sows on the snow doesn't come up" {
+  var world = barren(5)
+  world.obey(:put_snow_line(slope.rows))
+  world.obey(:sow(vec2(52, 66), :clover))
+  expect world.ledger.plants.any(plant => plant.species == :clover) and world.ledger.sprouted == 0
+}
