@@ -27,3 +27,17 @@ test "an empty den has no pika to describe" {
   world.run_days(40)
   expect Portrait(world, 5).name == "An empty den" and Portrait(world, 5).fullness is none
 }
+
+test "a portion is shown as bitter until the day that it mellows" {
+  var larder = Larder()
+  expect larder.carry(flora.Sprig { species: :avens, picked_on: 3 }, 25)
+  expect portions_for(larder, 25, 135) == [Portion { species: :avens, is_bitter: true }]
+  expect portions_for(larder, 25, 136) == [Portion { species: :avens, is_bitter: false }]
+}
+
+test "the meter is the share of four weeks that a pika could last" {
+  world = World(1)
+  for pika in world.pikas {
+    expect Portrait(world, pika.den).fullness == pika.stomach.energy * 100 / (28 * 6)
+  }
+}

@@ -25,3 +25,21 @@ test "it counts the pikas above the snow line" {
   world.obey(:put_snow_line(10))
   expect Report(world).news == "5 pikas are snowed in, and living on hay."
 }
+
+test "the news says that a pika is starving only if it has no good hay, and gives the true cause" {
+  var world = World(1), starving = 0
+
+  // A few weeks on, some hay mellows overnight beside a pika that's starving.
+  world.run_days(each(0, 14, 28))
+  world.obey(:shift_snow(snow.most_shift))
+  while not world.pikas.is_empty() {
+    world.run_days(1)
+    Trouble { den, text } = Report(world).trouble else continue
+    pile = world.ledger.larders[den].pile
+    expect pile.all(hay => hay.sprig.taste(world.ledger.today) == :bitter)
+    expect text.ends_with(if pile.is_empty() { "no hay left." } else { "still too bitter." })
+    starving += 1
+  }
+
+  expect starving > 5
+}
