@@ -29,8 +29,8 @@ test "it counts the pikas above the snow line" {
 test "the news says that a pika is starving only if it has no good hay, and gives the true cause" {
   var world = World(1), starving = 0
 
-  // A few weeks on, some hay mellows overnight beside a pika that's starving.
-  world.run_days(each(0, 14, 28))
+  // If the snow comes in August, some hay mellows overnight beside a pika that's starving.
+  world.run_days(each(0, 45, 60))
   world.obey(:shift_snow(snow.most_shift))
   while not world.pikas.is_empty() {
     world.run_days(1)
