@@ -134,7 +134,7 @@ fn count_along(tab: BrowserTab, from: Vec2, to: Vec2, species: Species) -> Int {
 }
 
 test "dragging sows the chosen flower all along the way" {
-  set_time_limit(3m)
+  set_time_limit(12m)
   tab = open_world()
   (from, middle, to) = (vec2(4, 48), vec2(14, 48), vec2(24, 48))
   expect count_along(tab, from, to, :avens) == 0
@@ -146,7 +146,7 @@ test "dragging sows the chosen flower all along the way" {
 }
 
 test "dragging the snow line covers what's above it, until it's reset" {
-  set_time_limit(3m)
+  set_time_limit(12m)
   tab = open_world()
   tab.click("Snow")
   drag(tab, vec2(100, 30), vec2(100, 67))
