@@ -82,10 +82,13 @@ pub fn Pika.live_a_day(edit self, edit ledger: Ledger, snow_row: Int) {
 // If grazing has failed, a pika that's at home eats enough hay to keep going.
 fn Pika.raid_pile(edit self, edit ledger: Ledger) {
   claim keeps_to_its_den(old @den, old ledger, ledger)
+  claim is_fed_by(old self, self, old ledger, ledger)
   claim @stomach.energy >= most_energy / 2
     or every hay in ledger.larders[@den].pile { hay.sprig.taste(ledger.today) != :good }
 
   while @stomach.energy < most_energy / 2 {
+    invariant is_fed_by(old self, self, old ledger, ledger)
+
     if not @stomach.eat_hay(edit ledger, @den) { return }
   }
 }
