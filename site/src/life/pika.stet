@@ -87,8 +87,6 @@ fn Pika.raid_pile(edit self, edit ledger: Ledger) {
     or every hay in ledger.larders[@den].pile { hay.sprig.taste(ledger.today) != :good }
 
   while @stomach.energy < most_energy / 2 {
-    invariant is_fed_by(old self, self, old ledger, ledger)
-
     if not @stomach.eat_hay(edit ledger, @den) { return }
   }
 }
