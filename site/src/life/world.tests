@@ -285,3 +285,10 @@ test "seed that the viewer sows on the snow doesn't come up" {
   world.obey(:sow(vec2(52, 66), :clover))
   expect world.ledger.plants.any(plant => plant.species == :clover) and world.ledger.sprouted == 0
 }
+
+test "every pika that has nothing to gather but clover in July wishes for a bitter flower" {
+  var world = World.new(1)
+  world.replant(:clover)
+  world.run_days(21)
+  expect world.pikas.all(pika => pika.wish is some(:paintbrush | :avens | :gentian))
+}
