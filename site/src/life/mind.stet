@@ -106,11 +106,15 @@ fn species_at_hand(pika: Pika, ledger: Ledger, snow_row: Int) -> List<Species> {
   )
 }
 
-// A pika wishes for a flower when a week has fallen behind the others, and nothing at hand covers
-// it. It's the mildest flower that would cover the leanest such week.
+// A pika wishes for a flower when a week lacks its ration, and nothing at hand covers it. While it
+// has other weeks to gather for, that one must have fallen behind them too. It's the mildest flower
+// that would cover the leanest such week.
 fn wish_for(winter: Plan, at_hand: [Species], today: Int) -> Species? {
   fullest = try winter.sprigs.max()
-  var wish: Species? = none, leanest = min(max(fullest - 1, 1), plan.ration)
+  has_work =
+    at_hand.any(species => winter.first_shortage(Sprig { species, picked_on: today }) is not none)
+  var wish: Species? = none
+  var leanest = if has_work { (fullest - 1).clamp(1, plan.ration) } else { plan.ration }
   for index, sprigs in winter.sprigs {
     if sprigs >= leanest { continue }
     useful = Species.all.filter(

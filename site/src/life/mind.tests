@@ -50,7 +50,8 @@ test "it wishes for what a later week lacks, even while it has work to do for an
 }
 
 test "it has no wish while it's keeping up, has a flower that will do, or has a ration" {
-  expect wish_for(Plan { first: 30, sprigs: [2, 1] }, [], 0) is none
+  expect wish_for(Plan { first: 33, sprigs: [2, 1] }, [:avens], 0) is none
+  expect wish_for(Plan { first: 33, sprigs: [3, 1] }, [:avens], 0) == :gentian
   expect wish_for(Plan { first: 30, sprigs: [3, 1] }, [], 0) == :avens
   expect wish_for(Plan { first: 30, sprigs: [3, 1] }, [:gentian], 0) is none
   expect wish_for(Plan { first: 30, sprigs: [6, 6] }, [], 0) is none
