@@ -30,3 +30,24 @@ test "each sprig that a pika clips is set aside for the first of the leanest wee
 
   expect clipped > 200
 }
+
+test "a pika whose plant is sown over leaves it for another that covers its first shortage" {
+  var ledger = Ledger(calendar.opening_day), rng = random.new(1)
+  (near, far) = (Plot(slope.door_of(5) + 6), Plot(slope.door_of(5) + 9))
+  for (plot, species) in [(near, Species.gentian), (far, Species.avens)] {
+    ledger.sow(plot, species)
+    ledger.sprout(plot)
+  }
+
+  // It set out for avens. The gentian that's there now will be bitter when its winter begins.
+  var pika = Pika {
+    ..Pika(5, "Tansy", 0, place.door_of(5)),
+    known: [near, far],
+    task: :gather(near),
+  }
+
+  first_week = planned_winter(5, ledger, 0).first
+  while ledger.larders[5].mouth.is_empty() { pika.step(edit ledger, edit rng, 0) }
+  hay = ledger.larders[5].mouth[0]
+  expect hay.sprig.species == :avens and hay.week == first_week
+}
