@@ -1,6 +1,7 @@
 // One pika's body: it runs, clips, eats and gets hungry. mind.stet decides where it goes.
 import random { Rng }
 import shading { Vec2, vec2 }
+import ../rules/errand { Errand }
 import ../rules/flora { Species }
 import ../rules/larder { is_carried }
 import ../rules/ledger { Ledger }
@@ -51,6 +52,11 @@ pub fn Pika.is_hungry(self) -> Bool { @stomach.energy < most_energy / 3 }
 pub fn planned_winter(den: Den, ledger: Ledger, shift: Shift) -> Plan {
   winter = snow.winter_ahead(ledger.today, slope.door_of(den), shift)
   Plan(ledger.larders[den], winter, ledger.today)
+}
+
+spec fn Pika.best_errand(self, ledger: Ledger, shift: Shift) -> Errand? {
+  winter = planned_winter(@den, ledger, shift)
+  errand.choose(winter, ledger, @known, @door(), snow.line(ledger.today, shift))
 }
 
 // Whether the pika has gained no more energy than the sprigs that were eaten could give it.
@@ -106,6 +112,12 @@ pub fn Pika.step(edit self, edit ledger: Ledger, edit rng: Rng, shift: Shift) {
     if ledger.plants[plot] != (old ledger.plants)[plot] {
       old @task.plot() == plot and slope.is_reachable(plot, @door(), line)
     }
+  }
+
+  // Whatever it picks up is for the first shortage that any plant it knows and can reach covers.
+  claim if ledger.larders[@den].mouth.size > (old ledger).larders[@den].mouth.size {
+    @best_errand(old ledger, shift) is some(best)
+      and ledger.larders[@den].mouth.last()?.week == best.shortage.week
   }
 
   claim keeps_to_its_den(old @den, old ledger, ledger) and @den == old @den
