@@ -177,7 +177,8 @@ fn Pika.arrive(edit self, edit ledger: Ledger, edit rng: Rng, shift: Shift) {
   }
 }
 
-// Takes one sprig, for the leanest week that it covers, or else moves on.
+// Takes one sprig for its first shortage, or moves on if this plant doesn't cover that. It looks
+// again for each sprig, since the last one changed its plan, and the viewer may have too.
 fn Pika.clip(edit self, edit ledger: Ledger, plot: Plot, shift: Shift) {
   spec before = old ledger.larders[@den]
   spec winter = old planned_winter(@den, ledger, shift)
@@ -186,9 +187,11 @@ fn Pika.clip(edit self, edit ledger: Ledger, plot: Plot, shift: Shift) {
       and winter.first_shortage(sprig) is some(shortage)
       and is_carried(before, ledger.larders[@den], sprig, shortage.week))
 
+  (planned, snow_row) = (planned_winter(@den, ledger, shift), snow.line(ledger.today, shift))
   if ledger.sprig_at(plot) is some(sprig)
-      and planned_winter(@den, ledger, shift).first_shortage(sprig) is some(shortage)
-      and ledger.pick(plot, @den, shortage.week, snow.line(ledger.today, shift)) {
+      and planned.first_shortage(sprig) is some(shortage)
+      and errand.choose(planned, ledger, @known, @door(), snow_row)?.shortage == shortage
+      and ledger.pick(plot, @den, shortage.week, snow_row) {
     @pause = 5
   } else {
     @task = :rest

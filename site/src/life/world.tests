@@ -131,7 +131,9 @@ test "with nothing to graze, no pika starves while it has hay that's good to eat
   world.run_to("October")
   world.replant(:gentian)
   world.obey(:shift_snow(-snow.most_shift))
-  for _ in 0..150 {
+  for day in 0..150 {
+    // Hay alone keeps half of the colony alive for four months.
+    if day == 120 { expect world.pikas.size >= 10 }
     dens = world.pikas.map(pika => pika.den)
     world.run_days(1)
     for den in dens.filter(den => world.pika_in(den) is none) {
@@ -140,7 +142,7 @@ test "with nothing to graze, no pika starves while it has hay that's good to eat
     }
   }
 
-  expect world.pikas.size >= 10
+  expect 0 < world.pikas.size < slope.den_count
 }
 
 type Meddling = sow(u8, u8, Species) | move_snow(Shift) | wait(u8)

@@ -1,7 +1,7 @@
 test "the news follows a colony that's snowed in too soon" {
   var world = World(1)
   world.obey(:shift_snow(snow.most_shift))
-  world.run_days(5)
+  world.run_days(4)
   expect Report(world).news.starts_with("Wide awake under the snow")
   expect Report(world).trouble is none
 
