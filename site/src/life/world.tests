@@ -294,3 +294,25 @@ test "every pika that has nothing to gather but clover in July wishes for a bitt
   world.run_days(21)
   expect world.pikas.all(pika => pika.wish is some(:paintbrush | :avens | :gentian))
 }
+
+test "a pika that keeps losing its meal goes home to its hay before it starves" {
+  var world = World.new(1)
+  world.run_to("October")
+  world.obey(:shift_snow(-snow.most_shift))
+  for plot in slope.plots_near(slope.door_of(5), slope.range) {
+    world.obey(:sow(place.root_of(plot), :clover))
+  }
+
+  // The viewer sows gentian over each plant just as the pika gets to it.
+  for _ in 0..30 * steps_per_day {
+    pika = copy (world.pika_in(5) else break)
+    if pika.task is :graze(plot) and (pika.destination() - pika.at).length() < 2 {
+      world.obey(:sow(place.root_of(plot), :gentian))
+    }
+
+    world.step()
+  }
+
+  expect world.ledger.larders[5].pile.any(hay => hay.sprig.taste(world.ledger.today) == :good)
+  expect world.pika_in(5) is not none and world.starved == 0
+}
