@@ -119,6 +119,12 @@ fn Watch.check_morning(edit self, before: World) {
     expect living_here == 1 or (living_here == 0 and ledger.larders[den].mouth.is_empty())
   }
 
+  // No pika starves if its den has had a meal ready for a week, which is time enough to get home.
+  for was in before.pikas {
+    if @world.pika_in(was.den)?.born_on == was.born_on { continue }
+    expect ledger.larders[was.den].pile.all(hay => hay.sprig.taste(ledger.today - 7) != :good)
+  }
+
   // A young pika needs something to graze, and fourteen weeks to gather in.
   newcomers = @world.pikas.filter(pika => pika.born_on == ledger.today)
   expect @world.pikas.size + @world.starved == before.pikas.size + before.starved + newcomers.size
@@ -166,6 +172,27 @@ test "they keep to them while each plant that they set out for is sown over" {
   }
 
   expect watch.clipped > 100 and watch.grazed > 10
+}
+
+test "they keep to them while every meal is sown over, near or far, before they get to it" {
+  set_time_limit(3m)
+  var watch = Watch { world: World(1) }
+  watch.world.run_days(110)
+  watch.world.obey(:shift_snow(-snow.most_shift))
+  within: F32 = each(2, 8, 99)
+  for _ in 0..30 * steps_per_day {
+    for pika in copy watch.world.pikas {
+      if pika.task is not :graze(_) or (pika.destination() - pika.at).length() > within { continue }
+      watch.world.obey(:sow(pika.destination(), :gentian))
+
+      // There's always another meal to run for, on the far side of the den.
+      watch.world.obey(:sow(place.door_of(pika.den) * 2 - pika.destination(), :clover))
+    }
+
+    watch.step()
+  }
+
+  expect watch.hay_meals > 100
 }
 
 test "they keep to them through a mild winter with nothing to graze" {
