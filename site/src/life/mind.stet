@@ -36,6 +36,9 @@ pub fn decide(pika: Pika, ledger: Ledger, edit rng: Rng, shift: Shift) -> (Task,
   snow_row = snow.line(ledger.today, shift)
   if slope.is_snowed(pika.door(), snow_row) { return (:go_home, none) }
 
+  // A flower may be gone by the time it gets there, but its hay is sure.
+  if pika.is_hungry() and ledger.has_meal(pika.den) { return (:go_home, pika.wish) }
+
   winter = planned_winter(pika.den, ledger, shift)
   found = errand.choose(winter, ledger, pika.known, pika.door(), snow_row)
   carried = ledger.larders[pika.den].mouth.size

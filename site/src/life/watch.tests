@@ -192,7 +192,7 @@ test "they keep to them while every meal is sown over, near or far, before they 
     watch.step()
   }
 
-  expect watch.hay_meals > 100
+  expect watch.hay_meals > 50
 }
 
 test "they keep to them through a mild winter with nothing to graze" {

@@ -33,11 +33,9 @@ pub fn Report.new(world: World) -> Report {
 // Trouble that the viewer could do something about, the worst first.
 fn trouble(world: World) -> Trouble? {
   for pika in world.pikas {
-    pile = world.ledger.larders[pika.den].pile
-    if not pika.is_hungry() or pile.any(hay => hay.sprig.taste(world.ledger.today) == :good) {
-      continue
-    }
+    if not pika.is_hungry() or world.ledger.has_meal(pika.den) { continue }
 
+    pile = world.ledger.larders[pika.den].pile
     cause = if pile.is_empty() { "with no hay left" } else { "beside hay that's still too bitter" }
     return Trouble { den: pika.den, text: "{pika.name} is starving, {cause}." }
   }

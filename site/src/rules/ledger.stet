@@ -197,6 +197,11 @@ pub fn Ledger.graze(edit self, plot: Plot, den: Den, snow_row: Int) -> Sprig? {
   sprig
 }
 
+// Whether anything in the den's haypile is good to eat today.
+pub fn Ledger.has_meal(self, den: Den) -> Bool {
+  @larders[den].pile.any(hay => hay.sprig.taste(@today) == :good)
+}
+
 // Eats a sprig from the den's haypile, and returns it. It's none only if nothing there is good.
 pub fn Ledger.eat_hay(edit self, den: Den) -> Sprig? {
   claim if result is some(sprig) { sprig.mellows_on() <= @today < sprig.spoils_on() }
