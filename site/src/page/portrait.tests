@@ -41,3 +41,10 @@ test "the meter is the share of four weeks that a pika could last" {
     expect Portrait(world, pika.den).fullness == pika.stomach.energy * 100 / (28 * 6)
   }
 }
+
+test "in the last week of a winter, the card shows the plan for the next" {
+  var world = World(1)
+  world.run_days(311)
+  expect calendar.month_of(world.ledger.today) == "April"
+  expect Portrait(world, 5).weeks.size == 23
+}
