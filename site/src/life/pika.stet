@@ -1,6 +1,7 @@
 // One pika's body: it runs, clips, eats and gets hungry. mind.stet decides where it goes.
 import random { Rng }
 import shading { Vec2, vec2 }
+import ../rules/calendar
 import ../rules/errand { Errand }
 import ../rules/flora { Species }
 import ../rules/larder { is_carried }
@@ -50,6 +51,11 @@ pub fn Pika.door(self) -> Plot { slope.door_of(@den) }
 pub fn Pika.is_hungry(self) -> Bool { @stomach.energy < most_energy / 3 }
 
 pub fn planned_winter(den: Den, ledger: Ledger, shift: Shift) -> Plan {
+  // A den that the snow reaches always has a winter to plan for.
+  claim if slope.is_snowed(slope.door_of(den), snow.line(calendar.midwinter, shift)) {
+    result.sprigs.size > 0
+  }
+
   winter = snow.winter_ahead(ledger.today, slope.door_of(den), shift)
   Plan(ledger.larders[den], winter, ledger.today)
 }
