@@ -80,7 +80,8 @@ fn check_appetite(before: World, after: World, was: Pika, now: Pika) {
   is_snowed_in = slope.is_snowed(now.door(), before.snow_row())
   if has > had and not is_snowed_in { expect has < most_energy / 2 + energy_of_hay }
 
-  has_come_in = was.is_running and now.at == place.door_of(now.den)
+  // Its last stride may land right on the door, and then it goes in on the next step.
+  has_come_in = was.is_running and not now.is_running and now.at == place.door_of(now.den)
   has_skipped_a_meal = has < had and is_snowed_in and has + energy_of_hay <= most_energy
   if has_skipped_a_meal or (has < most_energy / 2 and (has < had or has_come_in)) {
     expect after.ledger.larders[now.den].pile.all(

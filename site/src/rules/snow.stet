@@ -47,7 +47,8 @@ fn winter_of_year(year: Int, door: Plot, shift: Shift) -> Winter {
   Winter { first, end: if half == 0 { first } else { calendar.week_of(depth + half) + 2 } }
 }
 
-// The winter that a den is in, or else the next one.
+// The winter that a den is in, or else the next one. A pika plans from next week on, so in the last
+// week of one winter, which has no snow, it's the next.
 pub fn winter_ahead(today: Int, door: Plot, shift: Shift) -> Winter {
   // Unless the viewer moves the line, no snow that's still to come this year is left out.
   claim every day: Int {
@@ -59,5 +60,6 @@ pub fn winter_ahead(today: Int, door: Plot, shift: Shift) -> Winter {
 
   year = today.floor_div(days_per_year)
   winter = winter_of_year(year, door, shift)
-  if calendar.week_of(today) < winter.end { winter } else { winter_of_year(year + 1, door, shift) }
+  next_week = calendar.week_of(today) + 1
+  if next_week < winter.end { winter } else { winter_of_year(year + 1, door, shift) }
 }

@@ -8,10 +8,10 @@ test "a high den has a longer winter than a low one" {
   expect winter_ahead(0, slope.door_of(17), 0) == Winter { first: 18, end: 36 }
 }
 
-test "once a winter is over, the next is a year later" {
+test "from the last week of a winter, the one ahead is a year later" {
   door = slope.door_of(1)
-  expect winter_ahead(40 * 7 - 1, door, 0).first == 13
-  expect winter_ahead(40 * 7, door, 0).first == 13 + 52
+  expect winter_ahead(39 * 7 - 1, door, 0).first == 13
+  expect winter_ahead(39 * 7, door, 0).first == 13 + 52
 }
 
 test "a den that the snow never reaches has no winter" {
