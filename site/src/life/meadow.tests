@@ -51,3 +51,12 @@ test "nothing bitter grows wild in reach of the two poor dens" (seed: u8) {
     }
   }
 }
+
+test "seed comes up on a bed of the same flower that the frost has stripped" {
+  var ledger = Ledger(0), rng = random.new(1)
+  sow(edit ledger, west_ground, :avens, 0)
+  bloom = ledger.tally().growing
+  grow_for_a_day(edit ledger, edit rng, slope.rows)
+  sow(edit ledger, west_ground, :avens, 0)
+  expect ledger.tally().growing == bloom
+}
