@@ -60,3 +60,24 @@ test "seed comes up on a bed of the same flower that the frost has stripped" {
   sow(edit ledger, west_ground, :avens, 0)
   expect ledger.tally().growing == bloom
 }
+
+type Event = sow(Species) | sow_under_snow(Species) | frost | sun
+
+test "whatever a bed has been through, a handful leaves all of it in bloom with that flower" (
+  history: List<Event>,
+  species: Species,
+) {
+  var ledger = Ledger(0), rng = random.new(1)
+  for event in history {
+    match event {
+      :sow(earlier) => sow(edit ledger, west_ground, earlier, 0)
+      :sow_under_snow(earlier) => sow(edit ledger, west_ground, earlier, slope.rows)
+      :frost => grow_for_a_day(edit ledger, edit rng, slope.rows)
+      :sun => grow_for_a_day(edit ledger, edit rng, 0)
+    }
+  }
+
+  sow(edit ledger, west_ground, species, 0)
+  bed = plots_in_oval(west_ground, handful_radii)
+  expect bed.size > 5 and bed.all(plot => ledger.sprig_at(plot)?.species == species)
+}
