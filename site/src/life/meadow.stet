@@ -52,11 +52,11 @@ pub fn grow_for_a_day(edit ledger: Ledger, edit rng: Rng, snow_row: Int) {
 
 pub const handful_radii = vec2(4.2, 3.2)
 
-// A handful of seed takes the place of other flowers. It comes up at once, or else waits for the
-// snow to melt.
+// A handful of seed takes the place of other flowers, and leaves those of its own kind that are in
+// bloom. It comes up at once, or else waits for the snow to melt.
 pub fn sow(edit ledger: Ledger, at: Vec2, species: Species, snow_row: Int) {
   for plot in plots_in_oval(at, handful_radii) {
-    if ledger.plants[plot].species == species { continue }
+    if ledger.sprig_at(plot)?.species == species { continue }
     ledger.sow(plot, species)
     if slope.is_snowed(plot, snow_row) { continue }
     for _ in 0..3 { ledger.sprout(plot) }
