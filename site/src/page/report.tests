@@ -43,3 +43,10 @@ test "the news says that a pika is starving only if it has no good hay, and give
 
   expect starving > 5
 }
+
+test "the news doesn't say that winter is close once the viewer has lifted the snow off the slope" {
+  var world = World(1)
+  world.obey(:shift_snow(-snow.most_shift))
+  world.run_days(120)
+  expect Report(world).news == "With the snow this high, no pika has a winter to gather for."
+}
