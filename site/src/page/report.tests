@@ -50,3 +50,35 @@ test "the news doesn't say that winter is close once the viewer has lifted the s
   world.run_days(120)
   expect Report(world).news == "With the snow this high, no pika has a winter to gather for."
 }
+
+// How many days it is until the snow next reaches any pika's door.
+fn days_to_snow(world: World) -> Int? {
+  for days in 0..calendar.days_per_year {
+    row = snow.line(world.ledger.today + days, world.shift)
+    if world.pikas.any(pika => slope.row_of(pika.door()) < row) { return days }
+  }
+
+  none
+}
+
+test "all year and wherever the snow line is, the news is right about when the snow will come" {
+  var world = World(1)
+  for _ in 0..73 {
+    world.run_days(5)
+    for shift in -snow.most_shift..=12 by 4 {
+      world.obey(:shift_snow(Shift(shift)))
+      news = Report(world).news
+
+      // A daisy keeps for 17 weeks, and a winter's first week may begin before its snow.
+      match days_to_snow(world) {
+        none => expect news.starts_with("With the snow this high")
+        some(0) => expect news.contains("snow") and not news.contains("this high")
+        some(1..=112) => expect news.starts_with("Winter is close")
+        some(113..=118) => expect news.starts_with("Winter is close") or news.starts_with("Bitter")
+        some(_) => expect news.starts_with("Bitter flowers")
+      }
+    }
+
+    world.obey(:shift_snow(0))
+  }
+}
