@@ -1,9 +1,10 @@
 // What the page says about the whole slope.
 import ../life/world { World }
 import ../rules/calendar
+import ../rules/flora { Sprig }
 import ../rules/ledger { Tally }
 import ../rules/slope { Den }
-import ../rules/snow { Shift }
+import ../rules/snow { Shift, Winter }
 
 pub data Trouble { den: Den, text: Text }
 
@@ -49,16 +50,26 @@ fn trouble(world: World) -> Trouble? {
 
 fn season(world: World) -> Text {
   snowed_in = world.pikas.count(pika => slope.is_snowed(pika.door(), world.snow_row()))
-  from_midwinter = calendar.day_of_year(world.ledger.today) - calendar.midwinter
+  winters = world.pikas
+    .map(pika => snow.winter_ahead(world.ledger.today, pika.door(), world.shift))
+    .filter(winter => winter.first < winter.end)
   if world.pikas.is_empty() {
     "The dens are empty. Pikas will return when there's a summer, and mild flowers to graze."
   } else if snowed_in == world.pikas.size {
     "Wide awake under the snow, each pika eats through its hay from left to right."
   } else if snowed_in > 0 {
     "{snowed_in.with_noun("pika is", "pikas are")} snowed in, and living on hay."
-  } else if -130 < from_midwinter < 0 {
+  } else if winters.is_empty() {
+    "With the snow this high, no pika has a winter to gather for."
+  } else if winters.any(winter => is_close(winter, world.ledger.today)) {
     "Winter is close enough now for mild flowers to keep."
   } else {
     "Bitter flowers are gathered first. They'll have mellowed by winter."
   }
+}
+
+// Whether the winter begins before a daisy that's picked today would spoil.
+fn is_close(winter: Winter, today: Int) -> Bool {
+  winter.first == calendar.week_of(today)
+    or Sprig { species: :daisy, picked_on: today }.covers(winter.first)
 }
