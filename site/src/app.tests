@@ -285,6 +285,23 @@ test "keys choose the seed, pause, and go from den to den" {
   expect tab.texts(css("[aria-pressed=true]")) == ["Avens", "Play"] and tab.count(css("h2")) == 0
 }
 
+test "the keyboard can sow at the very edge of the slope" {
+  tab = test_tabs.open_tab("/")
+  tab.press("p")
+  tab.set_frame_rate(5)
+  tab.resize(960, 600)
+  wait(600ms)
+  tab.focus(canvas)
+  for key in List.filled(12, "+") + List.filled(40, "left") + ["enter"] { tab.press(key) }
+  wait(600ms)
+
+  var world = World(session.seed)
+  world.obey(:sow(vec2(1, 60), :paintbrush))
+  Tally { growing, carried, stored, eaten, spoiled } = world.ledger.tally()
+  expect tab.texts(css(".tally dd"))
+    == [growing, carried, stored, eaten, spoiled].map(count => count.with_commas())
+}
+
 test "pressing the news of trouble goes to that pika's den" {
   tab = test_tabs.open_tab("/")
   tab.press("p")
