@@ -45,6 +45,14 @@ pub fn Camera.drag(edit self, from: Vec2, to: Vec2, scale: F32) {
   @keep_inside()
 }
 
+// The point that the keyboard acts on.
+pub fn Camera.aim(self) -> Vec2 { @center }
+
+// What a key does: it pushes the picture by so many pixels, and everything grows by `scale`.
+pub fn Camera.steer(edit self, push: Vec2, scale: F32) {
+  @drag(@window / 2 - push, @window / 2, scale)
+}
+
 pub fn Camera.center_on(edit self, at: Vec2) {
   @center = at
   @keep_inside()

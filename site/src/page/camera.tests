@@ -1,3 +1,6 @@
+import ../life/meadow
+import ../rules/slope { Plot }
+
 test "a window of the world's shape shows all of it" {
   expect (Camera().to_world(vec2(960, 600)) - vec2(192, 120)).length() < 0.001
 }
@@ -37,4 +40,33 @@ test "no window or gesture shows anything beyond the margins" (
   Camera2d { top_left, size } = camera.view()
   expect top_left.x > -36.01 and top_left.y > -0.01
   expect top_left.x + size.x < 228.01 and top_left.y + size.y < 120.01
+}
+
+test "in any window, the keys can aim a handful at any plant, and keep it in view" (
+  width: u16,
+  height: u16,
+  plot: Plot,
+) {
+  var camera = Camera()
+  camera.resize(vec2(F32(width % 4000) + 200, F32(height % 2000) + 200))
+  camera.steer(vec2(0, 0), most_zoom)
+  goal = place.root_of(plot)
+
+  // An arrow pushes the picture by a tenth of the window. This presses whichever gets nearest.
+  loop {
+    pressed = [vec2(0, 0), vec2(1, 0), vec2(-1, 0), vec2(0, 1), vec2(0, -1)].map(arrow => {
+      var next = copy camera
+      next.steer(arrow * camera.window / 10, 1)
+      next
+    })
+
+    nearest = pressed.min_by(next => ((next.aim() - goal).length() * 1e4).to_int_clamped())
+    if nearest?.aim() == camera.aim() { break }
+    camera = nearest else break
+  }
+
+  expect ((camera.aim() - goal) / meadow.handful_radii).length() < 1
+  Camera2d { top_left, size } = camera.view()
+  offset = camera.aim() - top_left
+  expect 0 <= offset.x <= size.x and 0 <= offset.y <= size.y
 }

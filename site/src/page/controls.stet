@@ -86,7 +86,7 @@ pub fn move(event: PointerEvent) {
 }
 
 pub fn lift(event: PointerEvent) {
-  if @pointers.lift(event) and event.button == 0 { tap(point(event.x, event.y)) }
+  if @pointers.lift(event) and event.button == 0 { tap(@camera.to_world(point(event.x, event.y))) }
   if event.touch { @pointer = none }
 }
 
@@ -103,8 +103,7 @@ pub fn move_camera(motion: Motion) {
 }
 
 // A tap on a haypile chooses its den, whatever tool is in hand.
-fn tap(in_window: Vec2) {
-  at = @camera.to_world(in_window)
+fn tap(at: Vec2) {
   den = place.den_at(at)
   if den is not none or @tool is :look { choose_den(den) } else { use_tool(at) }
 }
@@ -120,8 +119,8 @@ fn use_tool(at: Vec2) {
 // The arrows, + and - move the camera, and Enter uses the tool in the middle of the window.
 pub fn press_key(event: KeyEvent) {
   window = @camera.window
-  if event.key == "Enter" { return tap(window / 2) }
+  if event.key == "Enter" { return tap(@camera.aim()) }
   motion = gestures.key(event, F64(window.x), F64(window.y)) else return
   event.prevent_default()
-  move_camera(motion)
+  @camera.steer(point(motion.dx, motion.dy), F32(motion.scale))
 }
