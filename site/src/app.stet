@@ -42,5 +42,6 @@ view Picture() {
     on.wheel.prevent={controls.move_camera(gestures.wheel(event, always_zooms: true))}
     on.contextmenu={event.prevent_default()}
     on.keydown={controls.press_key(event)}
+    on.blur={controls.stop_aiming()}
   ></canvas>
 }

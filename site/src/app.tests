@@ -259,6 +259,19 @@ test "a wish, the chosen den and the handful of seed are marked" {
   expect looks_like(color_at(tab, vec2(84, 58 - 3.2)), :paintbrush)
 }
 
+test "the keyboard's aim is marked, with the handful that Enter would sow" {
+  set_time_limit(3m)
+  tab = open_world(is_paused: true)
+  aim = vec2(96, 72)
+  expect not is_cream(color_at(tab, aim + vec2(1, 0)))
+
+  tab.focus(canvas)
+  tab.press("down")
+  draw(tab)
+  expect is_cream(color_at(tab, aim + vec2(1, 0)))
+  expect looks_like(color_at(tab, aim - vec2(0, 3.2)), :paintbrush)
+}
+
 test "the guide says how long each flower is bitter, and how long it keeps" {
   tab = open_unpainted()
   tab.click("Guide")

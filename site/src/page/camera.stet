@@ -8,10 +8,11 @@ const most_zoom: F32 = 6
 const least_height: F32 = 114
 const world_size = vec2(place.width, place.height)
 
-// `window` is in CSS pixels, as are the points that the methods take.
+// `window` is in CSS pixels, as are the points that the methods take. `aim` is the point of the
+// world that the keyboard acts on. It's in the middle of the view, until that meets an edge.
 pub type Camera {
   pub readonly window: Vec2 = vec2(960, 600),
-  center: Vec2 = world_size / 2,
+  pub readonly aim: Vec2 = world_size / 2,
   zoom: F32 = 1,
 }
 
@@ -23,42 +24,38 @@ fn Camera.units_per_pixel(self) -> F32 {
   min(wanted, available) / @zoom
 }
 
+fn Camera.center(self) -> Vec2 {
+  half = (@window * @units_per_pixel()).min(world_size) / 2
+  @aim.max(half).min(world_size - half)
+}
+
 pub fn Camera.view(self) -> Camera2d {
   size = @window * @units_per_pixel()
-  Camera2d { top_left: @center - size / 2, size }
+  Camera2d { top_left: @center() - size / 2, size }
 }
 
 pub fn Camera.to_world(self, point: Vec2) -> Vec2 {
-  @center + (point - @window / 2) * @units_per_pixel()
+  @center() + (point - @window / 2) * @units_per_pixel()
 }
 
-pub fn Camera.resize(edit self, window: Vec2) {
-  @window = window.max(vec2(1, 1))
-  @keep_inside()
-}
+pub fn Camera.resize(edit self, window: Vec2) { @window = window.max(vec2(1, 1)) }
 
 // What was under `from` comes to be under `to`, and everything grows by `scale`.
 pub fn Camera.drag(edit self, from: Vec2, to: Vec2, scale: F32) {
   held = @to_world(from)
-  @zoom = clamp(@zoom * scale, 1, most_zoom)
-  @center += held - @to_world(to)
-  @keep_inside()
+  @zoom_by(scale)
+  @aim = held - (to - @window / 2) * @units_per_pixel()
+  @aim = @center()
 }
 
-// The point that the keyboard acts on.
-pub fn Camera.aim(self) -> Vec2 { @center }
-
-// What a key does: it pushes the picture by so many pixels, and everything grows by `scale`.
+// What a key does: it pushes the picture by so many pixels, and everything grows by `scale`. The
+// aim goes on where the picture can't, as far as the middle of the last plot.
 pub fn Camera.steer(edit self, push: Vec2, scale: F32) {
-  @drag(@window / 2 - push, @window / 2, scale)
+  @zoom_by(scale)
+  inset = vec2(place.plot_size, place.plot_size) / 2
+  @aim = (@aim - push * @units_per_pixel()).max(inset).min(world_size - inset)
 }
 
-pub fn Camera.center_on(edit self, at: Vec2) {
-  @center = at
-  @keep_inside()
-}
+pub fn Camera.center_on(edit self, at: Vec2) { @aim = at }
 
-fn Camera.keep_inside(edit self) {
-  half = @view().size.min(world_size) / 2
-  @center = @center.max(half).min(world_size - half)
-}
+fn Camera.zoom_by(edit self, scale: F32) { @zoom = clamp(@zoom * scale, 1, most_zoom) }

@@ -60,13 +60,13 @@ test "in any window, the keys can aim a handful at any plant, and keep it in vie
       next
     })
 
-    nearest = pressed.min_by(next => ((next.aim() - goal).length() * 1e4).to_int_clamped())
-    if nearest?.aim() == camera.aim() { break }
+    nearest = pressed.min_by(next => ((next.aim - goal).length() * 1e4).to_int_clamped())
+    if nearest?.aim == camera.aim { break }
     camera = nearest else break
   }
 
-  expect ((camera.aim() - goal) / meadow.handful_radii).length() < 1
+  expect ((camera.aim - goal) / meadow.handful_radii).length() < 1
   Camera2d { top_left, size } = camera.view()
-  offset = camera.aim() - top_left
+  offset = camera.aim - top_left
   expect 0 <= offset.x <= size.x and 0 <= offset.y <= size.y
 }

@@ -29,6 +29,9 @@ pub var camera = Camera()
 // Where the pointer is in the window, if it's over the picture.
 var pointer: Vec2? = none
 
+// Whether the keyboard has been used on the picture since the pointer was.
+var is_aiming = false
+
 var pointers = gestures.Pointers.new()
 var is_panning = false
 var orders: List<Order> = []
@@ -53,12 +56,13 @@ pub fn give(order: Order) { @orders.push(order) }
 pub fn take_orders() -> List<Order> { replace(edit @orders, []) }
 
 pub fn focus() -> Focus {
-  Focus { den: @chosen_den, handful: handful(), is_on_snow_line: @tool is :snow }
+  aim = if @is_aiming { @camera.aim } else { none }
+  Focus { den: @chosen_den, aim, handful: handful(), is_on_snow_line: @tool is :snow }
 }
 
 fn handful() -> (Vec2, Species)? {
   :sow(species) = @tool else return none
-  at = @camera.to_world(try @pointer)
+  at = if @is_aiming { @camera.aim } else { @camera.to_world(try @pointer) }
   if place.plot_at(at) is none or place.den_at(at) is not none { none } else { (at, species) }
 }
 
@@ -68,14 +72,14 @@ fn point(x: F64, y: F64) -> Vec2 { vec2(F32(x), F32(y)) }
 
 pub fn press(event: PointerEvent) {
   @pointers.press(event)
-  @has_touched = true
+  (@has_touched, @is_aiming) = (true, false)
 
   // A finger that's left over from a pinch goes on panning, and doesn't start to sow.
   @is_panning = @tool is :look or event.button != 0 or @pointers.count() > 1
 }
 
 pub fn move(event: PointerEvent) {
-  @pointer = point(event.x, event.y)
+  (@pointer, @is_aiming) = (point(event.x, event.y), false)
   motion = @pointers.move(event) else return
   if @is_panning { return move_camera(motion) }
 
@@ -116,11 +120,19 @@ fn use_tool(at: Vec2) {
   }
 }
 
-// The arrows, + and - move the camera, and Enter uses the tool in the middle of the window.
+// ## The keyboard
+
+// The arrows move the aim, + and - zoom, and Enter taps where it's aimed.
 pub fn press_key(event: KeyEvent) {
-  window = @camera.window
-  if event.key == "Enter" { return tap(@camera.aim()) }
-  motion = gestures.key(event, F64(window.x), F64(window.y)) else return
-  event.prevent_default()
-  @camera.steer(point(motion.dx, motion.dy), F32(motion.scale))
+  if event.key == "Enter" {
+    tap(@camera.aim)
+  } else {
+    motion = gestures.key(event, F64(@camera.window.x), F64(@camera.window.y)) else return
+    event.prevent_default()
+    @camera.steer(point(motion.dx, motion.dy), F32(motion.scale))
+  }
+
+  (@has_touched, @is_aiming) = (true, true)
 }
+
+pub fn stop_aiming() { @is_aiming = false }

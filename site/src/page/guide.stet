@@ -39,7 +39,7 @@ pub view Guide() {
       <shortcuts.Sheet commands={keys.commands}/>
       <p>
         <small>
-          "On the picture, the arrows, + and − move the view, and Enter touches its middle."
+          "On the picture, the arrows move a ring, + and − zoom, and Enter touches the ring."
         </small>
       </p>
     </details>

@@ -58,6 +58,8 @@ pub fn chosen(world: World, den: Den) -> List<Mark> {
 
 fn ring(at: Vec2, radii: Vec2, color: Rgb) -> Mark { Mark { shape: :ring, at, radii, color } }
 
+pub fn aim(at: Vec2) -> Mark { ring(at, vec2(1, 1), highlight) }
+
 pub fn handful(at: Vec2, species: Species) -> Mark {
   ring(at, meadow.handful_radii, sprigs.petal_color(species))
 }

@@ -29,8 +29,9 @@ pub type Scene {
   time: F64 = 0.0,
 }
 
-// What the viewer is attending to. `handful` is where some seed would land.
-pub data Focus { den: Den?, handful: (Vec2, Species)?, is_on_snow_line: Bool }
+// What the viewer is attending to. `aim` is where the keyboard would tap, and `handful` is where
+// some seed would land.
+pub data Focus { den: Den?, aim: Vec2?, handful: (Vec2, Species)?, is_on_snow_line: Bool }
 
 pub fn Scene.new(world: World) -> Scene {
   Scene { rocks: rocks.all(), trees: trees.all(), snow_line: snow_line_of(world) }
@@ -127,6 +128,7 @@ fn Scene.draw_specks(self, edit pass: RenderPass, air: Air) {
 fn draw_marks(edit pass: RenderPass, world: World, focus: Focus, air: Air) {
   var shown = focus.den.map(den => marks.chosen(world, den)) else []
   shown.append(marks.wishes(world))
+  if focus.aim is some(at) { shown.push(marks.aim(at)) }
   if focus.handful is some((at, species)) { shown.push(marks.handful(at, species)) }
   if focus.is_on_snow_line { shown.push(marks.snow_line(air)) }
   pass.draw_quads(
