@@ -337,6 +337,24 @@ test "on a phone, the card, the figures and the buttons all fit" {
   }
 }
 
+test "on a phone that's held sideways, the top of the card is in the window" {
+  tab = open_unpainted()
+  tab.resize(740, 320)
+  tab.press("n")
+  wait(1s)
+  expect tab.bounding_box("Close").y >= 0
+}
+
+test "the card moves aside when its den is dragged under it" {
+  tab = open_unpainted()
+  tab.resize(960, 600)
+  for _ in 0..8 { tab.scroll_by(canvas, 0.0, -300.0) }
+  for key in ["l", "n", "n"] { tab.press(key) }
+  drag(tab, vec2(96, 40), vec2(160, 60))
+  wait(1s)
+  expect tab.bounding_box(css(".den-card")).x < 100
+}
+
 fn is_fur(color: TestColor) -> Bool {
   color.r > 130 and color.r > color.g + 10 and color.g > color.b + 10 and color.b > 60
 }
