@@ -355,6 +355,39 @@ test "the card moves aside when its den is dragged under it" {
   expect tab.bounding_box(css(".den-card")).x < 100
 }
 
+test "in any window, the card is inside it and clear of the buttons" {
+  tab = open_unpainted()
+  tab.press("n")
+  for width in [320, 568, 800, 801, 1280] {
+    for height in [280, 320, 400, 700] {
+      tab.resize(width, height)
+      wait(400ms)
+      card = tab.bounding_box(css(".den-card"))
+      expect card.x >= 0 and card.y >= 0 and card.x + card.width <= F64(width)
+      expect not tab.bounding_boxes(css(".toolbar > .panel")).any(box => box.overlaps(card))
+    }
+  }
+}
+
+test "wherever a den is in a wide window, its card is on the other side" {
+  set_time_limit(3m)
+  tab = open_unpainted()
+  tab.resize(960, 600)
+  for _ in 0..8 { tab.scroll_by(canvas, 0.0, -300.0) }
+  tab.press("l")
+
+  // The first den is too near the edge to be dragged both ways.
+  for den in 0..9 {
+    tab.press("n")
+    if den == 0 { continue }
+    for (east, is_card_west) in [(30, true), (-60, false)] {
+      drag(tab, vec2(96, 40), vec2(96 + F32(east), 40))
+      wait(400ms)
+      expect (tab.bounding_box(css(".den-card")).x < 100) == is_card_west
+    }
+  }
+}
+
 fn is_fur(color: TestColor) -> Bool {
   color.r > 130 and color.r > color.g + 10 and color.g > color.b + 10 and color.b > 60
 }
