@@ -35,16 +35,18 @@ canvas.snowing { cursor: ns-resize; }
 .gentian { --petal: #6482ff; }
 .petals { color: var(--petal); fill: color-mix(in srgb, var(--petal) 40%, transparent); }
 
-/* The toolbar */
-.toolbar {
+/* The toolbar is at the bottom, and the card stands on it, however many rows it has */
+.dock {
   position: fixed;
-  inset: auto 0 0.6rem;
+  inset: 0.6rem 0;
   display: flex;
-  flex-wrap: wrap;
-  justify-content: center;
-  gap: 0.4rem;
+  flex-direction: column-reverse;
+  gap: 0.6rem;
   pointer-events: none;
 }
+
+/* The toolbar */
+.toolbar { display: flex; flex-wrap: wrap; justify-content: center; gap: 0.4rem; }
 .toolbar > .panel {
   display: flex;
   align-items: center;
@@ -111,15 +113,16 @@ canvas.snowing { cursor: ns-resize; }
 
 /* The chosen den's card */
 .den-card {
-  position: fixed;
-  right: 1rem;
-  bottom: 5.2rem;
+  align-self: end;
   width: min(21rem, 100% - 2rem);
+  margin: 0 1rem;
+  overflow-y: auto;
   padding: 0.6rem 0.9rem 0.7rem;
   font-size: 0.875rem;
   background: rgb(12 18 36 / 0.92);
+  pointer-events: auto;
 }
-.den-card.west { right: auto; left: 1rem; }
+.den-card.west { align-self: start; }
 .den-card header { display: flex; align-items: center; gap: 0.6rem; }
 .den-card h2 { flex: 1; margin: 0; font-size: 1.25rem; }
 .den-card meter { width: 5rem; }
@@ -176,5 +179,4 @@ canvas.snowing { cursor: ns-resize; }
   .toolbar { gap: 0.25rem; }
   .tool { min-width: 2.4rem; padding-inline: 0.3rem; font-size: 0.7rem; }
   .snow-slider { width: 7.6rem; padding: 0 0.2rem; }
-  .den-card { bottom: 8.6rem; }
 }

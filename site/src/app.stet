@@ -15,9 +15,11 @@ view Page() {
     <Picture/>
     if session.report is some(report) {
       <Banner report={report}/>
-      <Toolbar shift={report.shift}/>
+      <div class="dock">
+        <Toolbar shift={report.shift}/>
+        if session.portrait is some(portrait) { <Card portrait={portrait}/> }
+      </div>
     }
-    if session.portrait is some(portrait) { <Card portrait={portrait}/> }
     if session.has_gpu == false {
       <p class="panel" role="alert">"This page needs a browser with WebGPU."</p>
     }

@@ -24,7 +24,7 @@ fn Camera.units_per_pixel(self) -> F32 {
   min(wanted, available) / @zoom
 }
 
-fn Camera.center(self) -> Vec2 {
+pub fn Camera.center(self) -> Vec2 {
   half = (@window * @units_per_pixel()).min(world_size) / 2
   @aim.max(half).min(world_size - half)
 }

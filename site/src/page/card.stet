@@ -7,11 +7,9 @@ import ./portrait { Portrait, Week }
 
 pub view Card(portrait: Portrait) {
   // It keeps to the far side of the window from its den.
-  <aside
-    class="panel den-card"
-    class.west={place.door_of(portrait.den).x > place.width / 2}
-    aria-label="Chosen den"
-  >
+  live is_west = place.door_of(portrait.den).x > controls.camera.center().x
+
+  <aside class="panel den-card" class.west={@is_west} aria-label="Chosen den">
     <header>
       <h2>{portrait.name}</h2>
       if portrait.fullness is some(percent) {
