@@ -1,7 +1,7 @@
 // One pika's body: it runs, clips, eats and gets hungry. mind.stet decides where it goes.
 import random { Rng }
 import shading { Vec2, vec2 }
-import ../rules/calendar
+import ../rules/calendar { days_per_year }
 import ../rules/errand { Errand }
 import ../rules/flora { Species }
 import ../rules/larder { is_carried }
@@ -54,6 +54,15 @@ pub fn planned_winter(den: Den, ledger: Ledger, shift: Shift) -> Plan {
   // A den that the snow reaches always has a winter to plan for.
   claim if slope.is_snowed(slope.door_of(den), snow.line(calendar.midwinter, shift)) {
     result.sprigs.size > 0
+  }
+
+  // From next week until August, the plan has every week in which that den will be under snow.
+  claim every day: Int {
+    is_this_year = day.floor_div(days_per_year) == ledger.today.floor_div(days_per_year)
+    is_to_come = is_this_year and calendar.week_of(day) > calendar.week_of(ledger.today)
+    if is_to_come and slope.is_snowed(slope.door_of(den), snow.line(day, shift)) {
+      0 <= calendar.week_of(day) - result.first < result.sprigs.size
+    }
   }
 
   winter = snow.winter_ahead(ledger.today, slope.door_of(den), shift)
@@ -118,6 +127,11 @@ pub fn Pika.step(edit self, edit ledger: Ledger, edit rng: Rng, shift: Shift) {
     if ledger.plants[plot] != (old ledger.plants)[plot] {
       old @task.plot() == plot and slope.is_reachable(plot, @door(), line)
     }
+  }
+
+  // It sets out to gather no plant but the one that the rules choose.
+  claim if @task is :gather(plot) and @task != old @task {
+    @best_errand(old ledger, shift)?.plot == plot
   }
 
   // Whatever it picks up is for the first shortage that any plant it knows and can reach covers.
