@@ -126,8 +126,9 @@ test "the pikas with no bitter flowers starve, unless the viewer sows what they 
   expect world.starved == (if is_helped { 0 } else { meadow.poor_dens.size })
 }
 
-test "with nothing to graze, no pika starves while it has hay that's good to eat" {
-  var world = World.new(1)
+// Returns how many pikas are alive after 150 days with nothing to graze.
+fn live_on_hay_alone(seed: Int) -> Int {
+  var world = World.new(seed)
   world.run_to("October")
   world.replant(:gentian)
   world.obey(:shift_snow(-snow.most_shift))
@@ -143,6 +144,14 @@ test "with nothing to graze, no pika starves while it has hay that's good to eat
   }
 
   expect 0 < world.pikas.size < slope.den_count
+  world.pikas.size
+}
+
+test "with nothing to graze, no pika starves while it has hay that's good to eat" {
+  set_time_limit(3m)
+
+  // One seed's count is luck, so this judges 120 pikas together.
+  expect [1, 2, 3, 4, 5, 6].sum(live_on_hay_alone) >= 54
 }
 
 type Meddling = sow(u8, u8, Species) | move_snow(Shift) | wait(u8)
