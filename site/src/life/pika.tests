@@ -51,3 +51,10 @@ test "a pika whose plant is sown over leaves it for another that covers its firs
   hay = ledger.larders[5].mouth[0]
   expect hay.sprig.species == :avens and hay.week == first_week
 }
+
+// A pika that has stopped to think, with only so many days left.
+pub fn stranded(den: Den, at: Vec2, days_left: Int, known: [Plot]) -> Pika {
+  var pika = Pika { ..Pika(den, "Tansy", 0, at), known, task: :rest }
+  for _ in days_left..28 { pika.stomach.burn_a_day() }
+  pika
+}

@@ -1,3 +1,6 @@
+import ../rules/slope { Plot }
+import ./pika { stranded }
+
 fn World.run_to(edit self, month: Str) {
   while calendar.month_of(@ledger.today) != month { @run_days(1) }
 }
@@ -324,4 +327,60 @@ test "a pika that keeps losing its meal goes home to its hay before it starves" 
 
   expect world.ledger.larders[5].pile.any(hay => hay.sprig.taste(world.ledger.today) == :good)
   expect world.pika_in(5) is not none and world.starved == 0
+}
+
+test "Tansy runs to the clover that's sown for her, and eats it though hay mellows meanwhile" {
+  var world = World.new(1)
+  world.run_days(379 - world.ledger.today)
+  for den in 0..slope.den_count {
+    for plot in slope.plots_near(slope.door_of(den), 12) {
+      world.obey(:sow(place.root_of(plot), :gentian))
+    }
+  }
+
+  world.run_days(400 - world.ledger.today)
+  expect world.pika_in(5)?.stomach.energy == 3 * 6 and not world.ledger.has_meal(5)
+  world.obey(:sow(place.door_of(5) - vec2(12 * place.plot_size, 0), :clover))
+  world.run_days(2)
+  expect world.ledger.has_meal(5)
+  world.run_days(1)
+  expect world.pika_in(5)?.stomach.bite?.sprig.species == :clover
+  world.run_days(3)
+  expect world.pika_in(5)?.name == "Tansy"
+}
+
+fn World.bloom(edit self, plot: Plot, species: Species) {
+  @ledger.sow(plot, species)
+  @ledger.sprout(plot)
+}
+
+// A slope where nothing grows, and one sprig of paintbrush in the den has just become good. The
+// den's pika is standing at the plot, and knows just that one. It's October, so nobody will settle.
+fn far_from_hay(den: Den, plot: Plot, days_left: Int) -> World {
+  var world = World { ledger: Ledger(0), rng: random.new(1) }
+  world.bloom(slope.door_of(den), :paintbrush)
+  expect world.ledger.pick(slope.door_of(den), den, Species.paintbrush.mellows, 0)
+  world.ledger.store(den)
+  world.ledger.sow(slope.door_of(den), none)
+  while not world.ledger.has_meal(den) { world.ledger.next_day() }
+  world.pikas.push(stranded(den, place.root_of(plot), days_left, [plot]))
+  world
+}
+
+// Runs until the only pika eats, or has starved.
+fn World.first_meal(edit self) -> Species? {
+  loop {
+    if (try @pikas.first()).stomach.bite is some(bite) { return bite.sprig.species }
+    @step()
+  }
+}
+
+test "twelve plots out, a pika with one day left eats the clover, and one with eight goes home" {
+  (days_left, meal) = each((1, Species.clover), (8, Species.paintbrush))
+  plot = slope.door_of(5) - 12
+  var world = far_from_hay(5, plot, days_left)
+  world.bloom(plot, :clover)
+  expect world.first_meal() == meal
+  world.run_days(3)
+  expect world.pikas.size == 1 and world.starved == 0
 }
