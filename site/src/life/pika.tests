@@ -52,9 +52,9 @@ test "a pika whose plant is sown over leaves it for another that covers its firs
   expect hay.sprig.species == :avens and hay.week == first_week
 }
 
-// A pika that has stopped to think, with only so many days left.
-pub fn stranded(den: Den, at: Vec2, days_left: Int, known: [Plot]) -> Pika {
-  var pika = Pika { ..Pika(den, "Tansy", 0, at), known, task: :rest }
+// A pika that's out on the slope, with only so many days left.
+pub fn stranded(den: Den, at: Vec2, days_left: Int, known: [Plot], task: Task = :rest) -> Pika {
+  var pika = Pika { ..Pika(den, "Tansy", 0, at), known, task }
   for _ in days_left..28 { pika.stomach.burn_a_day() }
   pika
 }

@@ -1,5 +1,5 @@
 import ../rules/slope { Plot }
-import ./pika { stranded }
+import ./pika { Task, stranded }
 
 fn World.run_to(edit self, month: Str) {
   while calendar.month_of(@ledger.today) != month { @run_days(1) }
@@ -383,4 +383,66 @@ test "twelve plots out, a pika with one day left eats the clover, and one with e
   expect world.first_meal() == meal
   world.run_days(3)
   expect world.pikas.size == 1 and world.starved == 0
+}
+
+fn ground_of(den: Den) -> List<Plot> {
+  door = slope.door_of(den)
+  slope.plots_near(door, 12)
+    .filter(plot => slope.is_fertile(plot) and slope.is_reachable(plot, door, 0))
+}
+
+// The same pika, with no flower to turn to, shows whether it could have got home.
+test "a starving pika leaves the meal at its feet just when it would live to eat its hay" (
+  den: Den,
+  spot: u16,
+) {
+  ground = ground_of(den)
+  plot = ground[spot % ground.size]
+  for days_left in [0, 1, 2, 3, 9] {
+    start = far_from_hay(den, plot, days_left)
+
+    // It takes one step to make up its mind, and another to eat.
+    for step_of_day in 0..steps_per_day - 1 {
+      var bare = World { ..start, step_of_day }
+      var sown = copy bare
+      sown.bloom(plot, :clover)
+      expect sown.first_meal() == (bare.first_meal() else :clover)
+    }
+  }
+}
+
+test "a pika that can't get home makes for the nearest mild flower it knows, if that's nearer" (
+  den: Den,
+  spot: u16,
+  flowers: List<(u16, Species, Bool)>,
+  snow_row: u8,
+) {
+  (door, ground) = (slope.door_of(den), ground_of(den))
+  start = ground[spot % ground.size]
+  var world = far_from_hay(den, start, 1), known = List<Plot>()
+
+  // Some of these are out of reach, and some of them it has never seen.
+  around = slope.plots_near(start, 13)
+  for (where_it_is, species, is_known) in flowers {
+    plot = around[where_it_is % around.size]
+    world.bloom(plot, species)
+    if is_known { known.push(plot) }
+  }
+
+  // It will starve in three steps, and is on its way home already or has stopped to think.
+  at = place.root_of(start)
+  world.pikas[0] = stranded(den, at, 0, known, task: each(Task.rest, Task.go_home))
+  world.step_of_day = steps_per_day - 3
+  world.obey(:put_snow_line(snow_row % (slope.row_of(door) + 1)))
+  world.step()
+
+  here = world.pikas[0].at
+  meals = known.filter(plot => {
+    world.ledger.plants[plot].species is some(:clover | :daisy)
+      and slope.is_reachable(plot, door, world.snow_row())
+      and (place.root_of(plot) - here).length() < (place.door_of(den) - here).length()
+  })
+
+  nearest = meals.min_by(plot => (place.root_of(plot) - here).length())
+  expect world.pikas[0].task == (nearest.map(plot => Task.graze(plot)) else :go_home)
 }
