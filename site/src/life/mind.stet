@@ -36,7 +36,8 @@ pub fn decide(pika: Pika, ledger: Ledger, edit rng: Rng, shift: Shift) -> (Task,
   snow_row = snow.line(ledger.today, shift)
   if slope.is_snowed(pika.door(), snow_row) { return (:go_home, none) }
 
-  // A flower may be gone by the time it gets there, but its hay is sure.
+  // A flower may be gone by the time it gets there, but its hay is sure. If that's too far,
+  // `last_resort` turns it back.
   if pika.is_hungry() and ledger.has_meal(pika.den) { return (:go_home, pika.wish) }
 
   winter = planned_winter(pika.den, ledger, shift)
@@ -60,6 +61,18 @@ pub fn decide(pika: Pika, ledger: Ledger, edit rng: Rng, shift: Shift) -> (Task,
   (:gather(next.plot), wish)
 }
 
+// The flower that a starving pika turns to, if it wouldn't live to reach its hay.
+pub fn last_resort(pika: Pika, ledger: Ledger, snow_row: Int, step_of_day: Int) -> Plot? {
+  if not pika.is_hungry() or not ledger.has_meal(pika.den) { return none }
+  if pika.can_get_home(step_of_day) { return none }
+
+  // Every step counts now, so the distances aren't rounded.
+  plot = try mild_plants(pika, pika.known, ledger, snow_row)
+    .min_by(known => pika.distance_to(place.root_of(known)))
+  is_nearer = pika.distance_to(place.root_of(plot)) < pika.distance_to(place.door_of(pika.den))
+  if is_nearer { plot } else { none }
+}
+
 // A pika with room in its mouth runs one more errand, if that's close by.
 fn top_up(pika: Pika, carried: Int, found: Errand?) -> Task {
   next = found else return :go_home
@@ -67,10 +80,14 @@ fn top_up(pika: Pika, carried: Int, found: Errand?) -> Task {
   if carried < larder.mouthful and is_close { :gather(next.plot) } else { :go_home }
 }
 
-fn nearest_mild_plant(pika: Pika, plots: [Plot], ledger: Ledger, snow_row: Int) -> Plot? {
+fn mild_plants(pika: Pika, plots: [Plot], ledger: Ledger, snow_row: Int) -> List<Plot> {
   plots
     .filter(plot => ledger.sprig_at(plot)?.species.is_mild() == true)
     .filter(plot => slope.is_reachable(plot, pika.door(), snow_row))
+}
+
+fn nearest_mild_plant(pika: Pika, plots: [Plot], ledger: Ledger, snow_row: Int) -> Plot? {
+  mild_plants(pika, plots, ledger, snow_row)
     .min_by(plot => (place.root_of(plot) - pika.at).length().to_int_clamped())
 }
 

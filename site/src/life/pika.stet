@@ -12,6 +12,7 @@ import ../rules/snow { Shift }
 import ../rules/stomach { Stomach, most_energy }
 import ./mind
 import ./place
+import ./world { steps_per_day }
 
 // How far it runs in a step, and how many plots it can see.
 const speed: F32 = 0.4
@@ -89,6 +90,9 @@ spec fn keeps_to_its_den(den: Den, before: Ledger, after: Ledger) -> Bool {
 
 // ## Each day
 
+// Each has its own mealtime, so that they don't all chew in step.
+pub fn Pika.is_mealtime(self, step_of_day: Int) -> Bool { step_of_day == @den * 7 % steps_per_day }
+
 // Under the snow, a pika eats one sprig of hay on each day that it has room for one.
 pub fn Pika.live_a_day(edit self, edit ledger: Ledger, snow_row: Int) {
   claim keeps_to_its_den(old @den, old ledger, ledger) and ledger.plants == old ledger.plants
@@ -112,11 +116,29 @@ fn Pika.raid_pile(edit self, edit ledger: Ledger) {
   }
 }
 
-pub fn Pika.is_at_home(self) -> Bool { (@at - place.door_of(@den)).length() < 3 }
+pub fn Pika.distance_to(self, point: Vec2) -> F32 { (point - @at).length() }
+
+pub fn Pika.is_at_home(self) -> Bool { @distance_to(place.door_of(@den)) < 3 }
+
+// Whether it would live to eat its hay, if it ran home once this step is over. It makes the run in
+// its head, since the stream may lengthen the way. A pika that's empty dies at midnight.
+pub fn Pika.can_get_home(self, step_of_day: Int) -> Bool {
+  var runner = copy self, now = step_of_day
+  loop {
+    if runner.is_mealtime(now) {
+      if runner.is_at_home() { return true }
+      runner.stomach.burn_a_day()
+    }
+
+    now = (now + 1) % steps_per_day
+    if now == 0 and runner.stomach.energy <= 0 { return false }
+    if runner.run_toward(place.door_of(@den)) { return true }
+  }
+}
 
 // ## Each step
 
-pub fn Pika.step(edit self, edit ledger: Ledger, edit rng: Rng, shift: Shift) {
+pub fn Pika.step(edit self, edit ledger: Ledger, edit rng: Rng, shift: Shift, step_of_day: Int) {
   spec line = snow.line(old ledger.today, shift)
 
   // A pika is never on its way to a plot that's out of reach.
@@ -158,6 +180,11 @@ pub fn Pika.step(edit self, edit ledger: Ledger, edit rng: Rng, shift: Shift) {
   } else if @run_toward(@destination()) {
     @look_around(ledger)
     @arrive(edit ledger, edit rng, shift)
+  }
+
+  // This is asked all the way home, since hay may mellow or the viewer may sow at any step.
+  if @task is :go_home and mind.last_resort(self, ledger, snow_row, step_of_day) is some(plot) {
+    (@task, @pause) = (:graze(plot), 0)
   }
 }
 

@@ -47,7 +47,7 @@ test "a pika whose plant is sown over leaves it for another that covers its firs
   }
 
   first_week = planned_winter(5, ledger, 0).first
-  while ledger.larders[5].mouth.is_empty() { pika.step(edit ledger, edit rng, 0) }
+  while ledger.larders[5].mouth.is_empty() { pika.step(edit ledger, edit rng, 0, step_of_day: 0) }
   hay = ledger.larders[5].mouth[0]
   expect hay.sprig.species == :avens and hay.week == first_week
 }

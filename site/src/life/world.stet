@@ -79,10 +79,8 @@ pub fn World.run_days(edit self, days: Int) {
 pub fn World.step(edit self) {
   snow_row = @snow_row()
   for edit pika in @pikas {
-    pika.step(edit @ledger, edit @rng, @shift)
-
-    // Each has its own mealtime, so that they don't all chew in step.
-    if @step_of_day == pika.den * 7 % steps_per_day { pika.live_a_day(edit @ledger, snow_row) }
+    pika.step(edit @ledger, edit @rng, @shift, @step_of_day)
+    if pika.is_mealtime(@step_of_day) { pika.live_a_day(edit @ledger, snow_row) }
   }
 
   @step_of_day = (@step_of_day + 1) % steps_per_day
