@@ -61,16 +61,33 @@ pub fn decide(pika: Pika, ledger: Ledger, edit rng: Rng, shift: Shift) -> (Task,
   (:gather(next.plot), wish)
 }
 
+// Whether the pika is down to a third, and has good hay that it wouldn't live to reach.
+pub fn is_hay_too_far(pika: Pika, ledger: Ledger, step_of_day: Int) -> Bool {
+  pika.is_hungry() and ledger.has_meal(pika.den) and not pika.can_get_home(step_of_day)
+}
+
+// Whether the plot has a mild flower in bloom, which is in reach and nearer than home.
+pub spec fn is_nearer_meal(pika: Pika, plot: Plot, ledger: Ledger, snow_row: Int) -> Bool {
+  ledger.sprig_at(plot)?.species is some(:clover | :daisy)
+    and slope.is_reachable(plot, pika.door(), snow_row)
+    and pika.distance_to(place.root_of(plot)) < pika.distance_to(place.door_of(pika.den))
+}
+
 // The flower that a starving pika turns to, if it wouldn't live to reach its hay.
 pub fn last_resort(pika: Pika, ledger: Ledger, snow_row: Int, step_of_day: Int) -> Plot? {
-  if not pika.is_hungry() or not ledger.has_meal(pika.den) { return none }
-  if pika.can_get_home(step_of_day) { return none }
+  spec has_choice = any plot in pika.known { is_nearer_meal(pika, plot, ledger, snow_row) }
+  claim (result is not none) == (has_choice and is_hay_too_far(pika, ledger, step_of_day))
+  claim if result is some(plot) {
+    pika.known.has(plot) and is_nearer_meal(pika, plot, ledger, snow_row)
+  }
+
+  if not is_hay_too_far(pika, ledger, step_of_day) { return none }
 
   // Every step counts now, so the distances aren't rounded.
-  plot = try mild_plants(pika, pika.known, ledger, snow_row)
-    .min_by(known => pika.distance_to(place.root_of(known)))
-  is_nearer = pika.distance_to(place.root_of(plot)) < pika.distance_to(place.door_of(pika.den))
-  if is_nearer { plot } else { none }
+  home = pika.distance_to(place.door_of(pika.den))
+  mild_plants(pika, pika.known, ledger, snow_row)
+    .filter(plot => pika.distance_to(place.root_of(plot)) < home)
+    .min_by(plot => pika.distance_to(place.root_of(plot)))
 }
 
 // A pika with room in its mouth runs one more errand, if that's close by.

@@ -162,6 +162,11 @@ pub fn Pika.step(edit self, edit ledger: Ledger, edit rng: Rng, shift: Shift, st
       and ledger.larders[@den].mouth.last()?.week == best.shortage.week
   }
 
+  // It never makes for hay that it won't live to eat, while it knows of a meal that's nearer.
+  claim if @task is :go_home and mind.is_hay_too_far(self, ledger, step_of_day) {
+    every plot in @known { not mind.is_nearer_meal(self, plot, ledger, line) }
+  }
+
   claim keeps_to_its_den(old @den, old ledger, ledger) and @den == old @den
   claim is_fed_by(old self, self, old ledger, ledger)
 
