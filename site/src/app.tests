@@ -1,5 +1,5 @@
 import shading { Vec2, vec2 }
-import test_tabs { BrowserTab, TestColor, css, open_blank_tab, role, wait }
+import test_tabs { BrowserTab, TestColor, becomes_true, css, open_blank_tab, role, wait }
 import ./life/place
 import ./life/world { World }
 import ./page/portrait { Portrait }
@@ -7,7 +7,7 @@ import ./page/session
 import ./picture/marks
 import ./rules/flora { Species }
 import ./rules/ledger { Tally }
-import ./rules/slope { Plot }
+import ./rules/slope { Den, Plot }
 
 with test_tabs
 
@@ -257,6 +257,32 @@ test "a wish, the chosen den and the handful of seed are marked" {
   draw(tab)
   expect is_cream(color_at(tab, ring))
   expect looks_like(color_at(tab, vec2(84, 58 - 3.2)), :paintbrush)
+}
+
+test "snow that's brought down in a pause ends every wish, until the line is reset" {
+  set_time_limit(3m)
+  tab = open_world(is_paused: true)
+  wish = "Sorrel can't find enough paintbrush. Sow some near the den."
+  expect tab.texts(css(".trouble")) == [wish] and has_bubble(tab, 0) and has_bubble(tab, 9)
+
+  tab.type("Snow line", "52")
+  wait(1s)
+  draw(tab)
+  expect tab.count(css(".trouble")) == 0
+  for den in 0..slope.den_count { expect not has_bubble(tab, den) }
+
+  // A week takes 4.2 seconds.
+  tab.click("Reset")
+  tab.click("Play")
+  expect becomes_true(4.2s, () => tab.texts(css(".trouble")) == [wish])
+}
+
+// A bubble is dark inside, round its flower.
+fn has_bubble(tab: BrowserTab, den: Den) -> Bool {
+  [vec2(-1.8, 0), vec2(1.8, 0)].all(offset => {
+    TestColor { r, g, b, .. } = color_at(tab, marks.wish_place(den) + offset)
+    (r - 0x1c).abs() + (g - 0x2a).abs() + (b - 0x3c).abs() < 12
+  })
 }
 
 test "the keyboard's aim is marked, with the handful that Enter would sow" {

@@ -82,3 +82,17 @@ test "all year and wherever the snow line is, the news is right about when the s
     world.obey(:shift_snow(0))
   }
 }
+
+test "the news doesn't ask for flowers on the day that the snow covers a den" {
+  (day, den) = each((463, 0), (475, 9))
+  var world = World(1)
+  world.run_days(day - world.ledger.today)
+  expect slope.is_snowed(slope.door_of(den), world.snow_row())
+  expect Report(world).trouble?.den != den
+}
+
+test "when the snow covers the den that's in the news, the news goes to the next in trouble" {
+  var world = World(1)
+  world.obey(:put_snow_line(8))
+  expect Report(world).trouble?.text == "Wren can't find enough paintbrush. Sow some near the den."
+}
