@@ -219,6 +219,21 @@ test "the slider brings the snow down, and a June winter empties the dens" {
   expect tab.texts(css(".date")) == ["July, year 1 · 0 pikas · 20 lost so far"]
 }
 
+test "the news keeps up with the season's snow, to within a frame or two" {
+  tab = test_tabs.open_tab("/")
+  tab.press("p")
+  wait(400ms)
+  rows = each(0, 1, 2)
+  tab.type("Snow line", "{rows}")
+  tab.click("Hurry")
+
+  // In a hurry a day takes 120 ms. The snow comes down a row a day, to Sorrel's door on day 463.
+  wait((463 - 312 - rows) * 120ms - 20ms)
+  expect tab.has_text(css(".trouble"), "Sorrel can't find enough")
+  wait(60ms)
+  expect not tab.has_text(css(".banner"), "Sorrel can't find enough")
+}
+
 test "tapping a haypile shows its pika's plan, and sows nothing" {
   tab = open_unpainted()
   tab.resize(960, 600)

@@ -1,5 +1,3 @@
-import ../rules/calendar
-
 test "the chosen den has a dot at each plant that its pika knows, unless it's under snow" {
   var world = World(1)
   snow_row = each(0, 14, 17)
@@ -21,9 +19,6 @@ test "pikas that are snowed in without food get a warning in their last ten days
     world.run_days(1)
     starving = world.pikas.filter(pika => pika.stomach.energy < 56)
     if 0 < starving.size < world.pikas.size { mixed_days += 1 }
-
-    // A pika that was out takes a few days to get home and give up its wish.
-    if world.ledger.today < calendar.opening_day + 5 { continue }
     expect wishes(world).map(mark => (mark.shape, mark.at))
       == starving.map(pika => (Shape.hunger, wish_place(pika.den)))
   }
