@@ -38,16 +38,16 @@ pub fn decide(pika: Pika, ledger: Ledger, edit rng: Rng, shift: Shift) -> (Task,
 
   // A flower may be gone by the time it gets there, but its hay is sure. If that's too far,
   // `last_resort` turns it back.
-  if pika.is_hungry() and ledger.has_meal(pika.den) { return (:go_home, pika.wish) }
+  if pika.is_hungry() and ledger.has_meal(pika.den) { return (:go_home, pika.wish(snow_row)) }
 
   winter = planned_winter(pika.den, ledger, shift)
   found = errand.choose(winter, ledger, pika.known, pika.door(), snow_row)
   carried = ledger.larders[pika.den].mouth.size
-  if carried > 0 { return (top_up(pika, carried, found), pika.wish) }
+  if carried > 0 { return (top_up(pika, carried, found), pika.wish(snow_row)) }
 
   if pika.stomach.energy < peckish {
     if nearest_mild_plant(pika, pika.known, ledger, snow_row) is some(plot) {
-      return (:graze(plot), pika.wish)
+      return (:graze(plot), pika.wish(snow_row))
     }
 
     return (look_for_a_meal(pika, ledger, snow_row), :clover)

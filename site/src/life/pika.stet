@@ -38,8 +38,8 @@ pub type Pika {
   pub readonly stomach: Stomach = Stomach(),
   pub readonly task: Task = :go_home,
   pub readonly known: List<Plot> = [],
-  // A flower that would cover a shortage, if only the pika could find one.
-  pub readonly wish: Species? = none,
+  // It's private, since it may be from before the snow came. Other modules ask `wish`.
+  last_wish: Species? = none,
   pause: Int = 0,
 }
 
@@ -50,6 +50,14 @@ pub fn Pika.new(den: Den, name: Str, born_on: Int, at: Vec2) -> Pika {
 pub fn Pika.door(self) -> Plot { slope.door_of(@den) }
 
 pub fn Pika.is_hungry(self) -> Bool { @stomach.energy < most_energy / 3 }
+
+// A flower that would cover a shortage, if only the pika could find one.
+pub fn Pika.wish(self, snow_row: Int) -> Species? {
+  // No flower can help a pika that's snowed in.
+  claim if slope.row_of(slope.door_of(@den)) < snow_row { result is none }
+
+  if slope.is_snowed(@door(), snow_row) { none } else { @last_wish }
+}
 
 pub fn planned_winter(den: Den, ledger: Ledger, shift: Shift) -> Plan {
   // A den that the snow reaches always has a winter to plan for.
@@ -256,7 +264,7 @@ fn Pika.nibble(edit self, edit ledger: Ledger, plot: Plot, shift: Shift) {
 }
 
 fn Pika.decide(edit self, ledger: Ledger, edit rng: Rng, shift: Shift) {
-  (@task, @wish) = mind.decide(self, ledger, edit rng, shift)
+  (@task, @last_wish) = mind.decide(self, ledger, edit rng, shift)
   if @task is :go_home and @is_at_home() {
     @pause = rng.between(30, 90)
     @is_facing_west = rng.chance(0.5)

@@ -91,7 +91,7 @@ test "a pika with only clover wishes for more, and gathers what the viewer sows"
   var world = World.new(1)
   world.replant(:clover)
   world.run_days(21)
-  expect world.pikas[5].wish is some(:paintbrush | :avens | :gentian)
+  expect world.pikas[5].wish(world.snow_row()) is some(:paintbrush | :avens | :gentian)
 
   sown_on = world.ledger.today
   world.obey(:sow(place.door_of(5) + vec2(0, 9), :gentian))
@@ -116,7 +116,7 @@ test "the pikas with no bitter flowers starve, unless the viewer sows what they 
   var world = World.new(1)
   for week in 0..46 {
     for den in meadow.poor_dens {
-      wish = world.pika_in(den)?.wish else continue
+      wish = world.pika_in(den)?.wish(world.snow_row()) else continue
 
       // Each kind has a bed of its own, below the door.
       bed = place.door_of(den) + vec2(F32(Int(wish)) * 7 - 16, 8)
@@ -264,7 +264,7 @@ test "a pika with no food starves after four weeks, to the day" {
 test "a pika with nothing to graze wishes for clover" {
   var world = barren(5)
   world.run_days(14)
-  expect world.pikas[0].wish == :clover
+  expect world.pikas[0].wish(world.snow_row()) == :clover
 }
 
 test "what a pika was carrying when it starved is left in its den" {
@@ -304,7 +304,9 @@ test "every pika that has nothing to gather but clover in July wishes for a bitt
   var world = World.new(1)
   world.replant(:clover)
   world.run_days(21)
-  expect world.pikas.all(pika => pika.wish is some(:paintbrush | :avens | :gentian))
+  expect world.pikas.all(
+    pika => pika.wish(world.snow_row()) is some(:paintbrush | :avens | :gentian)
+  )
 }
 
 test "a pika that keeps losing its meal goes home to its hay before it starves" {

@@ -64,7 +64,7 @@ fn doing(pika: Pika, world: World) -> Text {
     _ if carried > 0 => "Carrying {carried.with_noun("sprig", "sprigs")} home."
     _ if is_snowed_in and pika.is_at_home() => "Snowed in, and wide awake."
     _ if is_snowed_in => "Running home through the snow."
-    _ if pika.wish is some(wish) => "Searching for {wish.name}."
+    _ if pika.wish(world.snow_row()) is some(wish) => "Searching for {wish.name}."
     :explore(_) => "Exploring."
     :rest | :go_home => "Taking it easy."
   }

@@ -43,7 +43,7 @@ fn trouble(world: World) -> Trouble? {
 
   // Of the pikas with a wish, the one with the least hay needs it most.
   (den, name, wish) = try world.pikas
-    .filter_map(pika => (pika.den, pika.name, try pika.wish))
+    .filter_map(pika => (pika.den, pika.name, try pika.wish(world.snow_row())))
     .min_by(((home, _, _)) => world.ledger.larders[home].pile.size)
   Trouble { den, text: "{name} can't find enough {wish.name}. Sow some near the den." }
 }

@@ -54,13 +54,15 @@ task play {
       scene.show_order(order)
     }
 
+    snow_row = world.snow_row()
     unspent += seconds * controls.pace.speed
     while unspent >= step_seconds {
       world.step()
       unspent -= step_seconds
     }
 
-    if not orders.is_empty() or now >= next_report {
+    // The words never lag behind the snow, which may have just covered the den that they name.
+    if not orders.is_empty() or world.snow_row() != snow_row or now >= next_report {
       @report = Report(world)
       @portrait = controls.chosen_den.map(den => Portrait(world, den))
       next_report = now + report_gap_ms

@@ -24,7 +24,7 @@ pub data Mark { shape: Shape, at: Vec2, radii: Vec2, color: Rgb, species: Specie
 pub fn wishes(world: World) -> List<Mark> {
   world.pikas.filter_map(pika => {
     (at, radii) = (wish_place(pika.den), vec2(2.5, 2.5))
-    if pika.wish is some(species) {
+    if pika.wish(world.snow_row()) is some(species) {
       return Mark { shape: :wish, at, radii, color: bubble, species }
     }
 
