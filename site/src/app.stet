@@ -29,7 +29,11 @@ view Page() {
 }
 
 view Picture() {
+  // The part of the world that's shown, by which a test can tell where a den is in the window.
+  live shown = controls.camera.view()
+
   <canvas
+    data-view="{@shown.top_left.x} {@shown.top_left.y} {@shown.size.x} {@shown.size.y}"
     role="img"
     aria-label="A mountainside where pikas gather flowers into haypiles, and eat them under the snow."
     tabindex="0"
