@@ -128,3 +128,85 @@ test "on a phone, a handful can be sown beside a low den while its card is open"
   expect gentian_near(tab, bed) >= 10
   check_in_view(tab, den)
 }
+
+// Zooms right out, and then in by so many presses. Twelve is as far as it goes.
+fn zoom(tab: BrowserTab, presses: Int) {
+  tab.focus(canvas)
+  for key in List.filled(12, "-") + List.filled(presses, "+") { tab.press(key) }
+}
+
+test "N shows each haypile in windows of many shapes, even from a view that's zoomed right in" {
+  set_time_limit(3m)
+  (width, height) = each((375, 667), (430, 932), (768, 1024), (568, 320), (667, 375), (1920, 900))
+  tab = open_paused(width, height)
+  visit_every_den(tab)
+  for den in 0..slope.den_count {
+    zoom(tab, 12)
+    tab.press("n")
+    settle()
+    check_in_view(tab, den)
+  }
+}
+
+test "a haypile that's tapped stays in view, wherever it was and however large" {
+  set_time_limit(3m)
+  (width, height) = each((375, 667), (667, 375), (1280, 800))
+  presses = each(3, 12)
+  tab = open_paused(width, height)
+
+  // These are in the corners, at the sides and in the middle.
+  for den in [0, 4, 9, 7, 15, 16, 19] {
+    for across in [0.1, 0.47, 0.9] {
+      zoom(tab, presses)
+      pile = place.door_of(den) - vec2(0, 3)
+      drag_to(tab, pile, F64(width) * across, F64(height) * 0.55)
+      tap(tab, pile)
+      check_in_view(tab, den)
+      tab.press("escape")
+      settle()
+    }
+  }
+}
+
+test "a den that's chosen from the news stays in view as the news changes and the phone turns" {
+  tab = open_paused(375, 667)
+  tab.click("Sorrel can't find enough paintbrush. Sow some near the den.")
+  for (shift, width, height) in [(0, 375, 667), (52, 667, 375), (52, 375, 667), (0, 375, 667)] {
+    tab.type("Snow line", "{shift}")
+    tab.resize(width, height)
+    settle()
+    check_in_view(tab, 0)
+  }
+}
+
+test "in a window that's too small for everything, the card still leaves its haypile in view" {
+  set_time_limit(3m)
+  (width, height) = each((320, 480), (360, 560), (400, 320))
+  tab = open_paused(width, height)
+  for den in 0..slope.den_count {
+    tab.press("n")
+    settle()
+    expect is_inside(haypile(tab, den), tab.bounding_box(canvas))
+    expect not haypile(tab, den).overlaps(tab.bounding_box(css(".den-card")))
+  }
+}
+
+test "once a den is chosen, the view can still be dragged away from it" {
+  tab = open_paused(375, 667)
+  tab.press("n")
+  settle()
+  drag_to(tab, place.door_of(15), 187.0, 333.0)
+  expect is_inside(haypile(tab, 15), tab.bounding_box(canvas)) and haypile(tab, 0).x < -375.0
+  expect tab.texts(css("h2")) == ["Sorrel"]
+}
+
+test "a tap on a haypile that's already in the clear doesn't move the view" {
+  tab = open_paused(1280, 800)
+  before = tab.attribute(canvas, "data-view")
+  for den in [0, 5, 12, 18] {
+    tap(tab, place.door_of(den) - vec2(0, 3))
+    expect tab.count(css("h2")) == 1 and tab.attribute(canvas, "data-view") == before
+    tab.press("escape")
+    settle()
+  }
+}
