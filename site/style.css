@@ -35,18 +35,25 @@ canvas.snowing { cursor: ns-resize; }
 .gentian { --petal: #6482ff; }
 .petals { color: var(--petal); fill: color-mix(in srgb, var(--petal) 40%, transparent); }
 
-/* The toolbar is at the bottom, and the card stands on it, however many rows it has */
+/* The banner is at the top and the toolbar at the bottom, however many rows each has */
 .dock {
   position: fixed;
-  inset: 0.6rem 0;
+  inset: 0 0 0.6rem;
   display: flex;
-  flex-direction: column-reverse;
+  flex-direction: column;
+  justify-content: space-between;
   gap: 0.6rem;
   pointer-events: none;
 }
 
+/* The card shares the stage between them with a clearing, where the view puts its den. If the
+   window is too short, the stage spreads up over the banner, and so covers the counts first. */
+.stage { z-index: 1; display: flex; flex: 1 1 4.25rem; min-height: 0; }
+.stage.west { flex-direction: row-reverse; }
+.clearing { flex: 1 1 8rem; }
+
 /* The toolbar */
-.toolbar { display: flex; flex-wrap: wrap; justify-content: center; gap: 0.4rem; }
+.toolbar { order: 1; display: flex; flex-wrap: wrap; justify-content: center; gap: 0.4rem; }
 .toolbar > .panel {
   display: flex;
   align-items: center;
@@ -76,16 +83,22 @@ canvas.snowing { cursor: ns-resize; }
 
 /* The banner */
 .banner {
-  position: fixed;
-  inset: 0 0 auto;
+  position: relative;
   display: flex;
+  flex-shrink: 1000;
+  min-height: 0;
   justify-content: space-between;
   align-items: start;
   gap: 0.5rem 1rem;
-  padding: 0.8rem 1rem 2.5rem;
+  padding: 0.8rem 1rem 0;
   color: white;
+}
+.banner::before {
+  content: "";
+  position: absolute;
+  inset: 0 0 -2.5rem;
+  z-index: -1;
   background: radial-gradient(38rem 100% at top left, rgb(8 24 70 / 0.6), transparent);
-  pointer-events: none;
 }
 .banner hgroup {
   display: block;
@@ -114,18 +127,27 @@ canvas.snowing { cursor: ns-resize; }
 /* The chosen den's card */
 .den-card {
   align-self: end;
-  width: min(21rem, 100% - 2rem);
+  width: min(21rem, 60% - 2rem);
+  max-height: 100%;
   margin: 0 1rem;
   overflow-y: auto;
-  padding: 0.6rem 0.9rem 0.7rem;
+  padding: 0 0.9rem 0.7rem;
   font-size: 0.875rem;
   background: rgb(12 18 36 / 0.92);
   pointer-events: auto;
 }
-.den-card.west { align-self: start; }
-.den-card header { display: flex; align-items: center; gap: 0.6rem; }
+.den-card header {
+  position: sticky;
+  top: 0;
+  display: flex;
+  align-items: center;
+  gap: 0.6rem;
+  margin: 0 -0.9rem;
+  padding: 0.6rem 0.9rem 0;
+  background: rgb(12 18 36);
+}
 .den-card h2 { flex: 1; margin: 0; font-size: 1.25rem; }
-.den-card meter { width: 5rem; }
+.den-card meter { width: 5rem; min-width: 0; }
 .den-card p { margin: 0.2rem 0; }
 .weeks { display: flex; gap: 1px; height: 5.6rem; margin-top: 0.4rem; }
 .week {
@@ -170,13 +192,26 @@ canvas.snowing { cursor: ns-resize; }
 .timelines b { display: flex; align-items: center; gap: 0.4rem; }
 .weeks-kept { display: flex; flex-basis: 100%; }
 
+/* In an upright window, the card is below the clearing or above it */
+@media (orientation: portrait) {
+  .stage, .stage.west { flex-direction: column; flex-basis: 11rem; }
+  .stage.above { flex-direction: column-reverse; }
+  .den-card { flex-shrink: 1000; width: min(21rem, 100% - 2rem); min-height: 3rem; }
+  .west .den-card { align-self: start; }
+}
+
 /* Phones */
 @media (max-width: 50rem) {
-  .banner { flex-direction: column; padding: 0.5rem 0.7rem 2rem; font-size: 0.85rem; }
+  .banner { flex-direction: column; padding: 0.5rem 0.7rem 0; font-size: 0.85rem; }
   .banner h1 { font-size: 1.25rem; }
   .tally { padding: 0.15rem 0.2rem; }
   .tally div { min-width: 3.5rem; }
   .toolbar { gap: 0.25rem; }
   .tool { min-width: 2.4rem; padding-inline: 0.3rem; font-size: 0.7rem; }
   .snow-slider { width: 7.6rem; padding: 0 0.2rem; }
+}
+
+/* This keeps the toolbar to two rows down to 375 pixels, which leaves more room for the card */
+@media (max-width: 26rem) {
+  .toolbar > .panel { gap: 0; padding-inline: 2px; }
 }

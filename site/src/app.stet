@@ -14,8 +14,8 @@ view Page() {
   <main class="dark" on.keydown={keys.press(event)}>
     <Picture/>
     if session.report is some(report) {
-      <Banner report={report}/>
       <div class="dock">
+        <Banner report={report}/>
         <Toolbar shift={report.shift}/>
         if session.portrait is some(portrait) { <Card portrait={portrait}/> }
       </div>

@@ -58,4 +58,34 @@ pub fn Camera.steer(edit self, push: Vec2, scale: F32) {
 
 pub fn Camera.center_on(edit self, at: Vec2) { @aim = at }
 
+// A rectangle, from its top left corner to its bottom right.
+pub data Area { low: Vec2, high: Vec2 }
+
+// Moves and zooms as little as it can, to show a part of the world in a clear part of the window.
+pub fn Camera.reveal(edit self, part: Area, clearing: Area) {
+  spare = @room_to_spare(part, clearing)
+  if spare.x >= 0 and spare.y >= 0 { return }
+
+  // These are in pixels to a unit. The view can't leave the world, so a part that's near an edge
+  // only gets as far as the clearing if it's magnified enough.
+  most = (clearing.high - clearing.low) / (part.high - part.low)
+  least = (clearing.low / part.low).max((@window - clearing.high) / (world_size - part.high))
+
+  // If it still can't get across, zooming right out takes it to its own side of the window. The
+  // card then changes sides.
+  for pixels in [max(1 / @units_per_pixel(), least.y), least.x, 0] {
+    @aim = @center()
+    @zoom_by(min(pixels, min(most.x, most.y)) * @units_per_pixel())
+    @aim = @center() + (part.high - @to_world(clearing.high)).max(Vec2.zero())
+    @aim = @center() + (part.low - @to_world(clearing.low)).min(Vec2.zero())
+    @aim = @center()
+    if @room_to_spare(part, clearing).x >= 0 { return }
+  }
+}
+
+// It's negative, across or down, if the part sticks out of the clearing by over half a pixel.
+fn Camera.room_to_spare(self, part: Area, clearing: Area) -> Vec2 {
+  (part.low - @to_world(clearing.low - 0.5)).min(@to_world(clearing.high + 0.5) - part.high)
+}
+
 fn Camera.zoom_by(edit self, scale: F32) { @zoom = clamp(@zoom * scale, 1, most_zoom) }

@@ -1,5 +1,5 @@
 import ../life/meadow
-import ../rules/slope { Plot }
+import ../rules/slope { Den, Plot }
 
 test "a window of the world's shape shows all of it" {
   expect (Camera().to_world(vec2(960, 600)) - vec2(192, 120)).length() < 0.001
@@ -69,4 +69,46 @@ test "in any window, the keys can aim a handful at any plant, and keep it in vie
   Camera2d { top_left, size } = camera.view()
   offset = camera.aim - top_left
   expect 0 <= offset.x <= size.x and 0 <= offset.y <= size.y
+}
+
+fn is_shown(camera: Camera, part: Area, clearing: Area, slack: F32) -> Bool {
+  (low, high) = (camera.to_world(clearing.low - slack), camera.to_world(clearing.high + slack))
+  low.x <= part.low.x and low.y <= part.low.y and part.high.x <= high.x and part.high.y <= high.y
+}
+
+// Tries a hundred zooms, and at each drags the middle of the part to the middle of the clearing.
+fn could_be_shown(window: Vec2, part: Area, clearing: Area) -> Bool {
+  List.filled_by(101, k => 1 + F32(k) / 20).any(zoom => {
+    camera = Camera { window, zoom, aim: (part.low + part.high) / 2 }
+    offset = ((clearing.low + clearing.high) - window) / 2 * camera.units_per_pixel()
+    is_shown(Camera { ..camera, aim: camera.aim - offset }, part, clearing, slack: 0)
+  })
+}
+
+test "from any view, a den is brought into any clearing that a drag and a pinch could bring it to" (
+  size: (u16, u16),
+  covered: (u8, u8, u8, u8),
+  start: (u8, u8, u8),
+  den: Den,
+) {
+  window = vec2(F32(size.0 % 2000) + 280, F32(size.1 % 1200) + 280)
+  clearing = Area {
+    low: window * vec2(F32(covered.0), F32(covered.1)) / 550,
+    high: window - window * vec2(F32(covered.2), F32(covered.3)) / 550,
+  }
+
+  part = Area { low: place.door_of(den) - vec2(8, 9), high: place.door_of(den) + vec2(8, 4) }
+  before = Camera { window, aim: vec2(F32(start.0), F32(start.1)), zoom: 1 + F32(start.2) / 51 }
+
+  // The page asks on every frame, and it may take two.
+  var camera = copy before
+  for _ in 0..2 { camera.reveal(part, clearing) }
+  if could_be_shown(window, part, clearing) { expect is_shown(camera, part, clearing, slack: 1) }
+  if is_shown(before, part, clearing, slack: 0) { expect camera == before }
+
+  // After that it mustn't creep, even if there's no room.
+  first = camera.view()
+  camera.reveal(part, clearing)
+  expect (camera.view().top_left - first.top_left).length() < 0.01
+  expect (camera.view().size - first.size).length() < 0.01
 }

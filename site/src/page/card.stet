@@ -2,14 +2,24 @@
 import icons { Icon }
 import ../life/place
 import ../rules/plan
+import ../rules/slope
 import ./controls
 import ./portrait { Portrait, Week }
 
 pub view Card(portrait: Portrait) {
-  // It keeps to the far side of the window from its den.
+  // It keeps to the far side of the window from its den. If the window is upright, it's above a
+  // den on the lower half of the slope, and below any other.
   live is_west = place.door_of(portrait.den).x > controls.camera.center().x
+  live is_above = slope.row_of(slope.door_of(portrait.den)) >= slope.rows / 2
 
-  <aside class="panel den-card" class.west={@is_west} aria-label="Chosen den">
+  <div class="stage" class.west={@is_west} class.above={@is_above}>
+    <div class="clearing"></div>
+    <Panel portrait={portrait}/>
+  </div>
+}
+
+view Panel(portrait: Portrait) {
+  <aside class="panel den-card" aria-label="Chosen den">
     <header>
       <h2>{portrait.name}</h2>
       if portrait.fullness is some(percent) {

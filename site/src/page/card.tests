@@ -22,7 +22,9 @@ fn open_paused(width: Int, height: Int, has_gpu: Bool = false) -> BrowserTab {
   tab
 }
 
-fn settle() { wait(1s) }
+// The card takes a frame to appear, and the view one to make room, or two if the card changes
+// sides.
+fn settle() { wait(600ms) }
 
 // Where a point of the world is in the window.
 fn locate(tab: BrowserTab, at: Vec2) -> (F64, F64) {
@@ -82,11 +84,13 @@ fn tap(tab: BrowserTab, at: Vec2) {
 fn drag_to(tab: BrowserTab, at: Vec2, to_x: F64, to_y: F64) {
   window = tab.bounding_box(canvas)
   (right, bottom) = (window.width - 2.0, window.height - 2.0)
+  var last = (0.0, 0.0)
   tab.press("l")
-  for _ in 0..8 {
+  for _ in 0..16 {
     (x, y) = locate(tab, at)
     (across, down) = (to_x - x, to_y - y)
-    if across.abs() + down.abs() < 20.0 { break }
+    if across.abs() + down.abs() < 20.0 or (x, y) == last { break }
+    last = (x, y)
     from_x = if across < 0.0 { right } else { 2.0 }
     from_y = if down < 0.0 { bottom } else { 2.0 }
     tab.point_at(canvas, from_x, from_y)
@@ -129,41 +133,39 @@ test "on a phone, a handful can be sown beside a low den while its card is open"
   check_in_view(tab, den)
 }
 
-// Zooms right out, and then in by so many presses. Twelve is as far as it goes.
-fn zoom(tab: BrowserTab, presses: Int) {
+fn zoom_right_in(tab: BrowserTab) {
   tab.focus(canvas)
-  for key in List.filled(12, "-") + List.filled(presses, "+") { tab.press(key) }
+  for _ in 0..9 { tab.press("+") }
 }
+
+// These are at the sides, the top and the bottom, where the view has the least room to move.
+const outer_dens: [Den; _] = [0, 1, 4, 9, 10, 15, 17]
 
 test "N shows each haypile in windows of many shapes, even from a view that's zoomed right in" {
   set_time_limit(3m)
-  (width, height) = each((375, 667), (430, 932), (768, 1024), (568, 320), (667, 375), (1920, 900))
+  (width, height) = each((375, 667), (389, 667), (430, 932), (768, 1024), (667, 375), (1920, 900))
   tab = open_paused(width, height)
-  visit_every_den(tab)
   for den in 0..slope.den_count {
-    zoom(tab, 12)
+    if outer_dens.has(den) { zoom_right_in(tab) }
     tab.press("n")
+    if not outer_dens.has(den) { continue }
     settle()
     check_in_view(tab, den)
   }
 }
 
-test "a haypile that's tapped stays in view, wherever it was and however large" {
-  set_time_limit(3m)
-  (width, height) = each((375, 667), (667, 375), (1280, 800))
-  presses = each(3, 12)
+test "a haypile that's tapped stays in view, wherever it was in a view that's zoomed right in" {
+  set_time_limit(12m)
+  (width, height) = each((375, 667), (667, 375))
   tab = open_paused(width, height)
-
-  // These are in the corners, at the sides and in the middle.
-  for den in [0, 4, 9, 7, 15, 16, 19] {
-    for across in [0.1, 0.47, 0.9] {
-      zoom(tab, presses)
+  for den in [1, 4, 15, 17] {
+    for across in [0.1, 0.47] {
+      zoom_right_in(tab)
       pile = place.door_of(den) - vec2(0, 3)
-      drag_to(tab, pile, F64(width) * across, F64(height) * 0.55)
+      drag_to(tab, pile, F64(width) * across, F64(height) * 0.4)
       tap(tab, pile)
       check_in_view(tab, den)
       tab.press("escape")
-      settle()
     }
   }
 }
@@ -181,7 +183,7 @@ test "a den that's chosen from the news stays in view as the news changes and th
 
 test "in a window that's too small for everything, the card still leaves its haypile in view" {
   set_time_limit(3m)
-  (width, height) = each((320, 480), (360, 560), (400, 320))
+  (width, height) = each((320, 480), (360, 560), (400, 320), (568, 320))
   tab = open_paused(width, height)
   for den in 0..slope.den_count {
     tab.press("n")

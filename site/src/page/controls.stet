@@ -1,4 +1,5 @@
 // What the viewer is doing: the tool in hand, the pace, the camera, and orders for the world.
+import page
 import shading { Vec2, vec2 }
 import extra/gestures { Motion }
 import ../life/place
@@ -6,7 +7,7 @@ import ../life/world { Order }
 import ../picture/scene { Focus }
 import ../rules/flora { Species }
 import ../rules/slope { Den }
-import ./camera { Camera }
+import ./camera { Area, Camera }
 
 pub type Tool = look | sow(Species) | snow
 
@@ -32,17 +33,31 @@ var pointer: Vec2? = none
 // Whether the keyboard has been used on the picture since the pointer was.
 var is_aiming = false
 
+// Whether the view keeps the chosen den in sight. It does until the viewer moves it.
+var is_following = false
+
 var pointers = gestures.Pointers.new()
 var is_panning = false
 var orders: List<Order> = []
 
 pub fn choose_tool(tool: Tool) { @tool = tool }
 
-pub fn choose_den(den: Den?) { @chosen_den = den }
+pub fn choose_den(den: Den?) { (@chosen_den, @is_following) = (den, true) }
 
 pub fn visit_den(den: Den) {
   choose_den(den)
   @camera.center_on(place.door_of(den))
+}
+
+// Shows a den's haypile, and a little ground above and below, in the room that its card leaves.
+pub fn follow(den: Den) {
+  if not @is_following or @chosen_den != den { return }
+  page.Rect { x, y, width, height } = page.rect(".clearing") else return
+  door = place.door_of(den)
+  @camera.reveal(
+    Area { low: door - vec2(8.5, 9), high: door + vec2(8.5, 4) },
+    Area { low: point(x, y), high: point(x + width, y + height) },
+  )
 }
 
 pub fn show_guide(is_shown: Bool) { @shows_guide = is_shown }
@@ -104,6 +119,7 @@ pub fn leave() { @pointer = none }
 pub fn move_camera(motion: Motion) {
   to = point(motion.x, motion.y)
   @camera.drag(to - point(motion.dx, motion.dy), to, F32(motion.scale))
+  @is_following = false
 }
 
 // A tap on a haypile chooses its den, whatever tool is in hand.
@@ -130,6 +146,7 @@ pub fn press_key(event: KeyEvent) {
     motion = gestures.key(event, F64(@camera.window.x), F64(@camera.window.y)) else return
     event.prevent_default()
     @camera.steer(point(motion.dx, motion.dy), F32(motion.scale))
+    @is_following = false
   }
 
   (@has_touched, @is_aiming) = (true, true)

@@ -47,6 +47,11 @@ task play {
     // A hidden tab gets no frames, so the gap is limited.
     seconds = min((now - last_frame) / 1000.0, 0.25)
     last_frame = now
+
+    // The card is measured as the last frame left it, since the news and the window can move it.
+    controls.resize(vec2(F32(canvas.client_width), F32(canvas.client_height)))
+    if @portrait is some(portrait) { controls.follow(portrait.den) }
+
     scene.advance(world, seconds)
     orders = controls.take_orders()
     for order in orders {
@@ -61,14 +66,14 @@ task play {
       unspent -= step_seconds
     }
 
-    // The words never lag behind the snow, which may have just covered the den that they name.
-    if not orders.is_empty() or world.snow_row() != snow_row or now >= next_report {
+    // The words never lag behind the choice of a den, or the snow that may have just covered one.
+    is_stale = world.snow_row() != snow_row or @portrait?.den != controls.chosen_den
+    if not orders.is_empty() or is_stale or now >= next_report {
       @report = Report(world)
       @portrait = controls.chosen_den.map(den => Portrait(world, den))
       next_report = now + report_gap_ms
     }
 
-    controls.resize(vec2(F32(canvas.client_width), F32(canvas.client_height)))
     if @has_gpu == true {
       graphics.resize_to_display(canvas, most_pixels: 3_000_000)
       scene.draw(canvas, world, controls.camera.view(), controls.focus())
