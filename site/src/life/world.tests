@@ -448,3 +448,38 @@ test "a pika that can't get home makes for the nearest mild flower it knows, if 
   nearest = meals.min_by(plot => (place.root_of(plot) - here).length())
   expect world.pikas[0].task == (nearest.map(plot => Task.graze(plot)) else :go_home)
 }
+
+// One number that stands for every sprig on a plant or in a den, and for every pika.
+fn World.fingerprint(self) -> Int {
+  var numbers: List<Int> = [@ledger.sprouted, @ledger.eaten.count, @ledger.spoiled]
+  for plant in @ledger.plants { numbers.extend([plant.sprigs, plant.sprouted_on]) }
+  for hay in @ledger.larders.flat_map(larder => larder.pile + larder.mouth) {
+    numbers.extend([Int(hay.sprig.species), hay.sprig.picked_on, hay.week])
+  }
+
+  for pika in @pikas {
+    numbers.extend([pika.den, pika.born_on, pika.stomach.energy, pika.task.plot() else -1])
+    for plot in pika.known { numbers.push(plot) }
+  }
+
+  var hash = 0
+  for number in numbers { hash = (hash * 31 + number) % 1_000_000_007 }
+
+  hash
+}
+
+// The numbers are from before there was an outlook. Only a change to the rules should move them.
+test "the world runs as it always has, sprig for sprig" {
+  set_time_limit(3m)
+  var world = World.new(1)
+  world.run_days(400)
+  expect world.fingerprint() == 588_243_622
+  world.obey(:shift_snow(10))
+  for den in 0..slope.den_count {
+    world.obey(:sow(place.door_of(den) + vec2(3, 9), Species.all[den % 5]))
+    for _ in 0..50 { world.step() }
+  }
+
+  world.run_days(300)
+  expect world.fingerprint() == 211_590_776
+}
