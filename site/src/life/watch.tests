@@ -126,9 +126,17 @@ fn Watch.check_morning(edit self, before: World) {
     expect ledger.larders[was.den].pile.all(hay => hay.sprig.taste(ledger.today - 7) != :good)
   }
 
+  // Just those that are gone this morning have been added to the deaths.
+  gone = before.pikas.filter(was => @world.pika_in(was.den)?.born_on != was.born_on)
+  expect @world.deaths[..before.deaths.size] == before.deaths
+  expect @world.deaths[before.deaths.size..].map(
+    death => (death.name, death.den, death.born_on, death.day)
+  ) == gone.map(was => (was.name, was.den, was.born_on, ledger.today))
+
   // A young pika needs something to graze, and fourteen weeks to gather in.
   newcomers = @world.pikas.filter(pika => pika.born_on == ledger.today)
-  expect @world.pikas.size + @world.starved == before.pikas.size + before.starved + newcomers.size
+  expect @world.pikas.size + @world.deaths.size
+    == before.pikas.size + before.deaths.size + newcomers.size
   for pika in newcomers {
     door = pika.door()
     expect snow.winter_ahead(ledger.today, door, @world.shift).first >= ledger.today / 7 + 14

@@ -2,6 +2,7 @@
 import random { Rng }
 import shading { Vec2, vec2 }
 import ../rules/calendar
+import ../rules/fate { Death }
 import ../rules/flora { Species }
 import ../rules/ledger { Ledger }
 import ../rules/slope { Den }
@@ -31,7 +32,7 @@ pub type Order = sow(Vec2, Species) | put_snow_line(Int) | shift_snow(Shift)
 pub type World {
   pub readonly ledger: Ledger,
   pub readonly pikas: List<Pika> = [],
-  pub readonly starved: Int = 0,
+  pub readonly deaths: List<Death> = [],
   pub readonly shift: Shift = 0,
   step_of_day: Int = 0,
   births: Int = 0,
@@ -88,9 +89,10 @@ pub fn World.step(edit self) {
 }
 
 fn World.begin_day(edit self) {
+  // The starved go first, since hay that mellows or spoils overnight would change their causes.
+  @remove_starved()
   @ledger.next_day()
   meadow.grow_for_a_day(edit @ledger, edit @rng, @snow_row())
-  @remove_starved()
   @resettle(Den(@rng.below(slope.den_count)))
 }
 
@@ -98,8 +100,15 @@ fn World.begin_day(edit self) {
 fn World.remove_starved(edit self) {
   for pika in @pikas {
     if pika.stomach.energy > 0 { continue }
+    @deaths.push(Death {
+      name: pika.name,
+      den: pika.den,
+      born_on: pika.born_on,
+      day: @ledger.today + 1,
+      cause: fate.cause_of(@ledger.larders[pika.den], @ledger.today),
+    })
+
     @ledger.store(pika.den)
-    @starved += 1
   }
 
   @pikas.retain(pika => pika.stomach.energy > 0)

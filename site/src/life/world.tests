@@ -64,7 +64,7 @@ test "a winter that never ends starves everyone, and pikas return once it does e
   var world = World.new(1)
   world.shift = snow.most_shift
   world.run_days(calendar.days_per_year)
-  expect world.pikas.is_empty() and world.starved == slope.den_count
+  expect world.pikas.is_empty() and world.deaths.size == slope.den_count
   expect world.ledger.tally().carried == 0
 
   world.shift = 0
@@ -126,7 +126,7 @@ test "the pikas with no bitter flowers starve, unless the viewer sows what they 
     world.run_days(7)
   }
 
-  expect world.starved == (if is_helped { 0 } else { meadow.poor_dens.size })
+  expect world.deaths.size == (if is_helped { 0 } else { meadow.poor_dens.size })
 }
 
 // Returns how many pikas are alive after 150 days with nothing to graze.
@@ -256,9 +256,9 @@ fn barren(den: Den) -> World {
 test "a pika with no food starves after four weeks, to the day" {
   var world = barren(each(0..slope.den_count))
   world.run_days(27)
-  expect world.pikas.size == 1 and world.starved == 0
+  expect world.pikas.size == 1 and world.deaths.is_empty()
   world.run_days(1)
-  expect world.pikas.is_empty() and world.starved == 1
+  expect world.pikas.is_empty() and world.deaths.size == 1
 }
 
 test "a pika with nothing to graze wishes for clover" {
@@ -328,7 +328,7 @@ test "a pika that keeps losing its meal goes home to its hay before it starves" 
   }
 
   expect world.ledger.larders[5].pile.any(hay => hay.sprig.taste(world.ledger.today) == :good)
-  expect world.pika_in(5) is not none and world.starved == 0
+  expect world.pika_in(5) is not none and world.deaths.is_empty()
 }
 
 test "Tansy runs to the clover that's sown for her, and eats it though hay mellows meanwhile" {
@@ -384,7 +384,27 @@ test "twelve plots out, a pika with one day left eats the clover, and one with e
   world.bloom(plot, :clover)
   expect world.first_meal() == meal
   world.run_days(3)
-  expect world.pikas.size == 1 and world.starved == 0
+  expect world.pikas.size == 1 and world.deaths.is_empty()
+}
+
+test "with one day left and no flower, a pika twelve plots from its hay starves away from home" {
+  var world = far_from_hay(5, slope.door_of(5) - 12, days_left: 1)
+  tomorrow = world.ledger.today + 1
+  world.run_days(1)
+  expect world.deaths == [Death { name: "Tansy", den: 5, born_on: 0, day: tomorrow, cause: :away }]
+}
+
+test "a cause goes by the last evening, though the hay mellows or spoils overnight" {
+  (species, last_day, cause) =
+    each((Species.paintbrush, 69, fate.Cause.bitter_hay), (Species.clover, 76, fate.Cause.away))
+  var world = World { ledger: Ledger(0), rng: random.new(1) }
+  world.bloom(slope.door_of(5), species)
+  expect world.ledger.pick(slope.door_of(5), 5, 10, 0)
+  while world.ledger.today < last_day { world.ledger.next_day() }
+  world.pikas.push(stranded(5, place.root_of(slope.door_of(5) - 12), 1, []))
+  world.run_days(1)
+  expect world.deaths.map(death => (death.day, death.cause)) == [(last_day + 1, cause)]
+  expect fate.cause_of(world.ledger.larders[5], last_day + 1) != cause
 }
 
 fn ground_of(den: Den) -> List<Plot> {

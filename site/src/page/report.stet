@@ -23,7 +23,7 @@ pub fn Report.new(world: World) -> Report {
   Report {
     date: "{calendar.month_of(today)}, year {calendar.year_of(today)}",
     pikas: world.pikas.size,
-    starved: world.starved,
+    starved: world.deaths.size,
     tally: world.ledger.tally(),
     shift: world.shift,
     news: season(world),
