@@ -29,11 +29,13 @@ const names: [Str; _] = [
 // What the viewer can do to the world. The snow line is put at a row, or shifted by some rows.
 pub type Order = sow(Vec2, Species) | put_snow_line(Int) | shift_snow(Shift)
 
+// `deaths` has the earliest first, and `changes` counts the viewer's orders.
 pub type World {
   pub readonly ledger: Ledger,
   pub readonly pikas: List<Pika> = [],
   pub readonly deaths: List<Death> = [],
   pub readonly shift: Shift = 0,
+  pub readonly changes: Int = 0,
   step_of_day: Int = 0,
   births: Int = 0,
   rng: Rng,
@@ -64,6 +66,9 @@ pub fn World.snow_row(self) -> Int { snow.line(@ledger.today, @shift) }
 pub fn World.exact_day(self) -> F32 { F32(@ledger.today) + F32(@step_of_day) / steps_per_day }
 
 pub fn World.obey(edit self, order: Order) {
+  claim @changes == old @changes + 1
+
+  @changes += 1
   match order {
     :sow(at, species) => meadow.sow(edit @ledger, at, species, @snow_row())
     :shift_snow(shift) => @shift = shift
