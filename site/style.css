@@ -119,6 +119,16 @@ canvas.snowing { cursor: ns-resize; }
   pointer-events: auto;
 }
 .banner .date { font-weight: 600; }
+
+/* The outlook is beside the date if it fits, since a taller banner leaves less room for a den */
+.census { display: flex; flex-wrap: wrap; align-items: center; gap: 0.1rem 0.7rem; }
+.banner .outlook {
+  margin-top: 0.1rem;
+  padding: 0 0.6rem;
+  font-size: 0.85rem;
+  background: rgb(12 18 36 / 0.8);
+  border-radius: 0.8rem;
+}
 .tally { display: flex; margin: 0; padding: 0.4rem 0.5rem; text-align: center; }
 .tally div { min-width: 4rem; }
 .tally dt { font-size: 0.72rem; color: #b9c3dc; }

@@ -6,10 +6,13 @@ pub view Banner(report: Report) {
   <header class="banner">
     <hgroup>
       <h1>"Hay Above the Tree Line"</h1>
-      <p class="date">
-        "{report.date} · {report.pikas.with_noun("pika", "pikas")}"
-        if report.starved > 0 { " · {report.starved} lost so far" }
-      </p>
+      <div class="census">
+        <p class="date">
+          "{report.date} · {report.pikas.with_noun("pika", "pikas")}"
+          if report.starved > 0 { " · {report.starved} lost so far" }
+        </p>
+        <p class="outlook">{report.outlook()}</p>
+      </div>
       <p class="news">{report.news}</p>
       if report.trouble is some(trouble) {
         <button class="plain trouble" on.click={controls.visit_den(trouble.den)}>

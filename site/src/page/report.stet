@@ -1,6 +1,7 @@
 // What the page says about the whole slope.
 import ../life/world { World }
 import ../rules/calendar
+import ../rules/fate { Death }
 import ../rules/flora { Sprig }
 import ../rules/ledger { Tally }
 import ../rules/slope { Den }
@@ -8,6 +9,7 @@ import ../rules/snow { Shift, Winter }
 
 pub data Trouble { den: Den, text: Text }
 
+// `doomed` is none while the page is looking ahead.
 pub data Report {
   date: Text,
   pikas: Int,
@@ -16,9 +18,10 @@ pub data Report {
   shift: Shift,
   news: Text,
   trouble: Trouble?,
+  doomed: List<Death>?,
 }
 
-pub fn Report.new(world: World) -> Report {
+pub fn Report.new(world: World, doomed: List<Death>? = none) -> Report {
   today = world.ledger.today
   Report {
     date: "{calendar.month_of(today)}, year {calendar.year_of(today)}",
@@ -28,6 +31,20 @@ pub fn Report.new(world: World) -> Report {
     shift: world.shift,
     news: season(world),
     trouble: trouble(world),
+    doomed,
+  }
+}
+
+pub const looking_ahead = "Looking ahead…"
+
+pub fn Report.outlook(self) -> Text {
+  doomed = @doomed else return looking_ahead
+  if @pikas == 0 {
+    "No pikas are left."
+  } else if doomed.is_empty() {
+    "Left alone, all will live another year."
+  } else {
+    "Left alone, {doomed.size} will starve within a year."
   }
 }
 

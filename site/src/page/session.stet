@@ -6,6 +6,7 @@ import shading { vec2 }
 import ../life/world { World }
 import ../picture/scene { Scene }
 import ./controls
+import ./lookout
 import ./portrait { Portrait }
 import ./report { Report }
 
@@ -38,6 +39,7 @@ task play {
 
   var world = World(seed)
   var scene = Scene(world)
+  lookout.start(world)
 
   // Starting a little way into a step keeps uneven frames from taking none and then two.
   var last_frame = await Window.next_frame(), unspent = step_seconds / 4.0, next_report = 0.0
@@ -59,17 +61,24 @@ task play {
       scene.show_order(order)
     }
 
-    snow_row = world.snow_row()
+    if not orders.is_empty() { lookout.start_again_from(world) }
+
+    today = world.ledger.today
     unspent += seconds * controls.pace.speed
     while unspent >= step_seconds {
       world.step()
       unspent -= step_seconds
     }
 
-    // The words never lag behind the choice of a den, or the snow that may have just covered one.
-    is_stale = world.snow_row() != snow_row or @portrait?.den != controls.chosen_den
+    lookout.keep_ahead_of(world)
+    doomed = lookout.forecast?.doomed(world)
+
+    // The words never lag behind the outlook, the choice of a den, or a morning's snow and deaths.
+    is_stale = @report?.doomed != doomed
+      or @portrait?.den != controls.chosen_den
+      or world.ledger.today != today
     if not orders.is_empty() or is_stale or now >= next_report {
-      @report = Report(world)
+      @report = Report(world, doomed)
       @portrait = controls.chosen_den.map(den => Portrait(world, den))
       next_report = now + report_gap_ms
     }
