@@ -7,6 +7,8 @@ import ../rules/ledger { Tally }
 import ../rules/slope { Den }
 import ../rules/snow { Shift, Winter }
 
+const days_of_mourning = 14
+
 pub data Trouble { den: Den, text: Text }
 
 // `doomed` is none while the page is looking ahead.
@@ -22,15 +24,14 @@ pub data Report {
 }
 
 pub fn Report.new(world: World, doomed: List<Death>? = none) -> Report {
-  today = world.ledger.today
   Report {
-    date: "{calendar.month_of(today)}, year {calendar.year_of(today)}",
+    date: calendar.date_of(world.ledger.today),
     pikas: world.pikas.size,
     starved: world.deaths.size,
     tally: world.ledger.tally(),
     shift: world.shift,
     news: season(world),
-    trouble: trouble(world),
+    trouble: trouble(world, doomed else []),
     doomed,
   }
 }
@@ -48,8 +49,8 @@ pub fn Report.outlook(self) -> Text {
   }
 }
 
-// Trouble that the viewer could do something about, the worst first.
-fn trouble(world: World) -> Trouble? {
+// The trouble that most needs telling.
+fn trouble(world: World, doomed: [Death]) -> Trouble? {
   for pika in world.pikas {
     if not pika.is_hungry() or world.ledger.has_meal(pika.den) { continue }
 
@@ -58,10 +59,19 @@ fn trouble(world: World) -> Trouble? {
     return Trouble { den: pika.den, text: "{pika.name} is starving, {cause}." }
   }
 
-  // Of the pikas with a wish, the one with the least hay needs it most.
+  latest = fate.latest_first(world.deaths).first()
+  if latest is some(death) and world.ledger.today < death.day + days_of_mourning {
+    return Trouble { den: death.den, text: death.epitaph() }
+  }
+
+  // Of the pikas with a wish, the next to starve needs it most, or else the one with the least hay.
   (den, name, wish) = try world.pikas
     .filter_map(pika => (pika.den, pika.name, try pika.wish(world.snow_row())))
-    .min_by(((home, _, _)) => world.ledger.larders[home].pile.size)
+    .min_by(((home, _, _)) => {
+      turn = doomed.find_where(death => death.den == home) else doomed.size
+      (turn, world.ledger.larders[home].pile.size)
+    })
+
   Trouble { den, text: "{name} can't find enough {wish.name}. Sow some near the den." }
 }
 

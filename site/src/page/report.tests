@@ -1,3 +1,7 @@
+import shading { vec2 }
+import ../life/place
+import ../life/outlook { doomed_in, forecast_of, run_to, sow_for_sorrel }
+
 test "the news follows a colony that's snowed in too soon" {
   var world = World(1)
   world.obey(:shift_snow(snow.most_shift))
@@ -35,6 +39,11 @@ test "the news says that a pika is starving only if it has no good hay, and give
   while not world.pikas.is_empty() {
     world.run_days(1)
     Trouble { den, text } = Report(world).trouble else continue
+    if world.pika_in(den) is none {
+      expect world.deaths.any(death => death.den == den and text == death.epitaph())
+      continue
+    }
+
     pile = world.ledger.larders[den].pile
     expect pile.all(hay => hay.sprig.taste(world.ledger.today) == :bitter)
     expect text.ends_with(if pile.is_empty() { "no hay left." } else { "still too bitter." })
@@ -95,4 +104,65 @@ test "when the snow covers the den that's in the news, the news goes to the next
   var world = World(1)
   world.obey(:put_snow_line(8))
   expect Report(world).trouble?.text == "Wren can't find enough paintbrush. Sow some near the den."
+}
+
+fn wish_of(name: Str) -> Text {
+  "{name} can't find enough paintbrush. Sow some near the den."
+}
+
+test "left alone, the news asks for Sorrel until it's snowed in, and then tells of its end" {
+  var world = World(1)
+  forecast = forecast_of(world, 640 + 364)
+  for day in 312..640 {
+    run_to(edit world, day)
+    trouble = Report(world, forecast.doomed(world)).trouble
+    match day {
+      312..=462 =>
+        expect trouble?.den == 0 and trouble?.text.starts_with("Sorrel can't find") == true
+      574 => expect trouble?.text == "Sorrel is starving, with no hay left."
+      575..=588 => {
+        expect trouble
+          == Trouble { den: 0, text: "Sorrel starved in February, year 1, with no hay left." }
+      }
+      589 => expect trouble is none
+      624 => {
+        expect world.pika_in(8)?.wish(world.snow_row()) is not none
+        expect trouble
+          == Trouble { den: 9, text: "Wren starved in April, year 1, with no hay left." }
+      }
+      else => {}
+    }
+
+    // While nobody counts as doomed, the pika with the least hay comes first.
+    if day == 370 { expect Report(world, none).trouble?.den == 9 }
+  }
+}
+
+test "the news asks for Wren once Sorrel is saved, or will outlast it" {
+  var world = World(1)
+  world.obey(sow_for_sorrel(each(flora.Species.paintbrush, flora.Species.gentian)))
+  expect Report(world, none).trouble?.text == wish_of("Sorrel")
+  expect Report(world, doomed_in(world)).trouble?.text == wish_of("Wren")
+}
+
+test "the news passes over a doomed pika that shows no wish" {
+  var world = World(1)
+  world.obey(:put_snow_line(8))
+  doomed = doomed_in(world)
+  expect doomed[0].name != "Wren" and Report(world, doomed).trouble?.text == wish_of("Wren")
+}
+
+test "a warning comes before a death, and of one day's deaths the news has the first den's" {
+  var world = World(1)
+  world.obey(:shift_snow(20))
+  run_to(edit world, 331)
+  expect world.deaths.size == 5
+  expect Report(world).trouble?.text == "Pebble is starving, beside hay that's still too bitter."
+
+  // Pebble can graze again.
+  world.obey(:shift_snow(0))
+  world.obey(:sow(place.door_of(1) + vec2(0, 8), :clover))
+  run_to(edit world, 344)
+  expect world.deaths.size == 5
+  expect Report(world).trouble?.text == "Sorrel starved in June, year 1, with no hay left."
 }

@@ -2,6 +2,7 @@
 import ../life/world { World, steps_per_day }
 import ../picture/marks
 import ../rules/calendar
+import ../rules/fate { Death }
 import ../rules/slope { Den }
 import ./portrait { Portrait }
 import ./report { Report }
@@ -19,10 +20,25 @@ fn dens_with_bubbles(world: World) -> List<Den> {
 fn check_wishes(world: World) -> List<Den> {
   wishing = dens_with_bubbles(world)
   expect wishing.all(den => is_clear(world, den))
-  if Report(world).trouble is some(trouble) {
-    expect wishing.has(trouble.den) or trouble.text.contains("is starving")
-  } else {
-    expect wishing.is_empty()
+  recent = world.deaths.filter(death => world.ledger.today - death.day <= 13)
+
+  // The news favors the doomed, so it's tried with none of them and with every pika.
+  everyone = world.pikas.map(pika => Death {
+    name: pika.name,
+    den: pika.den,
+    born_on: pika.born_on,
+    day: 999,
+    cause: :away,
+  })
+
+  for doomed in [none, some(everyone)] {
+    if Report(world, doomed).trouble is some(trouble) {
+      expect wishing.has(trouble.den)
+        or trouble.text.contains("is starving")
+        or recent.any(death => trouble.text == death.epitaph())
+    } else {
+      expect wishing.is_empty()
+    }
   }
 
   for pika in world.pikas {

@@ -24,6 +24,8 @@ pub fn month_of(day: Int) -> Str { months[day_of_year(day) * months.size / days_
 // The viewer's years begin in May, so that each has a summer's haying and the winter that it feeds.
 pub fn year_of(day: Int) -> Int { (day + days_per_year / 4).floor_div(days_per_year) }
 
+pub fn date_of(day: Int) -> Text { "{month_of(day)}, year {year_of(day)}" }
+
 expect month_of(opening_day) == "June" and year_of(opening_day) == 1
 expect month_of(days_per_year + midwinter - 1) == "January"
 expect month_of(636) == "April" and year_of(636) == 1

@@ -1,4 +1,5 @@
 // When a pika starves, and why.
+import ./calendar
 import ./larder { Larder }
 import ./slope { Den }
 
@@ -24,3 +25,18 @@ pub fn cause_of(larder: Larder, last_day: Int) -> Cause {
 // `day` is the first morning that the pika is gone. Names come round again, so it's `den` and
 // `born_on` that say which pika it was.
 pub data Death { name: Text, den: Den, born_on: Int, day: Int, cause: Cause }
+
+pub fn Death.when_and_why(self) -> Text { "in {calendar.date_of(@day)}, {@cause.words}" }
+
+pub fn Death.epitaph(self) -> Text { "{@name} starved {@when_and_why()}." }
+
+// Deaths on the same day go by their dens.
+pub fn latest_first(deaths: [Death]) -> List<Death> {
+  claim is_permutation(result, deaths)
+  claim every i in 1..result.size {
+    result[i - 1].day > result[i].day
+      or (result[i - 1].day == result[i].day and result[i - 1].den <= result[i].den)
+  }
+
+  deaths.sorted_by(death => (-death.day, death.den))
+}
