@@ -159,6 +159,8 @@ canvas.snowing { cursor: ns-resize; }
 .den-card h2 { flex: 1; margin: 0; font-size: 1.25rem; }
 .den-card meter { width: 5rem; min-width: 0; }
 .den-card p { margin: 0.2rem 0; }
+.fate { font-weight: 600; }
+.fate.doomed { color: #ffb0a3; }
 .weeks { display: flex; gap: 1px; height: 5.6rem; margin-top: 0.4rem; }
 .week {
   display: flex;

@@ -14,7 +14,8 @@ pub view Card(portrait: Portrait) {
 
   <div class="stage" class.west={@is_west} class.above={@is_above}>
     <div class="clearing"></div>
-    <Panel portrait={portrait}/>
+    // Each den gets a fresh panel, so that it's never scrolled past the outlook.
+    <Panel key={portrait.den} portrait={portrait}/>
   </div>
 }
 
@@ -37,11 +38,14 @@ view Panel(portrait: Portrait) {
         <Icon name={icons.x}/>
       </button>
     </header>
+    if portrait.fate is some(fate) {
+      <p class="fate" class.doomed={portrait.is_doomed}>{fate}</p>
+    }
     <p class="doing">{portrait.doing}</p>
     if portrait.weeks.is_empty() {
       <p class="lean">"There are no weeks of winter to plan for."</p>
     }
-    <Weeks weeks={portrait.weeks}/>
+    <Weeks weeks={portrait.weeks} has_plenty={portrait.has_plenty}/>
     <p class="key">
       <span><i class="portion daisy"></i>"{portrait.ready} ready to eat"</span>
       <span><i class="portion daisy bitter"></i>"{portrait.bitter} still bitter"</span>
@@ -49,7 +53,7 @@ view Panel(portrait: Portrait) {
   </aside>
 }
 
-view Weeks(weeks: List<Week>) {
+view Weeks(weeks: List<Week>, has_plenty: Bool) {
   first = weeks.first() else return
   last = weeks.last() else return
 
@@ -71,7 +75,7 @@ view Weeks(weeks: List<Week>) {
     <p class="lean">
       "Its leanest week is in {week.month()}, with {week.portions.size.with_noun("sprig", "sprigs")}."
     </p>
-  } else {
+  } else if has_plenty {
     <p class="lean">"Every week has plenty."</p>
   }
 }

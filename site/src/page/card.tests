@@ -57,18 +57,52 @@ fn check_in_view(tab: BrowserTab, den: Den) {
   expect is_inside(tab.bounding_box(css("h2")), card) and is_inside(tab.bounding_box("Close"), card)
 }
 
+// The outlook is whole, and neither cut off by the card's edge nor under its heading.
+fn check_fate_in_view(tab: BrowserTab) {
+  fate = tab.bounding_box(css(".fate"))
+  expect is_inside(fate, tab.bounding_box(css(".den-card")))
+  expect not fate.overlaps(tab.bounding_box(css(".den-card header")))
+}
+
 fn visit_every_den(tab: BrowserTab) {
   for den in 0..slope.den_count {
     tab.press("n")
     settle()
     check_in_view(tab, den)
+    check_fate_in_view(tab)
   }
 }
 
-test "N shows each haypile, on a phone that's upright or sideways and on a laptop" {
+test "N shows each haypile and outlook, on a phone that's upright or sideways and on a laptop" {
   set_time_limit(3m)
   (width, height) = each((390, 844), (375, 667), (844, 390), (1280, 800))
   visit_every_den(open_paused(width, height))
+}
+
+test "a small phone shows each haypile and outlook while the banner is at its tallest" {
+  set_time_limit(3m)
+  tab = open_paused(375, 667)
+  tab.type("Snow line", "20")
+  tab.click("Hurry")
+  wait(2.4s)
+  tab.click("Pause")
+  tab.type("Snow line", "0")
+  settle()
+  expect tab.has_text(css(".date"), "lost so far") and tab.has_text(css(".news"), "Bitter flowers")
+  expect tab.texts(css(".trouble")) == ["Pebble is starving, beside hay that's still too bitter."]
+  visit_every_den(tab)
+}
+
+test "the next den's card starts at its outlook, however far the last was scrolled" {
+  tab = open_paused(375, 667)
+  tab.press("n")
+  settle()
+  tab.scroll_by(css(".den-card"), 0.0, 300.0)
+  settle()
+  expect tab.bounding_box(css(".fate")).y < tab.bounding_box(css("h2")).y
+  tab.press("n")
+  settle()
+  check_fate_in_view(tab)
 }
 
 // This fails if anything is over the picture there.

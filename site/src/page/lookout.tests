@@ -74,3 +74,25 @@ test "the banner says when no pikas are left" {
   wait(5s)
   expect tab.texts(line) == ["No pikas are left."]
 }
+
+test "the card has its pika's outlook, which goes and comes with the banner's" {
+  set_time_limit(3m)
+  tab = open_paused()
+  tab.press("n")
+  wait(17ms)
+  expect tab.texts(css(".fate"))
+    == ["Left alone, it will starve in February, year 1, with no hay left."]
+  tab.press("n")
+  wait(17ms)
+  expect tab.texts(css(".fate")) == ["Left alone, it will live another year."]
+  expect tab.count(css(".lean")) == 1 and tab.count(css(".leanest")) == 1
+
+  // This snows Pebble in, with weeks that are far from plenty.
+  tab.type("Snow line", "20")
+  wait(17ms)
+  expect tab.texts(css(".fate")) == [looking]
+  expect tab.count(css(".week")) > 0 and tab.count(css(".lean, .leanest")) == 0
+  expect comes_to_say(tab, will_starve(10))
+  expect tab.texts(css(".fate"))
+    == ["Left alone, it will starve in June, year 1, with only bitter hay."]
+}

@@ -2,32 +2,39 @@
 import ../life/pika { Pika, planned_winter }
 import ../life/world { World }
 import ../rules/calendar
+import ../rules/fate { Death }
 import ../rules/flora { Species }
 import ../rules/larder { Larder }
 import ../rules/slope { Den }
 import ../rules/stomach { most_energy }
+import ./report { looking_ahead }
 
 pub data Portion { species: Species, is_bitter: Bool }
 pub data Week { key number: Int, portions: List<Portion>, is_leanest: Bool }
 
-// `fullness` is a percentage, and an empty den has none.
+// `fullness` is a percentage, and an empty den has none. Its `fate` is that of its last pika.
 pub data Portrait {
   den: Den,
   name: Text,
+  fate: Text?,
+  is_doomed: Bool,
   doing: Text,
   fullness: Int?,
   ready: Int,
   bitter: Int,
   weeks: List<Week>,
+  has_plenty: Bool,
 }
 
-pub fn Portrait.new(world: World, den: Den) -> Portrait {
+pub fn Portrait.new(world: World, den: Den, doomed: List<Death>? = none) -> Portrait {
   (larder, today) = (world.ledger.larders[den], world.ledger.today)
   winter = planned_winter(den, world.ledger, world.shift)
   leanest = winter.first_shortage(none)?.week
   var portrait = Portrait {
     den,
     name: "An empty den",
+    fate: world.deaths.last_where(death => death.den == den)?.epitaph(),
+    is_doomed: doomed?.any(death => death.den == den) == true,
     doing: "A young pika may settle here in early summer.",
     fullness: none,
     ready: larder.pile.count(hay => hay.sprig.taste(today) == :good),
@@ -36,14 +43,28 @@ pub fn Portrait.new(world: World, den: Den) -> Portrait {
       number = winter.first + index
       Week { number, portions: portions_for(larder, number, today), is_leanest: leanest == number }
     }),
+    has_plenty: leanest is none,
   }
 
   if world.pika_in(den) is some(pika) {
     (portrait.name, portrait.doing) = (pika.name, doing(pika, world))
     portrait.fullness = max(pika.stomach.energy, 0) * 100 / most_energy
+    portrait.fate = outlook_for(den, doomed)
+
+    // A pika that's snowed in can't gather, so no week is the one that it's gathering for.
+    if slope.is_snowed(pika.door(), world.snow_row()) {
+      for edit week in portrait.weeks { week.is_leanest = false }
+    }
   }
 
   portrait
+}
+
+fn outlook_for(den: Den, doomed: List<Death>?) -> Text {
+  deaths = doomed else return looking_ahead
+  end = deaths.first_where(death => death.den == den)
+    else return "Left alone, it will live another year."
+  "Left alone, it will starve {end.when_and_why()}."
 }
 
 fn portions_for(larder: Larder, week: Int, today: Int) -> List<Portion> {

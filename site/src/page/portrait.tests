@@ -1,3 +1,6 @@
+import ../life/outlook { doomed_in, run_to, world_on }
+import ../rules/snow
+
 test "a portrait has every sprig, in its week, and marks the first of the leanest weeks" {
   world = World(1)
   portrait = Portrait(world, 1)
@@ -47,4 +50,42 @@ test "in the last week of a winter, the card shows the plan for the next" {
   world.run_days(311)
   expect calendar.month_of(world.ledger.today) == "April"
   expect Portrait(world, 5).weeks.size == 23
+}
+
+test "a portrait says when and why its pika will starve, or that it will live" {
+  world = World(1)
+  doomed = doomed_in(world)
+  (sorrel, pebble) = (Portrait(world, 0, doomed), Portrait(world, 1, doomed))
+  expect sorrel.fate == "Left alone, it will starve in February, year 1, with no hay left."
+  expect pebble.fate == "Left alone, it will live another year."
+  expect sorrel.is_doomed and not pebble.is_doomed
+  expect Portrait(world, 0, none).fate == "Looking ahead…"
+    and not Portrait(world, 0, none).is_doomed
+}
+
+test "an empty den tells of its last pika, until another settles" {
+  var world = world_on(575)
+  for day in 575..646 {
+    run_to(edit world, day)
+    expect Portrait(world, 0).fate == "Sorrel starved in February, year 1, with no hay left."
+  }
+
+  run_to(edit world, 646)
+  slate = Portrait(world, 0, doomed_in(world))
+  expect slate.name == "Slate" and slate.fate?.starts_with("Left alone, it will") == true
+
+  world.obey(:shift_snow(snow.most_shift))
+  world.run_days(40)
+  expect Portrait(world, 0).fate?.starts_with("Slate starved in June, year 2") == true
+}
+
+test "a pika has no leanest week from the moment that the snow covers its door" {
+  var world = World(1)
+
+  // Its door is in row 16.
+  for (snow_row, leanest) in [(16, 1), (17, 0), (16, 1)] {
+    world.obey(:put_snow_line(snow_row))
+    portrait = Portrait(world, 5)
+    expect portrait.weeks.count(week => week.is_leanest) == leanest and not portrait.has_plenty
+  }
 }

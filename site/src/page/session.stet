@@ -79,7 +79,7 @@ task play {
       or world.ledger.today != today
     if not orders.is_empty() or is_stale or now >= next_report {
       @report = Report(world, doomed)
-      @portrait = controls.chosen_den.map(den => Portrait(world, den))
+      @portrait = controls.chosen_den.map(den => Portrait(world, den, doomed))
       next_report = now + report_gap_ms
     }
 
