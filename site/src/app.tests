@@ -300,6 +300,40 @@ fn has_bubble(tab: BrowserTab, den: Den) -> Bool {
   })
 }
 
+fn flagged_dens(tab: BrowserTab) -> List<Den> {
+  List.filled_by(slope.den_count, den => Den(den)).filter(den => {
+    TestColor { r, g, b, .. } = color_at(tab, marks.flag_place(den) + vec2(1.5, -1.1))
+    (r - 0xd4).abs() + (g - 0x10).abs() + (b - 0x2c).abs() < 12
+  })
+}
+
+test "just the doomed have flags, and a handful of paintbrush takes Sorrel's down" {
+  set_time_limit(5m)
+  tab = open_world(is_paused: true)
+  expect flagged_dens(tab) == [0, 9] and has_bubble(tab, 0) and has_bubble(tab, 9)
+
+  point_at(tab, place.door_of(0) + vec2(0, 4 * place.plot_size))
+  tab.pointer_down()
+
+  // Lifting the pointer takes one frame.
+  tab.set_gpu_drawing(true)
+  tab.pointer_up()
+  expect tab.is_visible("Looking ahead…") and flagged_dens(tab).is_empty()
+
+  draw(tab)
+  expect tab.is_visible("Left alone, 1 will starve within a year.") and flagged_dens(tab) == [9]
+  expect tab.is_visible("Wren can't find enough paintbrush. Sow some near the den.")
+}
+
+test "flags show on the snow" {
+  set_time_limit(5m)
+  tab = open_world(is_paused: true)
+  tab.type("Snow line", "20")
+  wait(2s)
+  draw(tab)
+  expect flagged_dens(tab) == [0, 1, 2, 3, 4, 5, 6, 7, 8, 9]
+}
+
 test "the keyboard's aim is marked, with the handful that Enter would sow" {
   set_time_limit(3m)
   tab = open_world(is_paused: true)
@@ -486,6 +520,7 @@ test "in February it's night, and the dens glow, with the first half of each hay
 
   // Only a snowflake is this bright against the night's snow.
   expect List.filled_by(400, k => vec2(F32(k) * 0.45, 27.5)).any(at => color_at(tab, at).r > 150)
+  expect flagged_dens(tab) == [0, 9]
 }
 
 test "the world goes on while the GPU is lost, and is drawn again afterward" {

@@ -85,7 +85,7 @@ task play {
 
     if @has_gpu == true {
       graphics.resize_to_display(canvas, most_pixels: 3_000_000)
-      scene.draw(canvas, world, controls.camera.view(), controls.focus())
+      scene.draw(canvas, world, doomed else [], controls.camera.view(), controls.focus())
     }
   }
 }

@@ -1,21 +1,23 @@
-// What's drawn over the world for the viewer's sake: wishes, the chosen den, and the tool in hand.
+// What's drawn over the world for the viewer's sake: flags, wishes, the chosen den, and the tool.
 import shading { Quad, Rgb, Rgba, Vec2, abs, fract, gray, sin, smoothstep, srgb, transparent, vec2 }
 import ../life/meadow
 import ../life/pika { Pika }
 import ../life/place
 import ../life/world { World }
+import ../rules/fate { Death }
 import ../rules/flora { Species }
 import ../rules/slope { Den }
 import ./air { Air }
-import ./shapes { disc, oval, paint }
+import ./shapes { disc, oval, paint, segment }
 import ./sprigs
 
 const highlight = srgb(0xffe2a3)
 const bubble = srgb(0xfffaf0)
 const inside_bubble = srgb(0x1c2a3c)
 const alarm = srgb(0xff5a4a)
+const doom = srgb(0xd4102c)
 
-pub type Shape = ring | dot | dashes | wish | hunger
+pub type Shape = ring | dot | dashes | wish | hunger | flag
 
 // Only a wish has any use for `species`.
 pub data Mark { shape: Shape, at: Vec2, radii: Vec2, color: Rgb, species: Species = :clover }
@@ -33,6 +35,18 @@ pub fn wishes(world: World) -> List<Mark> {
 }
 
 pub fn wish_place(den: Den) -> Vec2 { place.door_of(den) + vec2(6.5, -9.5) }
+
+// A doomed pika's flag stands on the roof of its den, and flies away from the bubble.
+pub fn flags(doomed: [Death]) -> List<Mark> {
+  doomed.map(death => Mark {
+    shape: :flag,
+    at: flag_place(death.den),
+    radii: vec2(3.6, 3.6),
+    color: doom,
+  })
+}
+
+pub fn flag_place(den: Den) -> Vec2 { place.door_of(den) + vec2(-5.5, -11.6) }
 
 // A ring round the den, and a dot at each plant that its pika knows and can reach.
 pub fn chosen(world: World, den: Den) -> List<Mark> {
@@ -82,12 +96,23 @@ pub fn Mark.color_at(self, at: Vec2, air: Air) -> Rgba {
     :dot => @outlined(oval(local, vec2(0, 0), @radii), air)
     :dashes => @outlined(max(abs(local.y) - @radii.y, abs(fract(local.x / 3) - 0.5) * 3 - 0.9), air)
     :wish | :hunger => @thought(local - vec2(0, sin(air.time * 2.5 + @at.x) * 0.25), air)
+    :flag => @pennant(local, air)
   }
 }
 
 // A dark edge lets a mark show on snow as well as on turf.
 fn Mark.outlined(self, outside: F32, air: Air) -> Rgba {
   paint(gray(0).with_alpha(air.cover(outside - air.pixel) * 0.5), @color, air.cover(outside))
+}
+
+// Its pale hem shows against the turf and the night, and its red against the snow.
+fn Mark.pennant(self, at: Vec2, air: Air) -> Rgba {
+  from_pole = 3 - at.x
+  ripple = sin(from_pole - air.time * 3 + @at.x) * from_pole * 0.04
+  cloth = max(abs(at.y + 1.1 + ripple) - (6.2 - from_pole) * 0.36, -from_pole)
+  pole = segment(at, vec2(3, -3.2), vec2(3, 3.2)) - 0.22
+  hemmed = Mark { ..self, color: bubble }.outlined(min(cloth, pole), air)
+  paint(hemmed, @color, air.cover(cloth + 0.3))
 }
 
 fn Mark.thought(self, at: Vec2, air: Air) -> Rgba {

@@ -25,3 +25,25 @@ test "pikas that are snowed in without food get a warning in their last ten days
 
   expect mixed_days > 5
 }
+
+test "however it flies, a flag is clear of every haypile and every bubble" {
+  den = each(0..slope.den_count)
+  flag = flags([Death { name: "Pip", den, born_on: 0, day: 1, cause: :away }])[0]
+  var painted = 0
+  for k in 0..6 * 40 * 40 {
+    // These cover its whole quad, at six moments of a ripple, and with a small window's pixels.
+    air = Air(0, 0, F32(k / 1600) * 0.35, 0.25)
+    at = flag.at + vec2(F32(k % 40) - 19.5, F32(k / 40 % 40) - 19.5) * 0.29
+    if flag.color_at(at, air).a == 0 { continue }
+    painted += 1
+    for other in 0..slope.den_count {
+      from_door = at - place.door_of(other)
+      expect not (abs(from_door.x) <= 8 and -7.5 <= from_door.y <= 1)
+
+      // A bubble's trail ends under five units from its middle.
+      expect (at - wish_place(other)).length() > 5.5
+    }
+  }
+
+  expect painted > 1000
+}

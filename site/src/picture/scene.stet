@@ -5,6 +5,7 @@ import graphics { Frame, RenderPass }
 import shading { Camera2d, Vec2, black }
 import ../life/place
 import ../life/world { Order, World }
+import ../rules/fate { Death }
 import ../rules/flora { Species }
 import ../rules/slope { Den }
 import ../rules/snow
@@ -52,7 +53,14 @@ pub fn Scene.show_order(edit self, order: Order) {
   }
 }
 
-pub fn Scene.draw(self, canvas: HTMLCanvasElement, world: World, view: Camera2d, focus: Focus) {
+pub fn Scene.draw(
+  self,
+  canvas: HTMLCanvasElement,
+  world: World,
+  doomed: [Death],
+  view: Camera2d,
+  focus: Focus,
+) {
   frame = Frame.new(canvas)
 
   // The time starts again each hour, since an F32 would lose its fractions.
@@ -71,7 +79,7 @@ pub fn Scene.draw(self, canvas: HTMLCanvasElement, world: World, view: Camera2d,
       (pixel, tree) => tree.color_at(pixel.position_2d(), air),
     )
     @draw_specks(edit pass, air)
-    draw_marks(edit pass, world, focus, air)
+    draw_marks(edit pass, world, doomed, focus, air)
   })
 }
 
@@ -125,8 +133,9 @@ fn Scene.draw_specks(self, edit pass: RenderPass, air: Air) {
   )
 }
 
-fn draw_marks(edit pass: RenderPass, world: World, focus: Focus, air: Air) {
+fn draw_marks(edit pass: RenderPass, world: World, doomed: [Death], focus: Focus, air: Air) {
   var shown = focus.den.map(den => marks.chosen(world, den)) else []
+  shown.append(marks.flags(doomed))
   shown.append(marks.wishes(world))
   if focus.aim is some(at) { shown.push(marks.aim(at)) }
   if focus.handful is some((at, species)) { shown.push(marks.handful(at, species)) }
