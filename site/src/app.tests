@@ -258,19 +258,22 @@ test "tapping a haypile shows its pika's plan, and sows nothing" {
 
 fn is_cream(color: TestColor) -> Bool { color.r > 235 and color.g > 205 and 130 < color.b < 190 }
 
-test "a wish, the chosen den and the handful of seed are marked" {
+fn is_turquoise(color: TestColor) -> Bool { color.r < 150 and color.g > 225 and color.b > 210 }
+
+test "a wish, the chosen den, its reach and the handful of seed are marked" {
   set_time_limit(3m)
   tab = open_world()
   expect looks_like(color_at(tab, marks.wish_place(9)), :paintbrush)
   ring = place.door_of(6) + vec2(-12.5, -3)
-  expect not is_cream(color_at(tab, ring))
+  farthest = place.door_of(6) + vec2(0, 12.5 * place.plot_size)
+  expect not is_cream(color_at(tab, ring)) and not is_turquoise(color_at(tab, farthest))
 
   point_at(tab, place.door_of(6) - vec2(0, 3))
   tab.pointer_down()
   tab.pointer_up()
   point_at(tab, vec2(84, 58))
   draw(tab)
-  expect is_cream(color_at(tab, ring))
+  expect is_cream(color_at(tab, ring)) and is_turquoise(color_at(tab, farthest))
   expect looks_like(color_at(tab, vec2(84, 58 - 3.2)), :paintbrush)
 }
 

@@ -15,7 +15,7 @@ pub fn y_of_row(row: F32) -> F32 { slope_top + row * plot_size }
 
 pub fn row_at(y: F32) -> F32 { (y - slope_top) / plot_size }
 
-fn center_of(plot: Plot) -> Vec2 {
+pub fn center_of(plot: Plot) -> Vec2 {
   vec2((F32(slope.column_of(plot)) + 0.5) * plot_size, y_of_row(F32(slope.row_of(plot)) + 0.5))
 }
 

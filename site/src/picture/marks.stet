@@ -6,7 +6,7 @@ import ../life/place
 import ../life/world { World }
 import ../rules/fate { Death }
 import ../rules/flora { Species }
-import ../rules/slope { Den }
+import ../rules/slope { Den, Plot }
 import ./air { Air }
 import ./shapes { disc, oval, paint, segment }
 import ./sprigs
@@ -15,9 +15,10 @@ const highlight = srgb(0xffe2a3)
 const bubble = srgb(0xfffaf0)
 const inside_bubble = srgb(0x1c2a3c)
 const alarm = srgb(0xff5a4a)
+const fence_color = srgb(0x7df5e6)
 const doom = srgb(0xd4102c)
 
-pub type Shape = ring | dot | dashes | wish | hunger | flag
+pub type Shape = ring | dot | fence | dashes | wish | hunger | flag
 
 // Only a wish has any use for `species`.
 pub data Mark { shape: Shape, at: Vec2, radii: Vec2, color: Rgb, species: Species = :clover }
@@ -36,7 +37,7 @@ pub fn wishes(world: World) -> List<Mark> {
 
 pub fn wish_place(den: Den) -> Vec2 { place.door_of(den) + vec2(6.5, -9.5) }
 
-// A doomed pika's flag stands on the roof of its den, and flies away from the bubble.
+// A doomed pika's flag stands beside its haypile, since on a phone the banner may cover the roof.
 pub fn flags(doomed: [Death]) -> List<Mark> {
   doomed.map(death => Mark {
     shape: :flag,
@@ -46,12 +47,14 @@ pub fn flags(doomed: [Death]) -> List<Mark> {
   })
 }
 
-pub fn flag_place(den: Den) -> Vec2 { place.door_of(den) + vec2(-5.5, -11.6) }
+pub fn flag_place(den: Den) -> Vec2 { place.door_of(den) + vec2(-11.7, -5.8) }
 
-// A ring round the den, and a dot at each plant that its pika knows and can reach.
+// A ring round the den, the outline of its pika's reach, and a dot at each plant that it knows
+// there.
 pub fn chosen(world: World, den: Den) -> List<Mark> {
   var marks: List<Mark> = [ring(place.door_of(den) - vec2(0, 3), vec2(12.5, 8.5), highlight)]
   pika = world.pika_in(den) else return marks
+  marks.append(outline_of_reach(pika.door(), world.snow_row()))
   for plot in pika.known {
     if not slope.is_reachable(plot, pika.door(), world.snow_row()) { continue }
     marks.push(Mark {
@@ -68,6 +71,30 @@ pub fn chosen(world: World, den: Den) -> List<Mark> {
   }
 
   marks
+}
+
+// A length of fence stands wherever a plot that's in reach meets one that isn't.
+fn outline_of_reach(door: Plot, snow_row: Int) -> List<Mark> {
+  var fences = List<Mark>()
+  for plot in slope.plots_near(door, slope.range) {
+    if not is_ground_in_reach(plot, door, snow_row) { continue }
+    for (east, south) in [(1, 0), (-1, 0), (0, 1), (0, -1)] {
+      next = slope.plot_at(slope.column_of(plot) + east, slope.row_of(plot) + south)
+      if next is some(other) and is_ground_in_reach(other, door, snow_row) { continue }
+      fences.push(Mark {
+        shape: :fence,
+        at: place.center_of(plot) + vec2(F32(east), F32(south)) * (place.plot_size / 2),
+        radii: vec2(F32(south.abs()), F32(east.abs())) * (place.plot_size / 2),
+        color: fence_color,
+      })
+    }
+  }
+
+  fences
+}
+
+fn is_ground_in_reach(plot: Plot, door: Plot, snow_row: Int) -> Bool {
+  slope.is_reachable(plot, door, snow_row) and not slope.is_in_stream(plot)
 }
 
 fn ring(at: Vec2, radii: Vec2, color: Rgb) -> Mark { Mark { shape: :ring, at, radii, color } }
@@ -94,6 +121,7 @@ pub fn Mark.color_at(self, at: Vec2, air: Air) -> Rgba {
   match @shape {
     :ring => @outlined(abs(oval(local, vec2(0, 0), @radii)) - air.pixel * 0.9, air)
     :dot => @outlined(oval(local, vec2(0, 0), @radii), air)
+    :fence => @outlined(segment(local, -@radii, @radii) - air.pixel * 1.1, air)
     :dashes => @outlined(max(abs(local.y) - @radii.y, abs(fract(local.x / 3) - 0.5) * 3 - 0.9), air)
     :wish | :hunger => @thought(local - vec2(0, sin(air.time * 2.5 + @at.x) * 0.25), air)
     :flag => @pennant(local, air)

@@ -47,3 +47,44 @@ test "however it flies, a flag is clear of every haypile and every bubble" {
 
   expect painted > 1000
 }
+
+fn fences_of(world: World, den: Den) -> List<Mark> {
+  chosen(world, den).filter(mark => mark.shape is :fence)
+}
+
+// Whether a walk from the point, east or else south, crosses the fences an odd number of times.
+fn is_fenced_in(at: Vec2, fences: [Mark], way: Vec2) -> Bool {
+  fences.count(fence => (fence.at - at).normalize_or_zero().dot(way) > 0.99999) % 2 == 1
+}
+
+test "the outline encloses the ground within twelve plots, and stops at the stream and the snow" {
+  var world = World(1)
+  snow_row = each(0, 6, 16, 17, 30)
+  world.obey(:put_snow_line(snow_row))
+  for den in 0..slope.den_count {
+    (fences, door) = (fences_of(world, den), place.door_of(den))
+    expect fences.is_empty() == (place.row_at(door.y) < F32(snow_row))
+    if fences.is_empty() { continue }
+
+    for plot in slope.plots_near(slope.door_of(den), 15) {
+      at = place.center_of(plot)
+      bank: F32 = if door.x < place.stream_x(door.y) { -1 } else { 1 }
+
+      // The stream is three plots wide, so a plot whose middle is three units off is beside it.
+      is_wanted = (at - door).length() <= 24
+        and (at.x - place.stream_x(at.y)) * bank > 3
+        and place.row_at(at.y) > F32(snow_row)
+      expect is_fenced_in(at, fences, vec2(1, 0)) == is_wanted
+      expect is_fenced_in(at, fences, vec2(0, 1)) == is_wanted
+    }
+  }
+}
+
+test "an empty den has no outline" {
+  var world = World(1)
+  world.obey(:shift_snow(20))
+  world.run_days(19)
+  world.obey(:shift_snow(0))
+  expect world.pika_in(0) is none and fences_of(world, 0).is_empty()
+  expect not fences_of(world, 1).is_empty()
+}

@@ -39,9 +39,13 @@ const stream_columns: List<Int> =
 
 pub fn is_west_of_stream(plot: Plot) -> Bool { column_of(plot) < stream_columns[row_of(plot)] }
 
+pub fn is_in_stream(plot: Plot) -> Bool {
+  (column_of(plot) - stream_columns[row_of(plot)]).abs() <= 1
+}
+
 // Nothing grows in the stream, or in the boulders round a den.
 pub fn is_fertile(plot: Plot) -> Bool {
-  (column_of(plot) - stream_columns[row_of(plot)]).abs() > 1
+  not is_in_stream(plot)
     and not doors.any(((column, row)) => is_rocky(column_of(plot) - column, row_of(plot) - row))
 }
 
