@@ -123,12 +123,16 @@ canvas.snowing { cursor: ns-resize; }
 /* The outlook is beside the date if it fits, since a taller banner leaves less room for a den */
 .census { display: flex; flex-wrap: wrap; align-items: center; gap: 0.1rem 0.7rem; }
 .banner .outlook {
+  width: fit-content;
   margin-top: 0.1rem;
   padding: 0 0.6rem;
   font-size: 0.85rem;
   background: rgb(12 18 36 / 0.8);
   border-radius: 0.8rem;
+  cursor: pointer;
+  pointer-events: auto;
 }
+.banner .outlook::after { content: " ›" / ""; }
 .tally { display: flex; margin: 0; padding: 0.4rem 0.5rem; text-align: center; }
 .tally div { min-width: 4rem; }
 .tally dt { font-size: 0.72rem; color: #b9c3dc; }
@@ -190,9 +194,13 @@ canvas.snowing { cursor: ns-resize; }
 .hint { order: -1; flex-basis: 100%; margin: 0; text-align: center; }
 .hint span { display: inline-block; padding: 0.25rem 0.9rem; font-size: 0.875rem; }
 
-/* The field guide */
-.guide { width: min(34rem, 100% - 1.5rem); }
-.guide header { display: flex; justify-content: space-between; align-items: center; }
+/* The field guide, and the list of who will starve */
+.guide, .roll { width: min(34rem, 100% - 1.5rem); }
+.guide header, .roll header { display: flex; justify-content: space-between; align-items: center; }
+.roll table { width: 100%; table-layout: fixed; }
+.roll :is(th, td) { padding-inline: 0.25rem; white-space: normal; }
+.roll th:first-child { width: 4.4rem; }
+.roll .row-link { color: #ffe2a3; font-weight: 600; }
 .timelines { display: grid; gap: 0.6rem; padding: 0; list-style: none; }
 .timelines li {
   display: flex;

@@ -7,6 +7,7 @@ import ./page/card { Card }
 import ./page/controls
 import ./page/guide { Guide }
 import ./page/keys
+import ./page/roll { Roll }
 import ./page/session
 import ./page/toolbar { Toolbar }
 
@@ -19,6 +20,7 @@ view Page() {
         <Toolbar shift={report.shift}/>
         if session.portrait is some(portrait) { <Card portrait={portrait}/> }
       </div>
+      if controls.shows_roll { <Roll report={report}/> }
     }
     if session.has_gpu == false {
       <p class="panel" role="alert">"This page needs a browser with WebGPU."</p>

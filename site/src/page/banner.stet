@@ -11,7 +11,9 @@ pub view Banner(report: Report) {
           "{report.date} · {report.pikas.with_noun("pika", "pikas")}"
           if report.starved > 0 { " · {report.starved} lost so far" }
         </p>
-        <p class="outlook">{report.outlook()}</p>
+        <button class="plain outlook" aria-haspopup="dialog" on.click={controls.show_roll(true)}>
+          {report.outlook()}
+        </button>
       </div>
       <p class="news">{report.news}</p>
       if report.trouble is some(trouble) {

@@ -24,6 +24,7 @@ pub var tool = Tool.sow(:paintbrush)
 pub var pace = Pace.normal
 pub var chosen_den: Den? = none
 pub var shows_guide = false
+pub var shows_roll = false
 pub var has_touched = false
 pub var camera = Camera()
 
@@ -61,6 +62,8 @@ pub fn follow(den: Den) {
 }
 
 pub fn show_guide(is_shown: Bool) { @shows_guide = is_shown }
+
+pub fn show_roll(is_shown: Bool) { @shows_roll = is_shown }
 
 pub fn set_pace(pace: Pace) { @pace = pace }
 

@@ -4,7 +4,13 @@ import ../rules/flora { Species }
 import ../rules/slope { Den }
 import ./controls { Pace, Tool }
 
-pub type Action = use_tool(Tool) | toggle_pace(Pace) | next_den | close_card | show_guide
+pub type Action =
+  | use_tool(Tool)
+  | toggle_pace(Pace)
+  | next_den
+  | close_card
+  | show_roll
+  | show_guide
 
 pub const commands: List<Command<Action>> = [
   seed(:clover, "1"),
@@ -18,6 +24,7 @@ pub const commands: List<Command<Action>> = [
   Command { id: :toggle_pace(:fast), label: "Hurry", keys: "h" },
   Command { id: :next_den, label: "Visit the next den", keys: "n" },
   Command { id: :close_card, label: "Leave the den", keys: "escape" },
+  Command { id: :show_roll, label: "List who will starve", keys: "o" },
   Command { id: :show_guide, label: "Open this guide", keys: "?" },
 ]
 
@@ -33,6 +40,7 @@ pub fn press(event: KeyEvent) {
     :toggle_pace(pace) => controls.set_pace(if controls.pace == pace { :normal } else { pace })
     :next_den => controls.visit_den(Den(((controls.chosen_den else -1) + 1) % slope.den_count))
     :close_card => controls.choose_den(none)
+    :show_roll => controls.show_roll(true)
     :show_guide => controls.show_guide(true)
   }
 }

@@ -6,13 +6,13 @@ with test_tabs
 const line = css(".banner .outlook")
 const looking = "Looking ahead…"
 
-fn will_starve(count: Int) -> Text { "Left alone, {count} will starve within a year." }
+pub fn will_starve(count: Int) -> Text { "Left alone, {count} will starve within a year." }
 
-fn comes_to_say(tab: BrowserTab, text: Str) -> Bool {
+pub fn comes_to_say(tab: BrowserTab, text: Str) -> Bool {
   becomes_true(3s, () => tab.texts(line) == [text])
 }
 
-fn open_paused() -> BrowserTab {
+pub fn open_paused() -> BrowserTab {
   tab = open_tab("/")
   tab.press("p")
   expect comes_to_say(tab, will_starve(2))

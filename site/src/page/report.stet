@@ -8,10 +8,11 @@ import ../rules/slope { Den }
 import ../rules/snow { Shift, Winter }
 
 const days_of_mourning = 14
+const deaths_listed = 20
 
 pub data Trouble { den: Den, text: Text }
 
-// `doomed` is none while the page is looking ahead.
+// `doomed` is none while the page is looking ahead. `lost` has the latest deaths first.
 pub data Report {
   date: Text,
   pikas: Int,
@@ -21,9 +22,12 @@ pub data Report {
   news: Text,
   trouble: Trouble?,
   doomed: List<Death>?,
+  lost: List<Death>,
 }
 
 pub fn Report.new(world: World, doomed: List<Death>? = none) -> Report {
+  var lost = fate.latest_first(world.deaths)
+  lost.truncate(deaths_listed)
   Report {
     date: calendar.date_of(world.ledger.today),
     pikas: world.pikas.size,
@@ -31,8 +35,9 @@ pub fn Report.new(world: World, doomed: List<Death>? = none) -> Report {
     tally: world.ledger.tally(),
     shift: world.shift,
     news: season(world),
-    trouble: trouble(world, doomed else []),
+    trouble: trouble(world, doomed else [], lost.first()),
     doomed,
+    lost,
   }
 }
 
@@ -50,7 +55,7 @@ pub fn Report.outlook(self) -> Text {
 }
 
 // The trouble that most needs telling.
-fn trouble(world: World, doomed: [Death]) -> Trouble? {
+fn trouble(world: World, doomed: [Death], latest: Death?) -> Trouble? {
   for pika in world.pikas {
     if not pika.is_hungry() or world.ledger.has_meal(pika.den) { continue }
 
@@ -59,7 +64,6 @@ fn trouble(world: World, doomed: [Death]) -> Trouble? {
     return Trouble { den: pika.den, text: "{pika.name} is starving, {cause}." }
   }
 
-  latest = fate.latest_first(world.deaths).first()
   if latest is some(death) and world.ledger.today < death.day + days_of_mourning {
     return Trouble { den: death.den, text: death.epitaph() }
   }

@@ -1,6 +1,6 @@
 import shading { vec2 }
 import ../life/place
-import ../life/outlook { doomed_in, forecast_of, run_to, sow_for_sorrel }
+import ../life/outlook { doomed_in, forecast_of, run_to, sow_for_sorrel, world_on }
 
 test "the news follows a colony that's snowed in too soon" {
   var world = World(1)
@@ -165,4 +165,17 @@ test "a warning comes before a death, and of one day's deaths the news has the f
   run_to(edit world, 344)
   expect world.deaths.size == 5
   expect Report(world).trouble?.text == "Sorrel starved in June, year 1, with no hay left."
+}
+
+test "the report keeps just the twenty latest deaths, and counts them all" {
+  var world = world_on(646)
+  world.obey(:shift_snow(snow.most_shift))
+  world.run_days(200)
+  report = Report(world)
+  expect report.starved == 22 and report.lost.size == 20
+  expect report.lost.all(death => death.day > 646)
+  for i in 1..20 {
+    (later, earlier) = (report.lost[i - 1], report.lost[i])
+    expect later.day > earlier.day or (later.day == earlier.day and later.den < earlier.den)
+  }
 }
