@@ -365,6 +365,21 @@ test "the guide says how long each flower is bitter, and how long it keeps" {
   expect tab.count(role(:dialog)) == 0
 }
 
+test "the guide explains the outlook, the marks of a den, and how far a handful's luck spreads" {
+  tab = open_unpainted()
+  tab.click("Guide")
+  for words in [
+    "The outlook says exactly who will starve",
+    "A red flag",
+    "outline is the ground that its pika can reach",
+    "The big ring",
+    "the dots are",
+    "One handful anywhere can change every pika's luck a little",
+  ] {
+    expect tab.has_text(role(:dialog), words)
+  }
+}
+
 test "keys choose the seed, pause, and go from den to den" {
   tab = open_unpainted()
   for key in ["4", "p", "n", "n"] { tab.press(key) }

@@ -34,6 +34,20 @@ pub view Guide() {
       "A bubble over a den shows a flower that's missing, so sow some nearby. "
       "Lower the snow line, and the pikas plan for a longer winter, if they still have time."
     </p>
+    <p>
+      "The outlook says exactly who will starve within a year if you do nothing more. "
+      "A red flag marks each of their dens. Press the outlook in the banner for a list."
+    </p>
+    <p>
+      "It's worked out afresh whenever you sow or move the snow line. "
+      "One handful anywhere can change every pika's luck a little, even across the stream."
+    </p>
+    <p>
+      "At a chosen den, the turquoise outline is the ground that its pika can reach just now, "
+      "so sow inside it. The big ring is round the den, and the smaller one round its pika. "
+      "A little white ring is the plant that it's going to gather, "
+      "and the dots are the plants that it knows and can reach."
+    </p>
     <details>
       <summary>"Keys"</summary>
       <shortcuts.Sheet commands={keys.commands}/>
