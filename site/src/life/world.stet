@@ -40,6 +40,8 @@ pub type World {
   births: Int = 0,
   rng: Rng,
 }
+  // Only an order moves the count, so an outlook that one has ended never comes back.
+  claim every method except [obey] { @changes == old @changes and @shift == old @shift }
 
 pub fn World.new(seed: Int) -> World {
   var world = World {
