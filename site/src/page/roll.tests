@@ -94,3 +94,22 @@ test "on a phone the list fits, Escape works once the focused row has gone, and 
   wait(200ms)
   expect not is_open(tab) and tab.texts(css("h2")) == ["Cairn"]
 }
+
+test "a change in the middle of a day's play gives a list that comes true" {
+  set_time_limit(3m)
+  tab = open_paused()
+  tab.set_frame_rate(5)
+  tab.press("p")
+  wait(1s)
+  tab.type("Snow line", "10")
+  wait(1s)
+  for key in ["h", "o"] { tab.press(key) }
+  foretold = tab.texts(doomed)
+  tab.focus("Sorrel")
+
+  // A year takes 44 seconds in a hurry.
+  wait(43s)
+  expect foretold.size >= 4 and tab.texts(lost).sorted() == foretold.sorted()
+  tab.press("escape")
+  expect not is_open(tab)
+}
