@@ -124,9 +124,11 @@ canvas.snowing { cursor: ns-resize; }
 .census { display: flex; flex-wrap: wrap; align-items: center; gap: 0.1rem 0.7rem; }
 .banner .outlook {
   width: fit-content;
+  min-width: 16.5rem; /* So it wraps in the same way while it's looking ahead */
   margin-top: 0.1rem;
   padding: 0 0.6rem;
   font-size: 0.85rem;
+  text-align: center;
   background: rgb(12 18 36 / 0.8);
   border-radius: 0.8rem;
   cursor: pointer;

@@ -246,3 +246,13 @@ test "a tap on a haypile that's already in the clear doesn't move the view" {
     settle()
   }
 }
+
+test "on a phone, the banner holds still while the page looks ahead" {
+  tab = open_paused(375, 667)
+  before = tab.bounding_box(css(".banner"))
+  tab.set_frame_rate(60)
+  wait(200ms)
+  tab.type("Snow line", "1")
+  wait(17ms)
+  expect tab.is_visible("Looking ahead…") and tab.bounding_box(css(".banner")) == before
+}
