@@ -6,6 +6,7 @@ limits site
 
   // A sprig is only ever eaten by a stomach, which gets it from the ledger.
   only site/src/rules/stomach may use site/src/rules/ledger.Ledger.graze, site/src/rules/ledger.Ledger.eat_hay
+  only site/src/rules/stomach may use site/src/rules/ledger.Ledger.eat_oldest_hay
 
   // A sprig is only ever picked by a pika, whose step has to prove that it's the right one.
   only site/src/life/pika may use site/src/rules/ledger.Ledger.pick

@@ -84,6 +84,53 @@ fn next_meal(pile: [Hay], today: Int) -> Size? {
   best
 }
 
+// Takes out the good sprig that was picked first. Of those that tie, it takes the one stored first.
+pub fn Larder.take_oldest(edit self, today: Int) -> Sprig? {
+  claim @mouth == old @mouth
+  claim (result is none) == (every hay in old @pile { hay.sprig.taste(today) != :good })
+  claim if result is some(sprig) {
+    is_oldest_from(old @pile, @pile, sprig, today)
+  } else {
+    @pile == old @pile
+  }
+
+  index = try oldest_good(@pile, today)
+  @pile.remove(index).sprig
+}
+
+// Whether this very sprig left the pile, and nothing else did. It has to be the oldest good one.
+pub spec fn is_oldest_from(before: [Hay], after: [Hay], sprig: Sprig, today: Int) -> Bool {
+  sprig.taste(today) == :good and any index, eaten in before {
+    eaten.sprig == sprig and after == before.without(index) and is_oldest(before, index, today)
+  }
+}
+
+// A pile is in the order that it was stored.
+spec fn is_oldest(pile: [Hay], index: Int, today: Int) -> Bool {
+  0 <= index < pile.size and every other, hay in pile {
+    hay.sprig.taste(today) != :good
+      or pile[index].sprig.picked_on < hay.sprig.picked_on
+      or (pile[index].sprig.picked_on == hay.sprig.picked_on and index <= other)
+  }
+}
+
+fn oldest_good(pile: [Hay], today: Int) -> Size? {
+  claim if result is some(index) {
+    is_oldest(pile, index, today) and pile[index].sprig.taste(today) == :good
+  } else {
+    every hay in pile { hay.sprig.taste(today) != :good }
+  }
+
+  var best: Size? = none
+  for index, hay in pile {
+    if hay.sprig.taste(today) != :good { continue }
+    if best is some(other) and pile[other].sprig.picked_on <= hay.sprig.picked_on { continue }
+    best = index
+  }
+
+  best
+}
+
 // Throws out what has spoiled, and returns how many sprigs that was.
 pub fn Larder.clear_spoiled(edit self, today: Int) -> Int {
   claim @mouth == old @mouth.filter(hay => hay.sprig.taste(today) != :spoiled)

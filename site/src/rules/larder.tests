@@ -53,3 +53,18 @@ test "the sprig that's eaten is the one that leaves, however big the pile is" {
   expect larder.take_meal(10 * 7)?.species == :daisy
   expect larder == stocked(gentians + gentians)
 }
+
+test "the oldest sprig is the one picked first, and then the one stored first, unless it's bitter" {
+  var larder = stocked([(:gentian, 30)])
+  for (species, picked_on, week) in [(Species.daisy, 9, 2), (:daisy, 8, 9), (:clover, 8, 3)] {
+    expect larder.carry(Sprig { species, picked_on }, week)
+  }
+
+  larder.store()
+  for (species, picked_on) in [(Species.daisy, 8), (:clover, 8), (:daisy, 9)] {
+    expect larder.take_oldest(10) == Sprig { species, picked_on }
+  }
+
+  expect larder.take_oldest(28 * 7 - 1) is none
+  expect larder.take_oldest(28 * 7)?.species == :gentian
+}

@@ -224,6 +224,56 @@ pub fn Ledger.eat_hay(edit self, den: Den) -> Sprig? {
   sprig
 }
 
+// ## Feeding by hand
+
+// The other den that has the most sprigs stored, or the first of those that tie.
+pub fn Ledger.biggest_pile_besides(self, den: Den) -> Den? {
+  claim if result is some(found) { found != den and @larders[found].pile.size > 0 }
+  claim every other in 0..slope.den_count {
+    if other != den and @larders[other].pile.size > 0 {
+      result is some(found)
+        and @larders[other].pile.size <= @larders[found].pile.size
+        and (@larders[other].pile.size < @larders[found].pile.size or found <= other)
+    }
+  }
+
+  var biggest: Den? = none, most = 0
+  for other in 0..slope.den_count {
+    sprigs = @larders[other].pile.size
+    if other != den and sprigs > most { (biggest, most) = (other, sprigs) }
+  }
+
+  biggest
+}
+
+// Eats the oldest good sprig in the den's haypile, and returns it.
+pub fn Ledger.eat_oldest_hay(edit self, den: Den) -> Sprig? {
+  claim (result is none)
+    == (every hay in old @larders[den].pile { hay.sprig.taste(@today) != :good })
+  claim if result is some(sprig) {
+    larder.is_oldest_from(old @larders[den].pile, @larders[den].pile, sprig, @today)
+      and is_eaten_from(old self, self, den, 1)
+  } else {
+    self == old self
+  }
+
+  sprig = try @larders[den].take_oldest(@today)
+  @eaten.add(sprig, @today)
+  sprig
+}
+
+// Whether so many sprigs have gone from the den's haypile to be eaten, and no other has moved.
+pub spec fn is_eaten_from(before: Ledger, after: Ledger, den: Den, sprigs: Int) -> Bool {
+  after.larders[den].pile.size == before.larders[den].pile.size - sprigs
+    and after.larders[den].mouth == before.larders[den].mouth
+    and after.larders == before.larders.with_item_at(den, after.larders[den])
+    and after.eaten.count == before.eaten.count + sprigs
+    and after.sprouted == before.sprouted
+    and after.spoiled == before.spoiled
+    and after.plants == before.plants
+    and after.today == before.today
+}
+
 // ## Time
 
 // Hay leaves a larder on the day that it spoils, and no sooner.

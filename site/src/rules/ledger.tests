@@ -51,3 +51,30 @@ test "a plant can't be clipped or grazed from under the snow, or from a distant 
   expect not ledger.pick(5, den, 3, snow_row) and ledger.graze(5, den, snow_row) is none
   expect ledger.counts() == [4, 0, 0, 0, 0]
 }
+
+// Picks a sprig today for the den's pika, for the first whole week that it will be good.
+pub fn give_mouthful(edit ledger: Ledger, den: Den, species: Species) {
+  door = slope.door_of(den)
+  ledger.sow(door, species)
+  ledger.sprout(door)
+  expect ledger.pick(door, den, ledger.today / 7 + species.mellows + 1, 0)
+}
+
+pub fn stock(edit ledger: Ledger, den: Den, hay: [Species]) {
+  for species in hay {
+    give_mouthful(edit ledger, den, species)
+    ledger.store(den)
+  }
+}
+
+test "the biggest pile is another den's, counts just what's stored, and is the first of a tie" {
+  var ledger = Ledger(0)
+  for _ in 0..4 { give_mouthful(edit ledger, 1, :daisy) }
+  stock(edit ledger, 5, [:daisy, :daisy, :daisy])
+  expect ledger.biggest_pile_besides(5) is none
+
+  stock(edit ledger, 2, [:daisy])
+  stock(edit ledger, 3, [:gentian, :gentian])
+  stock(edit ledger, 6, [:daisy, :daisy])
+  expect ledger.biggest_pile_besides(5) == 3 and ledger.biggest_pile_besides(3) == 5
+}

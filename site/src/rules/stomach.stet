@@ -1,8 +1,8 @@
 // How well fed a pika is, and what it's chewing. Other modules can't put a sprig in it. They can
 // only point it at a plot or a haypile, and it takes what the ledger serves from there.
 import ./flora { Sprig }
-import ./larder { is_meal_from }
-import ./ledger { Ledger, is_plucked }
+import ./larder { is_meal_from, is_oldest_from }
+import ./ledger { Ledger, is_eaten_from, is_plucked }
 import ./plan
 import ./slope { Den, Plot }
 
@@ -20,7 +20,7 @@ pub type Bite { pub readonly sprig: Sprig, pub readonly steps_left: Int }
 pub type Stomach { pub readonly energy: Int = most_energy, pub readonly bite: Bite? = none }
   claim @energy <= most_energy
   // There's no other way to gain energy, or to get something to chew.
-  claim every method except [graze, eat_hay, swallow] {
+  claim every method except [graze, eat_hay, eat_fill, eat_oldest_hay, swallow] {
     @energy <= old @energy and (@bite is none or @bite?.sprig == old @bite?.sprig)
   }
 
@@ -46,6 +46,8 @@ pub fn Stomach.graze(edit self, edit ledger: Ledger, plot: Plot, den: Den, snow_
   true
 }
 
+pub fn Stomach.has_room_for_hay(self) -> Bool { @energy + energy_of_hay <= most_energy }
+
 // Eats a sprig from the den's haypile, if there's room for it and any is good.
 pub fn Stomach.eat_hay(edit self, edit ledger: Ledger, den: Den) -> Bool {
   spec has_room = old @energy + energy_of_hay <= most_energy
@@ -59,8 +61,46 @@ pub fn Stomach.eat_hay(edit self, edit ledger: Ledger, den: Den) -> Bool {
     self == old self and ledger == old ledger
   }
 
-  if @energy + energy_of_hay > most_energy { return false }
+  if not @has_room_for_hay() { return false }
   sprig = ledger.eat_hay(den) else return false
+  @swallow(sprig, ledger.today, energy_of_hay)
+  true
+}
+
+// Eats from the den's haypile until there's no room or nothing good is left, and returns how many
+// sprigs that was.
+pub fn Stomach.eat_fill(edit self, edit ledger: Ledger, den: Den) -> Int {
+  spec pile = old ledger.larders[den].pile
+  spec room = (most_energy - old @energy) / energy_of_hay
+  claim result == min(room, pile.count(hay => hay.sprig.taste(ledger.today) == :good))
+  claim @energy == old @energy + result * energy_of_hay
+  claim is_eaten_from(old ledger, ledger, den, result)
+
+  // However hungry the pika is, every bitter sprig stays in the pile.
+  claim ledger.larders[den].pile.filter(hay => hay.sprig.taste(ledger.today) != :good)
+    == pile.filter(hay => hay.sprig.taste(ledger.today) != :good)
+
+  var sprigs = 0
+  while @eat_oldest_hay(edit ledger, den) { sprigs += 1 }
+
+  sprigs
+}
+
+fn Stomach.eat_oldest_hay(edit self, edit ledger: Ledger, den: Den) -> Bool {
+  spec has_room = old @energy + energy_of_hay <= most_energy
+  spec pile = old ledger.larders[den].pile
+  claim result == (has_room and any hay in pile { hay.sprig.taste(ledger.today) == :good })
+  claim if result {
+    @bite is some(bite)
+      and is_oldest_from(pile, ledger.larders[den].pile, bite.sprig, ledger.today)
+      and is_eaten_from(old ledger, ledger, den, 1)
+      and is_one_meal(old self, self, old ledger, ledger, energy_of_hay)
+  } else {
+    self == old self and ledger == old ledger
+  }
+
+  if not @has_room_for_hay() { return false }
+  sprig = ledger.eat_oldest_hay(den) else return false
   @swallow(sprig, ledger.today, energy_of_hay)
   true
 }

@@ -1,4 +1,5 @@
 import ./flora { Species }
+import ./ledger { stock }
 
 // The door is in row 16, and the plant is six plots east of it.
 const den: Den = 5
@@ -50,4 +51,17 @@ test "hay feeds a pika from the day that it mellows, and is chewed for a moment"
   }
 
   expect stomach.bite is none
+}
+
+test "a pika eats its fill of good hay, and leaves the bitter sprigs though they're older" {
+  var ledger = Ledger(0)
+  stock(edit ledger, den, [:avens, :gentian])
+  ledger.next_day()
+  stock(edit ledger, den, List.filled(10, Species.daisy))
+  (days, sprigs, energy) = each((1, 0, 162), (2, 1, 163), (7, 6, 168), (28, 10, 70))
+  var stomach = after_fasting(days)
+  expect stomach.eat_fill(edit ledger, den) == sprigs and stomach.energy == energy
+  expect ledger.larders[den].pile.map(hay => hay.sprig.species)
+    == [Species.avens, :gentian] + List.filled(10 - sprigs, Species.daisy)
+  expect ledger.tally().eaten == sprigs
 }
