@@ -11,4 +11,8 @@ limits site
   // A sprig is only ever picked by a pika, whose step has to prove that it's the right one.
   only site/src/life/pika may use site/src/rules/ledger.Ledger.pick
 
+  // A pika only eats another den's hay when the world is ordered to feed it.
+  only site/src/life/pika may use site/src/rules/stomach.Stomach.eat_fill
+  only site/src/life/world may use site/src/life/pika.Pika.feed
+
 ui site/

@@ -29,7 +29,7 @@ pub fn sow_for_sorrel(species: Species) -> Order {
   :sow(place.door_of(0) + vec2(0, 4 * place.plot_size), species)
 }
 
-fn told(deaths: [Death]) -> List<Text> {
+pub fn told(deaths: [Death]) -> List<Text> {
   deaths.map(death => "{death.name} {death.day} {death.cause.name}")
 }
 
@@ -111,7 +111,9 @@ test "any order ends an outlook for good, even one that's undone" {
   var world = World(1)
   forecast = forecast_of(world, 700)
   expect forecast.doomed(world)?.size == 2
-  world.obey(each(sow_for_sorrel(:clover), Order.shift_snow(1), Order.put_snow_line(3)))
+  world.obey(
+    each(sow_for_sorrel(:clover), Order.shift_snow(1), Order.put_snow_line(3), Order.feed(0))
+  )
   expect forecast.doomed(world) is none
   world.obey(:shift_snow(0))
   world.run_days(1)
@@ -166,6 +168,8 @@ test "whatever the viewer has done, at any time of day, the outlook comes true" 
     for _ in 0..rng.below(30) {
       world.obey(:sow(place.root_of(Plot(rng.below(slope.plot_count))), Species.all[rng.below(5)]))
     }
+
+    for den in seed % 3..slope.den_count by 3 { world.obey(:feed(den)) }
   }
 
   // The page looks ahead in stages, and past the horizon.

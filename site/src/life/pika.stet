@@ -27,6 +27,12 @@ pub fn Task.plot(self) -> Plot? {
   }
 }
 
+// The den that a feed came from, and the pika that lived there at the time.
+pub data Donor { den: Den, name: Text? }
+
+// What came of feeding a pika by hand. There's no donor if no other den had any hay.
+pub data Feed { day: Int, donor: Donor?, sprigs: Int }
+
 pub type Pika {
   pub readonly den: Den,
   pub readonly name: Text,
@@ -38,6 +44,7 @@ pub type Pika {
   pub readonly stomach: Stomach = Stomach(),
   pub readonly task: Task = :go_home,
   pub readonly known: List<Plot> = [],
+  pub readonly last_feed: Feed? = none,
   // It's private, since it may be from before the snow came. Other modules ask `wish`.
   last_wish: Species? = none,
   pause: Int = 0,
@@ -94,6 +101,17 @@ spec fn keeps_to_its_den(den: Den, before: Ledger, after: Ledger) -> Bool {
   every other in 0..slope.den_count {
     other == den or after.larders[other] == before.larders[other]
   }
+}
+
+// ## Being fed by hand
+
+pub fn Pika.feed(edit self, edit ledger: Ledger, take donor: Donor?) {
+  // It goes on with what it was doing.
+  claim identical(self, Pika { ..old self, stomach: @stomach, last_feed: @last_feed })
+
+  var sprigs = 0
+  if donor is some(neighbor) { sprigs = @stomach.eat_fill(edit ledger, neighbor.den) }
+  @last_feed = Feed { day: ledger.today, donor, sprigs }
 }
 
 // ## Each day

@@ -2,7 +2,7 @@
 // when it acts, what it can see, and whether the world gives it the real snow line.
 import ../rules/calendar
 import ../rules/flora { Species }
-import ../rules/slope { Plot }
+import ../rules/slope { Den, Plot }
 import ../rules/snow { Shift }
 import ../rules/stomach { energy_of_hay, most_energy, steps_per_bite }
 import ./pika { Pika }
@@ -223,6 +223,18 @@ test "they keep to them while the whole colony starves, and young pikas come up 
   watch.world.obey(:shift_snow(-10))
   watch.run_days(50)
   expect watch.settled > 10
+}
+
+test "they keep to them between feeds, so a fed pika doesn't help itself afterward" {
+  set_time_limit(3m)
+  var watch = Watch { world: World(1) }
+  watch.world.run_days(130)
+  for turn in 0..100 {
+    watch.world.obey(:feed(Den(turn * 7 % slope.den_count)))
+    for _ in 0..29 { watch.step() }
+  }
+
+  expect watch.world.pikas.count(pika => (pika.last_feed?.sprigs else 0) > 0) >= 15
 }
 
 type Meddling = sow(Plot, Species) | move_snow(Shift) | wait(u8)

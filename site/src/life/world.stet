@@ -4,11 +4,12 @@ import shading { Vec2, vec2 }
 import ../rules/calendar
 import ../rules/fate { Death }
 import ../rules/flora { Species }
-import ../rules/ledger { Ledger }
+import ../rules/ledger { Ledger, is_eaten_from }
 import ../rules/slope { Den }
 import ../rules/snow { Shift }
 import ./meadow
-import ./pika { Pika }
+import ../rules/stomach { energy_of_hay, most_energy }
+import ./pika { Donor, Pika }
 import ./place
 
 // There are 60 steps in a second, so a year takes a little over three and a half minutes.
@@ -27,9 +28,9 @@ const names: [Str; _] = [
 ]
 
 // What the viewer can do to the world. The snow line is put at a row, or shifted by some rows.
-pub type Order = sow(Vec2, Species) | put_snow_line(Int) | shift_snow(Shift)
+pub type Order = sow(Vec2, Species) | put_snow_line(Int) | shift_snow(Shift) | feed(Den)
 
-// `deaths` has the earliest first, and `changes` counts the viewer's orders.
+// `deaths` has the earliest first, and `changes` counts the orders that it has obeyed.
 pub type World {
   pub readonly ledger: Ledger,
   pub readonly pikas: List<Pika> = [],
@@ -67,17 +68,56 @@ pub fn World.snow_row(self) -> Int { snow.line(@ledger.today, @shift) }
 // Today, and the part of it that has passed.
 pub fn World.exact_day(self) -> F32 { F32(@ledger.today) + F32(@step_of_day) / steps_per_day }
 
-pub fn World.obey(edit self, order: Order) {
-  claim @changes == old @changes + 1
+// Whether the den has a pika, with room for a sprig.
+pub fn World.can_feed(self, den: Den) -> Bool {
+  claim result
+    == (@pika_in(den) is some(pika) and pika.stomach.energy + energy_of_hay <= most_energy)
 
+  @pika_in(den)?.stomach.has_room_for_hay() == true
+}
+
+pub fn World.obey(edit self, order: Order) {
+  spec is_refused = order is :feed(den) and not (old self).can_feed(den)
+  claim if is_refused { identical(self, old self) } else { @changes == old @changes + 1 }
+
+  if order is :feed(den) and not @can_feed(den) { return }
   @changes += 1
   match order {
     :sow(at, species) => meadow.sow(edit @ledger, at, species, @snow_row())
+    :feed(den) => @feed(den)
     :shift_snow(shift) => @shift = shift
     :put_snow_line(row) => {
       @shift = Shift((row - snow.line(@ledger.today, 0)).clamp(-snow.most_shift, snow.most_shift))
     }
   }
+}
+
+fn World.feed(edit self, den: Den) {
+  proved require @can_feed(den)
+  spec eaten_before = old @ledger.eaten.count
+
+  // It takes just what the pika eats, from the biggest other haypile, and no other sprig moves.
+  claim if (old @ledger).biggest_pile_besides(den) is some(pile) {
+    is_eaten_from(old @ledger, @ledger, pile, @ledger.eaten.count - eaten_before)
+  } else {
+    @ledger == old @ledger
+  }
+
+  claim old @pika_in(den) is some(hungry)
+    and @pika_in(den) is some(fed)
+    and fed.last_feed is some(told)
+    and told.sprigs == @ledger.eaten.count - eaten_before
+    and fed.stomach.energy == hungry.stomach.energy + told.sprigs * energy_of_hay
+
+  // Every other pika is left alone, and so is the world's luck.
+  claim @pikas.size == old @pikas.size
+  claim every index, pika in old @pikas { pika.den == den or identical(@pikas[index], pika) }
+  claim identical(self, World { ..old self, ledger: @ledger, pikas: @pikas })
+
+  donor =
+    @ledger.biggest_pile_besides(den).map(pile => Donor { den: pile, name: @pika_in(pile)?.name })
+  index = @pikas.find_where(pika => pika.den == den) else panic("an empty den can't be fed")
+  @pikas[index].feed(edit @ledger, donor)
 }
 
 pub fn World.run_days(edit self, days: Int) {

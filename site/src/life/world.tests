@@ -1,3 +1,4 @@
+import ../rules/ledger { stock }
 import ../rules/slope { Plot }
 import ./pika { Task, stranded }
 
@@ -502,4 +503,32 @@ test "the world runs as it always has, sprig for sprig" {
 
   world.run_days(300)
   expect world.fingerprint() == 211_590_776
+}
+
+// Tansy is out on the slope, and has the biggest haypile. The next is three daisies in an empty
+// den, picked on days 0, 1 and 2. Pebble has two clovers.
+pub fn tansy_with_room_for(sprigs: Int) -> World {
+  var world = World { ledger: Ledger(0), rng: random.new(1) }
+  for _ in 0..3 {
+    ledger.give_mouthful(edit world.ledger, 7, :daisy)
+    world.ledger.next_day()
+  }
+
+  world.ledger.store(7)
+  stock(edit world.ledger, 5, List.filled(6, Species.clover))
+  stock(edit world.ledger, 1, [:clover, :clover])
+  plot = slope.door_of(5) - 12
+  world.pikas.push(Pika(1, "Pebble", 0, place.door_of(1)))
+  world.pikas.push(stranded(5, place.root_of(plot), 27 - sprigs, [], task: :explore(plot + 3)))
+  world
+}
+
+// Tansy is hungry, and the only hay is her own.
+pub fn with_no_hay_to_give() -> World {
+  var world = World { ledger: Ledger(0), rng: random.new(1) }
+  stock(edit world.ledger, 5, [:clover, :clover])
+  ledger.give_mouthful(edit world.ledger, 1, :daisy)
+  world.pikas.push(Pika(1, "Pebble", 0, place.door_of(1)))
+  world.pikas.push(stranded(5, place.door_of(5), 20, []))
+  world
 }
