@@ -1,5 +1,5 @@
 // What the page says about one den: its pika, and the winter that the pika has planned.
-import ../life/pika { Pika, planned_winter }
+import ../life/pika { Feed, Pika, planned_winter }
 import ../life/world { World }
 import ../rules/calendar
 import ../rules/fate { Death }
@@ -8,6 +8,9 @@ import ../rules/larder { Larder }
 import ../rules/slope { Den }
 import ../rules/stomach { most_energy }
 import ./report { looking_ahead }
+
+// A card tells of a feed for this many days, counting the day that it was made.
+const days_of_thanks = 7
 
 pub data Portion { species: Species, is_bitter: Bool }
 pub data Week { key number: Int, portions: List<Portion>, is_leanest: Bool }
@@ -76,7 +79,18 @@ fn portions_for(larder: Larder, week: Int, today: Int) -> List<Portion> {
 
 pub fn Week.month(self) -> Str { calendar.month_of(@number * calendar.days_per_week + 3) }
 
+fn describe(feed: Feed) -> Text {
+  donor = feed.donor else return "There's no hay to give."
+  pile = "{donor.name else "an empty den"}'s haypile"
+  if feed.sprigs == 0 { return "The hay in {pile} is still too bitter." }
+  "Fed {feed.sprigs.with_noun("sprig", "sprigs")} from {pile}."
+}
+
 fn doing(pika: Pika, world: World) -> Text {
+  if pika.last_feed is some(feed) and world.ledger.today < feed.day + days_of_thanks {
+    return describe(feed)
+  }
+
   carried = world.ledger.larders[pika.den].mouth.size
   is_snowed_in = slope.is_snowed(pika.door(), world.snow_row())
   match pika.task {

@@ -1,4 +1,5 @@
 import ../life/outlook { doomed_in, run_to, world_on }
+import ../life/world { tansy_with_room_for, with_no_hay_to_give }
 import ../rules/snow
 
 test "a portrait has every sprig, in its week, and marks the first of the leanest weeks" {
@@ -88,4 +89,38 @@ test "a pika has no leanest week from the moment that the snow covers its door" 
     portrait = Portrait(world, 5)
     expect portrait.weeks.count(week => week.is_leanest) == leanest and not portrait.has_plenty
   }
+}
+
+test "a feed is told of on its day and the six after, and only on the fed pika's card" {
+  var world = world_on(570)
+  for _ in 0..2 { world.obey(:feed(0)) }
+  while world.ledger.today <= 576 {
+    expect Portrait(world, 0).doing == "Fed 20 sprigs from Pebble's haypile."
+    expect Portrait(world, 1).doing == "Snowed in, and wide awake."
+    world.step()
+  }
+
+  expect Portrait(world, 0).doing == "Snowed in, and wide awake."
+}
+
+test "a card says when the hay was an empty den's, and when there was none" {
+  for (start, words) in [
+    (tansy_with_room_for(5), "Fed 3 sprigs from an empty den's haypile."),
+    (tansy_with_room_for(1), "Fed 1 sprig from an empty den's haypile."),
+    (with_no_hay_to_give(), "There's no hay to give."),
+  ] {
+    var world = copy start
+    world.obey(:feed(5))
+    expect Portrait(world, 5).doing == words
+  }
+}
+
+test "a card says when the hay was too bitter, and goes on naming a neighbor that has since died" {
+  var world = World(1)
+  world.obey(:shift_snow(snow.most_shift))
+  world.run_days(12)
+  world.obey(:feed(1))
+  world.run_days(3)
+  expect world.deaths.any(death => death.name == "Thistle")
+  expect Portrait(world, 1).doing == "The hay in Thistle's haypile is still too bitter."
 }
