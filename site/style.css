@@ -233,6 +233,12 @@ canvas.snowing { cursor: ns-resize; }
   .snow-slider { width: 7.6rem; padding: 0 0.2rem; }
 }
 
+/* The card is at its narrowest here, and this leaves room for the meter beside Feed */
+@media (max-width: 30rem) and (orientation: landscape) {
+  .den-card header { gap: 0.25rem; }
+  .den-card h2 { font-size: 1rem; }
+}
+
 /* This keeps the toolbar to two rows down to 375 pixels, which leaves more room for the card */
 @media (max-width: 26rem) {
   .toolbar > .panel { gap: 0; padding-inline: 2px; }

@@ -33,6 +33,9 @@ view Panel(portrait: Portrait) {
           optimum="100"
           value={percent}
         ></meter>
+        <button class="primary small" disabled={not portrait.can_feed} on.click={controls.feed()}>
+          "Feed"
+        </button>
       }
       <button class="ghost icon small" aria-label="Close" on.click={controls.choose_den(none)}>
         <Icon name={icons.x}/>

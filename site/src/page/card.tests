@@ -64,12 +64,21 @@ fn check_fate_in_view(tab: BrowserTab) {
   expect not fate.overlaps(tab.bounding_box(css(".den-card header")))
 }
 
+// Every pika's card has the button, whole and clear of its neighbors.
+fn check_feed_in_view(tab: BrowserTab) {
+  if tab.texts(css("h2")) == ["An empty den"] { return }
+  feed = tab.bounding_box("Feed")
+  expect is_inside(feed, tab.bounding_box(css(".den-card")))
+  expect not tab.bounding_boxes(css("h2, meter, .fate")).any(box => box.overlaps(feed))
+}
+
 fn visit_every_den(tab: BrowserTab) {
   for den in 0..slope.den_count {
     tab.press("n")
     settle()
     check_in_view(tab, den)
     check_fate_in_view(tab)
+    check_feed_in_view(tab)
   }
 }
 
@@ -224,6 +233,8 @@ test "in a window that's too small for everything, the card still leaves its hay
     settle()
     expect is_inside(haypile(tab, den), tab.bounding_box(canvas))
     expect not haypile(tab, den).overlaps(tab.bounding_box(css(".den-card")))
+    expect not tab.overflows_horizontally(css(".den-card"))
+    expect tab.bounding_box(css("meter")).width >= 20
   }
 }
 

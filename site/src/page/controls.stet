@@ -71,6 +71,8 @@ pub fn resize(window: Vec2) { @camera.resize(window) }
 
 pub fn give(order: Order) { @orders.push(order) }
 
+pub fn feed() { give(:feed(@chosen_den else return)) }
+
 pub fn take_orders() -> List<Order> { replace(edit @orders, []) }
 
 pub fn focus() -> Focus {

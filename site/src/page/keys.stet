@@ -8,6 +8,7 @@ pub type Action =
   | use_tool(Tool)
   | toggle_pace(Pace)
   | next_den
+  | feed
   | close_card
   | show_roll
   | show_guide
@@ -23,6 +24,7 @@ pub const commands: List<Command<Action>> = [
   Command { id: :toggle_pace(:paused), label: "Pause", keys: "p" },
   Command { id: :toggle_pace(:fast), label: "Hurry", keys: "h" },
   Command { id: :next_den, label: "Visit the next den", keys: "n" },
+  Command { id: :feed, label: "Feed the chosen pika", keys: "f" },
   Command { id: :close_card, label: "Leave the den", keys: "escape" },
   Command { id: :show_roll, label: "List who will starve", keys: "o" },
   Command { id: :show_guide, label: "Open this guide", keys: "?" },
@@ -39,6 +41,7 @@ pub fn press(event: KeyEvent) {
     :use_tool(tool) => controls.choose_tool(tool)
     :toggle_pace(pace) => controls.set_pace(if controls.pace == pace { :normal } else { pace })
     :next_den => controls.visit_den(Den(((controls.chosen_den else -1) + 1) % slope.den_count))
+    :feed => controls.feed()
     :close_card => controls.choose_den(none)
     :show_roll => controls.show_roll(true)
     :show_guide => controls.show_guide(true)

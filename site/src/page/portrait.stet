@@ -23,6 +23,7 @@ pub data Portrait {
   is_doomed: Bool,
   doing: Text,
   fullness: Int?,
+  can_feed: Bool,
   ready: Int,
   bitter: Int,
   weeks: List<Week>,
@@ -40,6 +41,7 @@ pub fn Portrait.new(world: World, den: Den, doomed: List<Death>? = none) -> Port
     is_doomed: doomed?.any(death => death.den == den) == true,
     doing: "A young pika may settle here in early summer.",
     fullness: none,
+    can_feed: world.can_feed(den),
     ready: larder.pile.count(hay => hay.sprig.taste(today) == :good),
     bitter: larder.pile.count(hay => hay.sprig.taste(today) == :bitter),
     weeks: List.filled_by(winter.sprigs.size, index => {

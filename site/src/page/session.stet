@@ -55,13 +55,15 @@ task play {
     if @portrait is some(portrait) { controls.follow(portrait.den) }
 
     scene.advance(world, seconds)
-    orders = controls.take_orders()
-    for order in orders {
+    changes = world.changes
+    for order in controls.take_orders() {
       world.obey(order)
       scene.show_order(order)
     }
 
-    if not orders.is_empty() { lookout.start_again_from(world) }
+    // A feed that the world refuses is no change, so the outlook stays.
+    has_changed = world.changes != changes
+    if has_changed { lookout.start_again_from(world) }
 
     today = world.ledger.today
     unspent += seconds * controls.pace.speed
@@ -74,10 +76,12 @@ task play {
     doomed = lookout.forecast?.doomed(world)
 
     // The words never lag behind the outlook, the choice of a den, or a morning's snow and deaths.
+    // Nor does the Feed button lag behind its pika's appetite.
     is_stale = @report?.doomed != doomed
       or @portrait?.den != controls.chosen_den
+      or @portrait?.can_feed != controls.chosen_den.map(den => world.can_feed(den))
       or world.ledger.today != today
-    if not orders.is_empty() or is_stale or now >= next_report {
+    if has_changed or is_stale or now >= next_report {
       @report = Report(world, doomed)
       @portrait = controls.chosen_den.map(den => Portrait(world, den, doomed))
       next_report = now + report_gap_ms
