@@ -380,6 +380,15 @@ test "the guide explains the outlook, the marks of a den, and how far a handful'
   }
 }
 
+test "the guide explains feeding, and lists its key" {
+  tab = open_unpainted()
+  tab.click("Guide")
+  expect tab.has_text(role(:dialog), "press Feed on a pika's card")
+  tab.click("Keys")
+  row = tab.texts(css(".guide dt")).find("Feed the chosen pika") else panic("F isn't listed")
+  expect tab.texts(css(".guide dd"))[row] == "F"
+}
+
 test "keys choose the seed, pause, and go from den to den" {
   tab = open_unpainted()
   for key in ["4", "p", "n", "n"] { tab.press(key) }

@@ -35,11 +35,15 @@ pub view Guide() {
       "Lower the snow line, and the pikas plan for a longer winter, if they still have time."
     </p>
     <p>
+      "If it's too late to sow, press Feed on a pika's card. It eats its fill from the biggest "
+      "haypile of any other den, but not what's still too bitter, and that neighbor has less."
+    </p>
+    <p>
       "The outlook says exactly who will starve within a year if you do nothing more. "
       "A red flag marks each of their dens. Press the outlook in the banner for a list."
     </p>
     <p>
-      "It's worked out afresh whenever you sow or move the snow line. "
+      "It's worked out afresh whenever you sow, feed or move the snow line. "
       "One handful anywhere can change every pika's luck a little, even across the stream."
     </p>
     <p>
