@@ -8,7 +8,7 @@ import ../rules/ledger { Ledger, is_eaten_from }
 import ../rules/slope { Den }
 import ../rules/snow { Shift }
 import ./meadow
-import ../rules/stomach { energy_of_hay, most_energy }
+import ../rules/stomach { energy_of_hay, good_in, most_energy }
 import ./pika { Donor, Pika }
 import ./place
 
@@ -95,10 +95,12 @@ pub fn World.obey(edit self, order: Order) {
 fn World.feed(edit self, den: Den) {
   proved require @can_feed(den)
   spec eaten_before = old @ledger.eaten.count
+  spec room = (most_energy - (old @pika_in(den)?.stomach.energy else 0)) / energy_of_hay
 
   // It takes just what the pika eats, from the biggest other haypile, and no other sprig moves.
   claim if (old @ledger).biggest_pile_besides(den) is some(pile) {
-    is_eaten_from(old @ledger, @ledger, pile, @ledger.eaten.count - eaten_before)
+    sprigs = min(room, good_in((old @ledger).larders[pile].pile, @ledger.today))
+    is_eaten_from(old @ledger, @ledger, pile, sprigs)
   } else {
     @ledger == old @ledger
   }

@@ -95,6 +95,7 @@ pub fn Larder.take_oldest(edit self, today: Int) -> Sprig? {
   }
 
   index = try oldest_good(@pile, today)
+  prove @pile[index].sprig.taste(today) == :good
   @pile.remove(index).sprig
 }
 
@@ -116,7 +117,7 @@ spec fn is_oldest(pile: [Hay], index: Int, today: Int) -> Bool {
 
 fn oldest_good(pile: [Hay], today: Int) -> Size? {
   claim if result is some(index) {
-    is_oldest(pile, index, today) and pile[index].sprig.taste(today) == :good
+    index < pile.size and pile[index].sprig.taste(today) == :good and is_oldest(pile, index, today)
   } else {
     every hay in pile { hay.sprig.taste(today) != :good }
   }

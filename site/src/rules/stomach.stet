@@ -1,7 +1,7 @@
 // How well fed a pika is, and what it's chewing. Other modules can't put a sprig in it. They can
 // only point it at a plot or a haypile, and it takes what the ledger serves from there.
 import ./flora { Sprig }
-import ./larder { is_meal_from, is_oldest_from }
+import ./larder { Hay, is_meal_from, is_oldest_from }
 import ./ledger { Ledger, is_eaten_from, is_plucked }
 import ./plan
 import ./slope { Den, Plot }
@@ -72,18 +72,33 @@ pub fn Stomach.eat_hay(edit self, edit ledger: Ledger, den: Den) -> Bool {
 pub fn Stomach.eat_fill(edit self, edit ledger: Ledger, den: Den) -> Int {
   spec pile = old ledger.larders[den].pile
   spec room = (most_energy - old @energy) / energy_of_hay
-  claim result == min(room, pile.count(hay => hay.sprig.taste(ledger.today) == :good))
+  claim result == min(room, good_in(pile, ledger.today))
   claim @energy == old @energy + result * energy_of_hay
   claim is_eaten_from(old ledger, ledger, den, result)
 
   // However hungry the pika is, every bitter sprig stays in the pile.
-  claim ledger.larders[den].pile.filter(hay => hay.sprig.taste(ledger.today) != :good)
-    == pile.filter(hay => hay.sprig.taste(ledger.today) != :good)
+  claim unfit_in(ledger.larders[den].pile, ledger.today) == unfit_in(pile, ledger.today)
 
   var sprigs = 0
-  while @eat_oldest_hay(edit ledger, den) { sprigs += 1 }
+  while @eat_oldest_hay(edit ledger, den) {
+    invariant is_eaten_from(old ledger, ledger, den, sprigs)
+    invariant @energy == old @energy + sprigs * energy_of_hay
+    invariant good_in(ledger.larders[den].pile, ledger.today)
+      == good_in(pile, ledger.today) - sprigs
+    invariant unfit_in(ledger.larders[den].pile, ledger.today) == unfit_in(pile, ledger.today)
+
+    sprigs += 1
+  }
 
   sprigs
+}
+
+pub spec fn good_in(pile: [Hay], today: Int) -> Int {
+  pile.count(hay => hay.sprig.taste(today) == :good)
+}
+
+spec fn unfit_in(pile: [Hay], today: Int) -> [Hay] {
+  pile.filter(hay => hay.sprig.taste(today) != :good)
 }
 
 fn Stomach.eat_oldest_hay(edit self, edit ledger: Ledger, den: Den) -> Bool {
