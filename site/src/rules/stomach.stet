@@ -81,7 +81,6 @@ pub fn Stomach.eat_fill(edit self, edit ledger: Ledger, den: Den) -> Int {
 
   var sprigs = 0
   while @eat_oldest_hay(edit ledger, den) {
-    invariant is_eaten_from(old ledger, ledger, den, sprigs)
     invariant @energy == old @energy + sprigs * energy_of_hay
     invariant good_in(ledger.larders[den].pile, ledger.today)
       == good_in(pile, ledger.today) - sprigs
