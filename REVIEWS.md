@@ -60,3 +60,63 @@ Days are the world's own, which opens on day 312. Each change is made at the ver
   take the oldest sprig, when a pika's own meals didn't go by the earliest week, when it wasn't
   hungry until nearly empty, and when a forecast was marked with the wrong count of changes. The
   program does all four rightly, but README.md reads as if they were proved.
+
+## 2027-01-09, of 07ef0a2
+
+The code is as it was for the review above, so its findings still stand. Each input here starts in a
+pause at the opening, and two presses are 150 ms apart.
+
+### Bugs, worst first
+
+1. **The second press of a double tap can land on the slope, and use the tool in hand.**
+   - *Input:* at 1280 by 720, take Snow, press N, and click twice at (1187, 374), on the top of
+     Sorrel's Feed button. Or at 844 by 390, take Snow and tap Lichen's haypile twice, at (295, 315).
+   - *Right answer:* a feed, or Lichen's card, and nothing else, as with one press. The pointer didn't
+     move between the two, and the viewer never aimed at the ground.
+   - *What it did:* while Sorrel's card said "Looking ahead…", it was 20 pixels shorter, and the
+     second click fell above it. The snow line went 190 m lower, and the doomed from 2 to 10. That
+     happens on the top third of the button, and at 390 by 844 too. The first tap on Lichen moved the
+     view, and the second put the line 410 m lower, which doomed all 20. It goes that way for 7 of
+     the 19 haypiles that can be tapped in that window. A double click on the card's Close button or
+     on a name in the list also moves the line. With seed in hand the second press sows, which can't
+     be undone: gentian at Lichen's spoiled 20 sprigs.
+2. **A tap on the five counts goes through their panel, and uses the tool.**
+   - *Input:* at 375 by 667, tap "Stored", at (155, 191), with the paintbrush that the page opens
+     with.
+   - *Right answer:* nothing changes, as with a tap on the card's text. The panel looks just like the
+     card and the toolbar, and hides the ground there.
+   - *What it did:* it sowed behind the panel, and Spoiled went from 0 to 12. With Snow in hand, the
+     line went 70 m lower, and the doomed from 2 to 3.
+3. **After the snow line is moved in a pause, the page tells of wishes and errands that are over.**
+   - *Input:* press N, and move the line 520 m higher. Or press N seven times, for Burr, and move it
+     520 m lower.
+   - *Right answer:* Sorrel has no wish, since README.md says that a wish is for "a flower that would
+     help a week to its ration", and there are no weeks. Burr isn't gathering, since a pika that the
+     snow cuts off "gives up that errand at once".
+   - *What it did:* just below "With the snow this high, no pika has a winter to gather for.", the
+     news said "Sorrel can't find enough paintbrush. Sow some near the den." Its card said "Searching
+     for paintbrush." and "There are no weeks of winter to plan for." That lasted for the whole
+     pause, and then for three days of play. Burr's card said "Gathering gentian." with the whole
+     slope under snow. Only the words and the bubble are wrong.
+
+### For the owner to decide
+
+- **Enter acts before there's a ring to show where.** Tab to the picture, take Snow and press Enter.
+  The line goes 200 m lower, to the middle of the view, and 10 are doomed.
+- **Holding P down switches between Pause and Play at each repeat of the key,** so the world may be
+  running when it's let go.
+
+### What was tried
+
+All of these went rightly. Nothing was run on a real phone or GPU.
+
+- **The page from `stet run`, in Chromium in real time:** the slider by mouse, finger and keys; a
+  pinch, a tap with two fingers, and drags that end off the picture; keys behind the list once its
+  focused row has gone; a worker that can't start at first; and nearly seven years in a hurry, in
+  which the page's heap didn't grow. The outlook took at most 1.3 seconds, with the whole slope sown.
+- **All twenty cards in 44 windows,** from 360 by 640 to 5120 by 1300, with a tall banner and the
+  line moved. No haypile was covered, no outlook was cut off, and the view always came to rest.
+- **The picture, with a software GPU:** the line at both ends in November, and a window of one pixel.
+- **The world, by tests that aren't committed:** three years with the line at each setting from
+  520 m higher to 30 m lower, where only the two poor dens lost pikas; and three years of sowing
+  whatever was wished for, which saved every pika at the usual line.
