@@ -7,7 +7,7 @@ with test_tabs
 
 const canvas = css("canvas")
 
-fn open_paused(width: Int, height: Int, has_gpu: Bool = false) -> BrowserTab {
+pub fn open_paused(width: Int, height: Int, has_gpu: Bool = false) -> BrowserTab {
   tab = open_blank_tab()
   if has_gpu {
     tab.add_gpu()
@@ -24,7 +24,7 @@ fn open_paused(width: Int, height: Int, has_gpu: Bool = false) -> BrowserTab {
 
 // The card takes a frame to appear, and the view one to make room, or two if the card changes
 // sides.
-fn settle() { wait(600ms) }
+pub fn settle() { wait(600ms) }
 
 // Where a point of the world is in the window.
 fn locate(tab: BrowserTab, at: Vec2) -> (F64, F64) {
