@@ -39,3 +39,36 @@ test "on a phone, a tap on Stored or a drag from it neither sows nor moves the l
     expect slope_in(tab) == before
   }
 }
+
+fn click_at(tab: BrowserTab, x: F64, y: F64) {
+  tab.point_at(window, x, y)
+  tab.pointer_down()
+  tab.pointer_up()
+}
+
+// Only the opening hint may let a press through, and it's gone once a den is chosen.
+test "in any window, a press on any panel leaves the slope, the view and the chosen den alone" {
+  set_time_limit(3m)
+  (width, height) = each((375, 667), (844, 390), (1280, 720))
+  tab = open_paused(width, height, has_gpu: true)
+  tab.press("n")
+  settle()
+  shown = (slope_in(tab), tab.texts(css("h2")), tab.attribute(css("canvas"), "data-view"))
+  panels = tab.bounding_boxes(css(".panel"))
+  expect panels.size >= 5
+  for tool in ["5", "s", "l"] {
+    tab.press(tool)
+    for panel in panels {
+      // These are just inside its edge, where there's no button.
+      (x, y) = (panel.x + panel.width / 2.0, panel.y + panel.height / 2.0)
+      click_at(tab, x, panel.y + 2.0)
+      tab.point_at(window, panel.x + 1.5, y)
+      tab.pointer_down()
+      tab.point_at(window, F64(width) * 0.4, F64(height) * 0.6)
+      tab.pointer_up()
+    }
+
+    settle()
+    expect (slope_in(tab), tab.texts(css("h2")), tab.attribute(css("canvas"), "data-view")) == shown
+  }
+}
