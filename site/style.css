@@ -23,6 +23,7 @@ canvas.snowing { cursor: ns-resize; }
   background: rgb(12 18 36 / 0.8);
   border: 1px solid rgb(255 255 255 / 0.12);
   border-radius: 14px;
+  pointer-events: auto; /* It hides the ground, so no press goes through it */
 }
 .panel small { color: #b9c3dc; }
 .panel[role=alert] { position: fixed; top: 45%; left: 50%; translate: -50%; padding: 1rem 1.5rem; }
@@ -54,13 +55,7 @@ canvas.snowing { cursor: ns-resize; }
 
 /* The toolbar */
 .toolbar { order: 1; display: flex; flex-wrap: wrap; justify-content: center; gap: 0.4rem; }
-.toolbar > .panel {
-  display: flex;
-  align-items: center;
-  gap: 2px;
-  padding: 4px;
-  pointer-events: auto;
-}
+.toolbar > .panel { display: flex; align-items: center; gap: 2px; padding: 4px; }
 .tool {
   flex-direction: column;
   gap: 2px;
@@ -150,7 +145,6 @@ canvas.snowing { cursor: ns-resize; }
   padding: 0 0.9rem 0.7rem;
   font-size: 0.875rem;
   background: rgb(12 18 36 / 0.92);
-  pointer-events: auto;
 }
 .den-card header {
   position: sticky;
@@ -194,7 +188,12 @@ canvas.snowing { cursor: ns-resize; }
 
 /* The hint for a first visit */
 .hint { order: -1; flex-basis: 100%; margin: 0; text-align: center; }
-.hint span { display: inline-block; padding: 0.25rem 0.9rem; font-size: 0.875rem; }
+.hint span {
+  display: inline-block;
+  padding: 0.25rem 0.9rem;
+  font-size: 0.875rem;
+  pointer-events: none;
+}
 
 /* The field guide, and the list of who will starve */
 .guide, .roll { width: min(34rem, 100% - 1.5rem); }
