@@ -1,6 +1,7 @@
 // What a press does, wherever it lands.
 import test_tabs { BrowserTab, css, wait }
 import ./card { open_paused, settle }
+import ./feeding { play_days }
 import ./lookout { will_starve }
 
 with test_tabs
@@ -71,4 +72,22 @@ test "in any window, a press on any panel leaves the slope, the view and the cho
     settle()
     expect (slope_in(tab), tab.texts(css("h2")), tab.attribute(css("canvas"), "data-view")) == shown
   }
+}
+
+test "on day 460 a click on the end of Fescue's haypile opens its card, and the grass takes the tool" {
+  set_time_limit(3m)
+  tab = open_paused(960, 600, has_gpu: true)
+  play_days(tab, 460 - 312)
+  tab.click("Snow")
+  before = slope_in(tab)
+  expect before.has("2,757") and before.has(will_starve(2))
+  click_at(tab, 416.0, 399.0)
+  settle()
+  expect tab.texts(css("h2")) == ["Fescue"] and slope_in(tab) == before
+
+  tab.press("escape")
+  settle()
+  click_at(tab, 310.0, 420.0)
+  settle()
+  expect tab.texts(css("output")) == ["240 m lower"] and tab.count(css("h2")) == 0
 }

@@ -12,7 +12,7 @@ const line = css(".banner .outlook")
 const fed = "Fed 20 sprigs from Pebble's haypile."
 
 // At five frames a second, a day is three frames, and five days are in a hurry.
-fn play_days(tab: BrowserTab, days: Int) {
+pub fn play_days(tab: BrowserTab, days: Int) {
   for (pace, turns) in [("Hurry", days / 5), ("Play", days % 5)] {
     tab.click(pace)
     wait(turns * 600ms)
