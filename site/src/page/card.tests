@@ -27,7 +27,7 @@ pub fn open_paused(width: Int, height: Int, has_gpu: Bool = false) -> BrowserTab
 pub fn settle() { wait(600ms) }
 
 // Where a point of the world is in the window.
-fn locate(tab: BrowserTab, at: Vec2) -> (F64, F64) {
+pub fn locate(tab: BrowserTab, at: Vec2) -> (F64, F64) {
   words = tab.attribute(canvas, "data-view") else panic("the canvas has no view")
   [left, top, width, _] = words.split(' ').list().filter_map(word => word.to_float())
     else panic("a view has four numbers")
@@ -176,7 +176,7 @@ test "on a phone, a handful can be sown beside a low den while its card is open"
   check_in_view(tab, den)
 }
 
-fn zoom_right_in(tab: BrowserTab) {
+pub fn zoom_right_in(tab: BrowserTab) {
   tab.focus(canvas)
   for _ in 0..9 { tab.press("+") }
 }

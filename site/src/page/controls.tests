@@ -1,6 +1,8 @@
 // What a press does, wherever it lands.
+import shading { vec2 }
 import test_tabs { BrowserTab, css, wait }
-import ./card { open_paused, settle }
+import ../life/place
+import ./card { locate, open_paused, settle, zoom_right_in }
 import ./feeding { play_days }
 import ./lookout { will_starve }
 
@@ -90,4 +92,43 @@ test "on day 460 a click on the end of Fescue's haypile opens its card, and the 
   click_at(tab, 310.0, 420.0)
   settle()
   expect tab.texts(css("output")) == ["240 m lower"] and tab.count(css("h2")) == 0
+}
+
+test "with any tool and at any zoom, a press on a haypile leaves the slope alone, even if it slips" {
+  set_time_limit(3m)
+  tab = open_paused(960, 600, has_gpu: true)
+  if each(false, true) { zoom_right_in(tab) }
+  before = slope_in(tab)
+  for tool in ["5", "s"] {
+    for east in [F32(-7.9), 7.9] {
+      for _ in 0..7 { tab.press("n") }
+      settle()
+      for key in ["escape", tool] { tab.press(key) }
+      settle()
+      (x, y) = locate(tab, place.door_of(6) + vec2(east, -0.5))
+      outward = if east < 0 { -1.0 } else { 1.0 }
+
+      // The first is a drag, and the second is a tap that ends on open ground.
+      drag_from(tab, x, y, (x + outward * 60.0, y + 30.0))
+      drag_from(tab, x, y, (x + outward * 4.0, y))
+      settle()
+      expect slope_in(tab) == before and tab.texts(css("h2")) == ["Burr"]
+      tab.press("escape")
+    }
+  }
+}
+
+test "Enter on the end of a haypile opens its card" {
+  set_time_limit(3m)
+  tab = open_paused(960, 600, has_gpu: true)
+  before = slope_in(tab)
+  zoom_right_in(tab)
+
+  // That leaves the ring at Burr's door, and each arrow moves it by 3.2 units.
+  for key in List.filled(7, "n") + ["escape", "right", "right", each("5", "s", "l"), "enter"] {
+    tab.press(key)
+  }
+
+  settle()
+  expect slope_in(tab) == before and tab.texts(css("h2")) == ["Burr"]
 }

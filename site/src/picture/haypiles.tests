@@ -1,3 +1,4 @@
+import ../life/outlook { world_on }
 import ../rules/larder { Larder }
 
 const winter = Winter { first: 15, end: 38 }
@@ -34,4 +35,37 @@ test "hay is drawn older as the days pass, from picking until it spoils" {
   expect larder.carry(Sprig { species: :gentian, picked_on: 10 }, 35)
   larder.store()
   expect [10, 185, 360].map(day => fan(larder.pile, 0, winter, F32(day))[0].age) == [0, 0.5, 1]
+}
+
+// These go round the edge of all that's painted for the flower.
+fn is_all_in(den: Den, stalk: Stalk) -> Bool {
+  List
+    .filled_by(16, k => stalk.head + direction(F32(k) * pi / 8) * (stalk.size * 1.45))
+    .all(at => place.den_at(at) == den)
+}
+
+test "in any winter, every flower of a haypile of any height belongs to its den" (
+  den: Den,
+  first: u8,
+  length: u8,
+) {
+  var larder = Larder()
+  for week in 0..weeks_per_year {
+    for _ in 0..16 {
+      expect larder.carry(Sprig { species: :daisy, picked_on: week * 7 }, week)
+      larder.store()
+    }
+  }
+
+  any_winter = Winter { first, end: Int(first) + length % 55 }
+  expect fan(larder.pile, den, any_winter, 0).all(stalk => is_all_in(den, stalk))
+}
+
+test "on day 460, each of the 2,757 stored flowers belongs to its own den" {
+  world = world_on(460)
+  dens = List
+    .filled_by(slope.den_count, den => List.filled(world.ledger.larders[den].pile.size, Den(den)))
+    .flat_map(pile => pile)
+  expect dens.size == 2757
+  for index, stalk in stored(world) { expect is_all_in(dens[index], stalk) }
 }
