@@ -39,6 +39,10 @@ var is_following = false
 
 var pointers = gestures.Pointers.new()
 var is_panning = false
+
+// The haypile that the press began on. It uses no tool, wherever it goes from there.
+var pressed_den: Den? = none
+
 var orders: List<Order> = []
 
 pub fn choose_tool(tool: Tool) { @tool = tool }
@@ -93,6 +97,7 @@ fn point(x: F64, y: F64) -> Vec2 { vec2(F32(x), F32(y)) }
 pub fn press(event: PointerEvent) {
   @pointers.press(event)
   (@has_touched, @is_aiming) = (true, false)
+  @pressed_den = place.den_at(@camera.to_world(point(event.x, event.y)))
 
   // A finger that's left over from a pinch goes on panning, and doesn't start to sow.
   @is_panning = @tool is :look or event.button != 0 or @pointers.count() > 1
@@ -102,6 +107,7 @@ pub fn move(event: PointerEvent) {
   (@pointer, @is_aiming) = (point(event.x, event.y), false)
   motion = @pointers.move(event) else return
   if @is_panning { return move_camera(motion) }
+  if @pressed_den is not none { return }
 
   from = @camera.to_world(point(motion.x - motion.dx, motion.y - motion.dy))
   to = @camera.to_world(point(motion.x, motion.y))
@@ -110,7 +116,11 @@ pub fn move(event: PointerEvent) {
 }
 
 pub fn lift(event: PointerEvent) {
-  if @pointers.lift(event) and event.button == 0 { tap(@camera.to_world(point(event.x, event.y))) }
+  if @pointers.lift(event) and event.button == 0 {
+    at = @camera.to_world(point(event.x, event.y))
+    tap(at, place.den_at(at) else @pressed_den)
+  }
+
   if event.touch { @pointer = none }
 }
 
@@ -128,8 +138,7 @@ pub fn move_camera(motion: Motion) {
 }
 
 // A tap on a haypile chooses its den, whatever tool is in hand.
-fn tap(at: Vec2) {
-  den = place.den_at(at)
+fn tap(at: Vec2, den: Den?) {
   if den is not none or @tool is :look { choose_den(den) } else { use_tool(at) }
 }
 
@@ -146,7 +155,7 @@ fn use_tool(at: Vec2) {
 // The arrows move the aim, + and - zoom, and Enter taps where it's aimed.
 pub fn press_key(event: KeyEvent) {
   if event.key == "Enter" {
-    tap(@camera.aim)
+    tap(@camera.aim, place.den_at(@camera.aim))
   } else {
     motion = gestures.key(event, F64(@camera.window.x), F64(@camera.window.y)) else return
     event.prevent_default()

@@ -123,12 +123,12 @@ test "Enter on the end of a haypile opens its card" {
   tab = open_paused(960, 600, has_gpu: true)
   before = slope_in(tab)
   zoom_right_in(tab)
+  for key in List.filled(7, "n") + ["escape", "right", "down"] { tab.press(key) }
 
-  // That leaves the ring at Burr's door, and each arrow moves it by 3.2 units.
-  for key in List.filled(7, "n") + ["escape", "right", "right", each("5", "s", "l"), "enter"] {
-    tab.press(key)
-  }
-
+  // The ring is in the middle of the window.
+  (x, y) = locate(tab, place.door_of(6) + vec2(8, -1))
+  expect x.is_near(480, 10) and y.is_near(300, 10)
+  for key in [each("5", "s", "l"), "enter"] { tab.press(key) }
   settle()
   expect slope_in(tab) == before and tab.texts(css("h2")) == ["Burr"]
 }
