@@ -4,7 +4,7 @@ import test_tabs { BrowserTab, css, wait }
 import ../life/place
 import ./card { locate, open_paused, settle, zoom_right_in }
 import ./feeding { play_days }
-import ./lookout { will_starve }
+import ./lookout { comes_to_say, will_starve }
 
 with test_tabs
 
@@ -131,4 +131,86 @@ test "Enter on the end of a haypile opens its card" {
   for key in [each("5", "s", "l"), "enter"] { tab.press(key) }
   settle()
   expect slope_in(tab) == before and tab.texts(css("h2")) == ["Burr"]
+}
+
+// ## Double presses
+
+// Each step takes a frame, so these need shorter ones.
+fn open_for_quick_presses(width: Int, height: Int, tool: Str) -> BrowserTab {
+  tab = open_paused(width, height, has_gpu: true)
+  tab.click(tool)
+  tab.set_frame_rate(20)
+  wait(200ms)
+  tab
+}
+
+test "two or three quick taps on Lichen's haypile open its card, and a slow one takes the tool" {
+  set_time_limit(3m)
+  (label, taps) = each(("Snow", 2), ("Snow", 3), ("Gentian", 2))
+  tab = open_for_quick_presses(844, 390, label)
+  before = slope_in(tab)
+  for _ in 0..taps {
+    tap_at(tab, 295.0, 315.0)
+    wait(50ms)
+  }
+
+  expect tab.texts(css("h2")) == ["Lichen"] and slope_in(tab) == before
+  wait(1s)
+  tap_at(tab, 295.0, 315.0)
+  wait(100ms)
+  if label == "Snow" {
+    expect tab.texts(css("output")) == ["410 m lower"]
+  } else {
+    expect tab.texts(css(".tally dd"))[4] == "20"
+  }
+}
+
+test "a double click on the top of Feed feeds Sorrel, though the card shrinks from under it" {
+  set_time_limit(3m)
+  tab = open_for_quick_presses(1280, 720, "Snow")
+  tab.press("n")
+  tab.set_frame_rate(60)
+  wait(100ms)
+  feed = tab.bounding_box("Feed")
+  (x, y) = (feed.x + feed.width / 2.0, feed.y + 2.0)
+  click_at(tab, x, y)
+  expect tab.texts(css(".fate")) == ["Looking ahead…"] and tab.bounding_box(css(".den-card")).y > y
+  press_again(tab)
+  wait(50ms)
+  expect tab.is_visible("The usual snow line") and comes_to_say(tab, will_starve(2))
+  expect tab.has_text(css(".doing"), "haypile")
+}
+
+// The pointer stays where it is, whatever comes to be under it.
+fn press_again(tab: BrowserTab, times: Int = 1) {
+  for _ in 0..times {
+    tab.pointer_down()
+    tab.pointer_up()
+  }
+}
+
+fn press_twice(tab: BrowserTab, target: Str) {
+  tab.hover(target)
+  press_again(tab, times: 2)
+  wait(100ms)
+}
+
+test "a double click on a name in the list opens its card, and one on Close closes it" {
+  set_time_limit(3m)
+  tab = open_for_quick_presses(1280, 720, "Snow")
+  before = slope_in(tab)
+  tab.press("o")
+  press_twice(tab, "Sorrel")
+  expect tab.texts(css("h2")) == ["Sorrel"] and slope_in(tab) == before
+  press_twice(tab, "Close")
+  expect tab.count(css("h2")) == 0 and slope_in(tab) == before
+}
+
+test "two quick clicks on open ground leave the line at the second" {
+  set_time_limit(3m)
+  tab = open_for_quick_presses(1280, 720, "Snow")
+  for (y, shown) in [(440.0, "260 m lower"), (420.0, "240 m lower")] {
+    click_at(tab, 600.0, y)
+    expect tab.texts(css("output")) == [shown]
+  }
 }
