@@ -1,6 +1,6 @@
 // What a press does, wherever it lands.
 import shading { vec2 }
-import test_tabs { BrowserTab, css, wait }
+import test_tabs { BoundingBox, BrowserTab, css, role, wait }
 import ../life/place
 import ./card { locate, open_paused, settle, zoom_right_in }
 import ./feeding { play_days }
@@ -213,4 +213,118 @@ test "two quick clicks on open ground leave the line at the second" {
     click_at(tab, 600.0, y)
     expect tab.texts(css("output")) == [shown]
   }
+}
+
+test "a double tap on any haypile that can be seen does just what a single one does" {
+  set_time_limit(5m)
+  tab = open_for_quick_presses(844, 390, "Snow")
+  tab.set_frame_rate(10)
+  before = slope_in(tab)
+  var names = Set<Text>()
+  for den in 0..slope.den_count {
+    (x, y) = locate(tab, place.door_of(den) - vec2(0, 3))
+    finger = BoundingBox { x: x - 10.0, y: y - 10.0, width: 20.0, height: 20.0 }
+    is_covered = tab.bounding_boxes(css(".panel, .banner button")).any(box => box.overlaps(finger))
+    if is_covered or not finger.overlaps(tab.bounding_box(window)) { continue }
+    for _ in 0..2 {
+      tap_at(tab, x, y)
+      wait(100ms)
+    }
+
+    expect slope_in(tab) == before and tab.count(css("h2")) == 1
+    names.add(tab.texts(css("h2"))[0])
+    tab.press("escape")
+  }
+
+  expect names.size >= 15
+}
+
+// On a phone, a long list lies over the slope, the toolbar and the snow line's slider.
+test "a double press on anything that closes a dialog leaves the slope alone, whatever is behind" {
+  set_time_limit(5m)
+  tab = open_for_quick_presses(375, 667, "Gentian")
+  tab.set_frame_rate(10)
+  tab.type("Snow line", "40")
+  expect comes_to_say(tab, will_starve(20))
+  (before, slider) = (slope_in(tab), tab.bounding_box("Snow line"))
+  names = List.filled_by(10, row => ("o", css(".roll tr:nth-child({row + 1}) .row-link")))
+  var has_met_slider = false
+  for (key, target) in names + [("o", "Close the list"), ("?", "Close the guide")] {
+    tab.press(key)
+    has_met_slider = has_met_slider or tab.bounding_box(target).overlaps(slider)
+    press_twice(tab, target)
+    expect slope_in(tab) == before and tab.count(role(:dialog)) == 0
+    tab.press("escape")
+  }
+
+  expect has_met_slider and tab.value("Snow line") == "40"
+
+  // A press outside a dialog closes it too.
+  tab.point_at(window, 4.0, 400.0)
+  tab.press("o")
+  press_again(tab, times: 2)
+  expect slope_in(tab) == before and tab.count(role(:dialog)) == 0
+}
+
+// A tap takes one frame of 50 ms, so the gap is from one press to the next.
+fn tap_after(tab: BrowserTab, gap: Duration, x: F64, y: F64) {
+  wait(gap - 50ms)
+  tap_at(tab, x, y)
+}
+
+test "a repeat is within half a second and 30 pixels of the press before, however many there are" {
+  set_time_limit(5m)
+  tab = open_for_quick_presses(1280, 720, "Snow")
+  counts = tab.bounding_box(css(".tally"))
+  (x, y) = ((counts.x + 100.0).round(), (counts.y + counts.height).round() - 3.0)
+  for (taps, moves_line) in [
+    ([(500ms, 0.0, 30.0)].list(), false),
+    ([(550ms, 0.0, 20.0)].list(), true),
+    ([(100ms, 22.0, 22.0)].list(), true),
+    ([(400ms, 0.0, 25.0), (400ms, 0.0, 50.0), (400ms, 0.0, 75.0)].list(), false),
+    ([(100ms, 0.0, 100.0), (100ms, 0.0, 20.0)].list(), true),
+  ] {
+    tab.type("Snow line", "52")
+    tap_at(tab, x, y)
+    for (gap, across, down) in taps { tap_after(tab, gap, x + across, y + down) }
+    expect (tab.texts(css("output")) != ["520 m lower"]) == moves_line
+  }
+}
+
+test "a repeat neither drags a tool, nor closes a card, nor opens one" {
+  set_time_limit(3m)
+  tab = open_for_quick_presses(1280, 720, each("Gentian", "Snow", "Look"))
+  before = slope_in(tab)
+  (x, y) = locate(tab, place.door_of(6) + vec2(0, 2))
+  tap_at(tab, x, y)
+  tap_at(tab, x, y + 20.0)
+  drag_from(tab, x, y + 20.0, (x + 100.0, y + 60.0))
+  expect tab.texts(css("h2")) == ["Burr"] and slope_in(tab) == before
+
+  wait(500ms)
+  tap_at(tab, x, y)
+  tab.press("escape")
+  tap_at(tab, x, y)
+  expect tab.count(css("h2")) == 0
+}
+
+test "a double or a held Enter on a haypile only opens its card, though the view moves the ring" {
+  set_time_limit(3m)
+  tab = open_for_quick_presses(375, 667, "Snow")
+  before = slope_in(tab)
+  zoom_right_in(tab)
+  for key in List.filled(13, "n") + ["escape"] { tab.press(key) }
+  while locate(tab, place.door_of(12)).1 > 400.0 { tab.press("down") }
+  tab.press("enter")
+  wait(100ms)
+  tab.key_down("enter")
+  wait(600ms)
+  tab.key_repeat("enter")
+  tab.key_up("enter")
+  expect tab.texts(css("h2")) == ["Fescue"] and slope_in(tab) == before
+
+  // The ring is on open ground by now.
+  wait(500ms)
+  tab.press("enter")
+  expect slope_in(tab) != before
 }
