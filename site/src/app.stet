@@ -14,19 +14,22 @@ import ./page/toolbar { Toolbar }
 view Page() {
   <main class="dark" on.keydown={keys.press(event)}>
     <Picture/>
-    if session.report is some(report) {
-      <div class="dock">
-        <Banner report={report}/>
-        <Toolbar shift={report.shift}/>
-        if session.portrait is some(portrait) { <Card portrait={portrait}/> }
-      </div>
-      if controls.shows_roll { <Roll report={report}/> }
-    }
-    if session.has_gpu == false {
-      <p class="panel" role="alert">"This page needs a browser with WebGPU."</p>
-    }
-    if controls.shows_guide { <Guide/> }
-    <Tooltips/>
+    // A press doesn't leave a dialog, so each of those has this handler too.
+    <div on.pointerdown={controls.press_panel(event)}>
+      if session.report is some(report) {
+        <div class="dock">
+          <Banner report={report}/>
+          <Toolbar shift={report.shift}/>
+          if session.portrait is some(portrait) { <Card portrait={portrait}/> }
+        </div>
+        if controls.shows_roll { <Roll report={report}/> }
+      }
+      if session.has_gpu == false {
+        <p class="panel" role="alert">"This page needs a browser with WebGPU."</p>
+      }
+      if controls.shows_guide { <Guide/> }
+      <Tooltips/>
+    </div>
   </main>
 }
 
@@ -42,7 +45,7 @@ view Picture() {
     class.looking={controls.tool is :look}
     class.snowing={controls.tool is :snow}
     on.mount={session.attach(element)}
-    on.pointerdown={controls.press(event)}
+    on.pointerdown={controls.press_picture(event)}
     on.pointermove={controls.move(event)}
     on.pointerup={controls.lift(event)}
     on.pointercancel={controls.cancel(event)}

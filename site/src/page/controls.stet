@@ -8,6 +8,7 @@ import ../picture/scene { Focus }
 import ../rules/flora { Species }
 import ../rules/slope { Den }
 import ./camera { Area, Camera }
+import ./press { Press, repeat_ms }
 
 pub type Tool = look | sow(Species) | snow
 
@@ -40,8 +41,16 @@ var is_following = false
 var pointers = gestures.Pointers.new()
 var is_panning = false
 
-// The haypile that the press began on. It uses no tool, wherever it goes from there.
+// The latest press on the picture, and the haypile that it began on.
+var pressed: Press? = none
 var pressed_den: Den? = none
+var is_repeat = false
+
+// The latest press anywhere, if it chose a den, was on a control or a panel, or was a repeat.
+pub var repeatable: Press? = none
+
+// When Enter last chose a den or was a repeat, unless another key has been pressed since.
+var repeatable_enter: F64? = none
 
 var orders: List<Order> = []
 
@@ -94,20 +103,25 @@ fn point(x: F64, y: F64) -> Vec2 { vec2(F32(x), F32(y)) }
 
 // ## The pointer
 
-pub fn press(event: PointerEvent) {
+pub fn press_panel(event: PointerEvent) { @repeatable = Press(event) }
+
+pub fn press_picture(event: PointerEvent) {
   @pointers.press(event)
   (@has_touched, @is_aiming) = (true, false)
+  @pressed = Press(event)
   @pressed_den = place.den_at(@camera.to_world(point(event.x, event.y)))
+  @is_repeat = Press(event).follows(@repeatable)
+  @repeatable = if @is_repeat { @pressed } else { none }
 
   // A finger that's left over from a pinch goes on panning, and doesn't start to sow.
-  @is_panning = @tool is :look or event.button != 0 or @pointers.count() > 1
+  @is_panning = (@tool is :look and not @is_repeat) or event.button != 0 or @pointers.count() > 1
 }
 
 pub fn move(event: PointerEvent) {
   (@pointer, @is_aiming) = (point(event.x, event.y), false)
   motion = @pointers.move(event) else return
   if @is_panning { return move_camera(motion) }
-  if @pressed_den is not none { return }
+  if @is_repeat or @pressed_den is not none { return }
 
   from = @camera.to_world(point(motion.x - motion.dx, motion.y - motion.dy))
   to = @camera.to_world(point(motion.x, motion.y))
@@ -116,9 +130,11 @@ pub fn move(event: PointerEvent) {
 }
 
 pub fn lift(event: PointerEvent) {
-  if @pointers.lift(event) and event.button == 0 {
+  if @pointers.lift(event) and event.button == 0 and not @is_repeat {
     at = @camera.to_world(point(event.x, event.y))
-    tap(at, place.den_at(at) else @pressed_den)
+    den = place.den_at(at) else @pressed_den
+    if den is not none { @repeatable = @pressed }
+    tap(at, den)
   }
 
   if event.touch { @pointer = none }
@@ -155,8 +171,9 @@ fn use_tool(at: Vec2) {
 // The arrows move the aim, + and - zoom, and Enter taps where it's aimed.
 pub fn press_key(event: KeyEvent) {
   if event.key == "Enter" {
-    tap(@camera.aim, place.den_at(@camera.aim))
+    press_enter(event)
   } else {
+    @repeatable_enter = none
     motion = gestures.key(event, F64(@camera.window.x), F64(@camera.window.y)) else return
     event.prevent_default()
     @camera.steer(point(motion.dx, motion.dy), F32(motion.scale))
@@ -164,6 +181,15 @@ pub fn press_key(event: KeyEvent) {
   }
 
   (@has_touched, @is_aiming) = (true, true)
+}
+
+// The ring moves with the view, so only the time says whether this is a repeat.
+fn press_enter(event: KeyEvent) {
+  den = place.den_at(@camera.aim)
+  is_again =
+    @repeatable_enter is some(time) and (event.repeat or event.time_stamp - time <= repeat_ms)
+  @repeatable_enter = if is_again or den is not none { event.time_stamp } else { none }
+  if not is_again { tap(@camera.aim, den) }
 }
 
 pub fn stop_aiming() { @is_aiming = false }

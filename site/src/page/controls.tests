@@ -135,7 +135,7 @@ test "Enter on the end of a haypile opens its card" {
 
 // ## Double presses
 
-// Each step takes a frame, so these need shorter ones.
+// The card and the view have to move between two presses, so these need shorter frames.
 fn open_for_quick_presses(width: Int, height: Int, tool: Str) -> BrowserTab {
   tab = open_paused(width, height, has_gpu: true)
   tab.click(tool)
@@ -151,7 +151,7 @@ test "two or three quick taps on Lichen's haypile open its card, and a slow one 
   before = slope_in(tab)
   for _ in 0..taps {
     tap_at(tab, 295.0, 315.0)
-    wait(50ms)
+    wait(150ms)
   }
 
   expect tab.texts(css("h2")) == ["Lichen"] and slope_in(tab) == before
@@ -176,7 +176,6 @@ test "a double click on the top of Feed feeds Sorrel, though the card shrinks fr
   click_at(tab, x, y)
   expect tab.texts(css(".fate")) == ["Looking ahead…"] and tab.bounding_box(css(".den-card")).y > y
   press_again(tab)
-  wait(50ms)
   expect tab.is_visible("The usual snow line") and comes_to_say(tab, will_starve(2))
   expect tab.has_text(css(".doing"), "haypile")
 }
@@ -186,13 +185,13 @@ fn press_again(tab: BrowserTab, times: Int = 1) {
   for _ in 0..times {
     tab.pointer_down()
     tab.pointer_up()
+    wait(150ms)
   }
 }
 
 fn press_twice(tab: BrowserTab, target: Str) {
   tab.hover(target)
   press_again(tab, times: 2)
-  wait(100ms)
 }
 
 test "a double click on a name in the list opens its card, and one on Close closes it" {
@@ -211,6 +210,7 @@ test "two quick clicks on open ground leave the line at the second" {
   tab = open_for_quick_presses(1280, 720, "Snow")
   for (y, shown) in [(440.0, "260 m lower"), (420.0, "240 m lower")] {
     click_at(tab, 600.0, y)
+    wait(150ms)
     expect tab.texts(css("output")) == [shown]
   }
 }
@@ -266,12 +266,6 @@ test "a double press on anything that closes a dialog leaves the slope alone, wh
   expect slope_in(tab) == before and tab.count(role(:dialog)) == 0
 }
 
-// A tap takes one frame of 50 ms, so the gap is from one press to the next.
-fn tap_after(tab: BrowserTab, gap: Duration, x: F64, y: F64) {
-  wait(gap - 50ms)
-  tap_at(tab, x, y)
-}
-
 test "a repeat is within half a second and 30 pixels of the press before, however many there are" {
   set_time_limit(5m)
   tab = open_for_quick_presses(1280, 720, "Snow")
@@ -286,7 +280,12 @@ test "a repeat is within half a second and 30 pixels of the press before, howeve
   ] {
     tab.type("Snow line", "52")
     tap_at(tab, x, y)
-    for (gap, across, down) in taps { tap_after(tab, gap, x + across, y + down) }
+    for (gap, across, down) in taps {
+      wait(gap)
+      tap_at(tab, x + across, y + down)
+    }
+
+    wait(50ms)
     expect (tab.texts(css("output")) != ["520 m lower"]) == moves_line
   }
 }
@@ -299,12 +298,13 @@ test "a repeat neither drags a tool, nor closes a card, nor opens one" {
   tap_at(tab, x, y)
   tap_at(tab, x, y + 20.0)
   drag_from(tab, x, y + 20.0, (x + 100.0, y + 60.0))
+  wait(550ms)
   expect tab.texts(css("h2")) == ["Burr"] and slope_in(tab) == before
 
-  wait(500ms)
   tap_at(tab, x, y)
   tab.press("escape")
   tap_at(tab, x, y)
+  wait(50ms)
   expect tab.count(css("h2")) == 0
 }
 
@@ -321,10 +321,39 @@ test "a double or a held Enter on a haypile only opens its card, though the view
   wait(600ms)
   tab.key_repeat("enter")
   tab.key_up("enter")
+  wait(50ms)
   expect tab.texts(css("h2")) == ["Fescue"] and slope_in(tab) == before
 
   // The ring is on open ground by now.
-  wait(500ms)
+  wait(550ms)
   tab.press("enter")
+  wait(50ms)
   expect slope_in(tab) != before
+}
+
+test "quick presses on the slider all count" {
+  set_time_limit(3m)
+  tab = open_for_quick_presses(1280, 720, "Snow")
+  slider = tab.bounding_box("Snow line")
+  var shifts = Set<Text>()
+  for across in [20.0, 35.0, 50.0] {
+    click_at(tab, slider.x + across, slider.y + 10.0)
+    wait(150ms)
+    shifts.add(tab.texts(css("output"))[0])
+  }
+
+  expect shifts.size == 3
+}
+
+test "a press on a Feed button that's disabled can be repeated like any other" {
+  set_time_limit(3m)
+  tab = open_paused(1280, 720, has_gpu: true)
+  play_days(tab, 1)
+  for key in List.filled(14, "n") + ["s"] { tab.press(key) }
+  settle()
+  expect tab.texts(css("h2")) == ["Tarn"] and tab.is_disabled("Feed")
+  (feed, card) = (tab.bounding_box("Feed"), tab.bounding_box(css(".den-card")))
+  for y in [feed.y + 2.0, card.y - 3.0] { click_at(tab, feed.x + 20.0, y) }
+  settle()
+  expect tab.is_visible("The usual snow line")
 }

@@ -8,7 +8,12 @@ import ./keys
 import ./toolbar
 
 pub view Guide() {
-  <Dialog class="guide" aria-label="Field guide" on.close={controls.show_guide(false)}>
+  <Dialog
+    class="guide"
+    aria-label="Field guide"
+    on.close={controls.show_guide(false)}
+    on.pointerdown={controls.press_panel(event)}
+  >
     <header>
       <h2>"Field guide"</h2>
       <button

@@ -10,7 +10,12 @@ import ./controls
 import ./report { Report }
 
 pub view Roll(report: Report) {
-  <Dialog class="roll" aria-label="Outlook" on.close={controls.show_roll(false)}>
+  <Dialog
+    class="roll"
+    aria-label="Outlook"
+    on.close={controls.show_roll(false)}
+    on.pointerdown={controls.press_panel(event)}
+  >
     <header>
       <h2>"Outlook"</h2>
       <button
