@@ -10,6 +10,7 @@ import ./pika { Donor, Feed, Pika }
 import ./world { World, tansy_with_room_for, with_no_hay_to_give }
 
 const sorrel: Den = 0
+const juniper: Den = 2
 const tansy: Den = 5
 const wren: Den = 9
 
@@ -145,4 +146,24 @@ test "in any season and at any time of day, a feed does what the slow model does
   }
 
   expect eaten > 200
+}
+
+test "Thistle's hay is all bitter on day 330, so Juniper gets three other dens' good sprigs" {
+  var world = World(1)
+  world.obey(:shift_snow(20))
+  run_to(edit world, 330)
+  before = world.ledger.tally()
+  expect (before.stored, before.eaten) == (658, 201)
+  for got in ["5 of Cairn's 47", "6 of Burr's 46", "4 of Tansy's 35", "0 of Thistle's 62"] {
+    expect feed(edit world, juniper) == got
+  }
+
+  expect world.ledger.tally() == Tally { ..before, stored: 643, eaten: 216 }
+  expect doomed_in(world).first_where(death => death.den == juniper)?.day == 349
+}
+
+test "at the opening Sorrel gets two of Pebble's sprigs, though Thistle's pile is bigger" {
+  var world = World(1)
+  expect pile_sizes(world)[10] > pile_sizes(world)[1]
+  expect feed(edit world, sorrel).starts_with("2 of Pebble's")
 }
