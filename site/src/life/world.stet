@@ -111,6 +111,13 @@ fn World.feed(edit self, den: Den) {
     and told.sprigs == @ledger.eaten.count - eaten_before
     and fed.stomach.energy == hungry.stomach.energy + told.sprigs * energy_of_hay
 
+  // The pika never goes without while any other den has a good sprig stored.
+  claim every other in 0..slope.den_count {
+    if other != den and good_in((old @ledger).larders[other].pile, @ledger.today) > 0 {
+      @ledger.eaten.count > eaten_before
+    }
+  }
+
   // Every other pika is left alone, and so is the world's luck.
   claim @pikas.size == old @pikas.size
   claim every index, pika in old @pikas { pika.den == den or identical(@pikas[index], pika) }
