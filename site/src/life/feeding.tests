@@ -76,7 +76,7 @@ test "with no hay in any other den, a feed moves no sprig" {
   expect world.ledger == with_no_hay_to_give().ledger
 }
 
-test "in June the biggest pile is all bitter, and a starving pika gets none of it" {
+test "when all the other dens' hay is bitter, a starving pika gets none of it" {
   var world = World(1)
   world.obey(:shift_snow(52))
   world.run_days(15)
@@ -94,21 +94,26 @@ test "a pika that's run empty can still be saved until midnight" {
   expect world.deaths.is_empty()
 }
 
+fn has_mellowed(sprig: Sprig, today: Int) -> Bool {
+  today - sprig.picked_on >= sprig.species.mellows * 7
+}
+
 // The slow model. It gives every pile as a feed should leave it, and how many sprigs were eaten.
 fn piles_after_feed(world: World, den: Den) -> (List<List<Hay>>, Int) {
   var piles = world.ledger.larders.map(larder => larder.pile)
   var energy = world.pika_in(den)?.stomach.energy else return (piles, 0)
   from = List
-    .filled_by(slope.den_count, other => other)
-    .filter(other => other != den)
-    .sorted_by(other => (-piles[other].size, other))[0]
+      .filled_by(slope.den_count, other => other)
+      .filter(other => other != den)
+      .sorted_by(other => (-piles[other].size, other))
+      .first_where(other => piles[other].any(hay => has_mellowed(hay.sprig, world.ledger.today)))
+    else return (piles, 0)
   queue = List
     .filled_by(piles[from].size, at => at)
     .sorted_by(at => (piles[from][at].sprig.picked_on, at))
   var eaten = List<Int>()
   for at in queue {
-    Sprig { species, picked_on } = piles[from][at].sprig
-    if energy + 7 > 168 or world.ledger.today - picked_on < species.mellows * 7 { continue }
+    if energy + 7 > 168 or not has_mellowed(piles[from][at].sprig, world.ledger.today) { continue }
     energy += 7
     eaten.push(at)
   }

@@ -97,8 +97,9 @@ fn World.feed(edit self, den: Den) {
   spec eaten_before = old @ledger.eaten.count
   spec room = (most_energy - (old @pika_in(den)?.stomach.energy else 0)) / energy_of_hay
 
-  // It takes just what the pika eats, from the biggest other haypile, and no other sprig moves.
-  claim if (old @ledger).biggest_pile_besides(den) is some(pile) {
+  // It takes just what the pika eats, from the haypile that the rules choose, and no other sprig
+  // moves.
+  claim if (old @ledger).donor_for(den) is some(pile) {
     sprigs = min(room, good_in((old @ledger).larders[pile].pile, @ledger.today))
     is_eaten_from(old @ledger, @ledger, pile, sprigs)
   } else {
@@ -123,8 +124,7 @@ fn World.feed(edit self, den: Den) {
   claim every index, pika in old @pikas { pika.den == den or identical(@pikas[index], pika) }
   claim identical(self, World { ..old self, ledger: @ledger, pikas: @pikas })
 
-  donor =
-    @ledger.biggest_pile_besides(den).map(pile => Donor { den: pile, name: @pika_in(pile)?.name })
+  donor = @ledger.donor_for(den).map(pile => Donor { den: pile, name: @pika_in(pile)?.name })
   index = @pikas.find_where(pika => pika.den == den) else panic("an empty den can't be fed")
   @pikas[index].feed(edit @ledger, donor)
 }

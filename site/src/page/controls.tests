@@ -177,7 +177,7 @@ test "a double click on the top of Feed feeds Sorrel, though the card shrinks fr
   expect tab.texts(css(".fate")) == ["Looking ahead…"] and tab.bounding_box(css(".den-card")).y > y
   press_again(tab)
   expect tab.is_visible("The usual snow line") and comes_to_say(tab, will_starve(2))
-  expect tab.has_text(css(".doing"), "haypile")
+  expect tab.texts(css(".doing")) == ["Fed 2 sprigs from Pebble's haypile."]
 }
 
 // The pointer stays where it is, whatever comes to be under it.

@@ -41,7 +41,8 @@ pub view Guide() {
     </p>
     <p>
       "If it's too late to sow, press Feed on a pika's card. It eats its fill from the biggest "
-      "haypile of any other den, but not what's still too bitter, and that neighbor has less."
+      "other haypile that has a good sprig, but not what's still too bitter, and that neighbor has "
+      "less. If it's still hungry, press again for the next pile."
     </p>
     <p>
       "The outlook says exactly who will starve within a year if you do nothing more. "

@@ -124,3 +124,18 @@ test "a card says when the hay was too bitter, and goes on naming a neighbor tha
   expect world.deaths.any(death => death.name == "Thistle")
   expect Portrait(world, 1).doing == "The hay in Thistle's haypile is still too bitter."
 }
+
+test "a card names each pile that it's fed from, and the biggest once all the rest is bitter" {
+  var world = World(1)
+  world.obey(:shift_snow(20))
+  run_to(edit world, 330)
+  for words in [
+    "Fed 5 sprigs from Cairn's haypile.",
+    "Fed 6 sprigs from Burr's haypile.",
+    "Fed 4 sprigs from Tansy's haypile.",
+    "The hay in Thistle's haypile is still too bitter.",
+  ] {
+    world.obey(:feed(2))
+    expect Portrait(world, 2).doing == words
+  }
+}

@@ -226,21 +226,37 @@ pub fn Ledger.eat_hay(edit self, den: Den) -> Sprig? {
 
 // ## Feeding by hand
 
-// The other den that has the most sprigs stored, or the first of those that tie.
-pub fn Ledger.biggest_pile_besides(self, den: Den) -> Den? {
+// The biggest other haypile that has a good sprig, or if all are bitter, the biggest of those. Its
+// size counts every sprig that's stored, and the first den wins a tie.
+pub fn Ledger.donor_for(self, den: Den) -> Den? {
   claim if result is some(found) { found != den and @larders[found].pile.size > 0 }
+  claim every other in 0..slope.den_count {
+    if other != den and @has_good_hay(other) { result is some(found) and @has_good_hay(found) }
+  }
+
   claim every other in 0..slope.den_count {
     if other != den and @larders[other].pile.size > 0 {
       result is some(found)
-        and @larders[other].pile.size <= @larders[found].pile.size
-        and (@larders[other].pile.size < @larders[found].pile.size or found <= other)
+        and if @has_good_hay(other) == @has_good_hay(found) {
+          @larders[other].pile.size <= @larders[found].pile.size
+            and (@larders[other].pile.size < @larders[found].pile.size or found <= other)
+        }
     }
   }
 
+  @biggest_pile_besides(den, needs_meal: true) else @biggest_pile_besides(den, needs_meal: false)
+}
+
+spec fn Ledger.has_good_hay(self, den: Den) -> Bool {
+  any hay in @larders[den].pile { hay.sprig.taste(@today) == :good }
+}
+
+fn Ledger.biggest_pile_besides(self, den: Den, needs_meal: Bool) -> Den? {
   var biggest: Den? = none, most = 0
   for other in 0..slope.den_count {
+    if other == den or (needs_meal and not @has_meal(other)) { continue }
     sprigs = @larders[other].pile.size
-    if other != den and sprigs > most { (biggest, most) = (other, sprigs) }
+    if sprigs > most { (biggest, most) = (other, sprigs) }
   }
 
   biggest

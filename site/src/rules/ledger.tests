@@ -67,14 +67,24 @@ pub fn stock(edit ledger: Ledger, den: Den, hay: [Species]) {
   }
 }
 
-test "the biggest pile is another den's, counts just what's stored, and is the first of a tie" {
+test "the donor is another den, counts just what's stored, and is the first of a tie" {
   var ledger = Ledger(0)
   for _ in 0..4 { give_mouthful(edit ledger, 1, :daisy) }
   stock(edit ledger, 5, [:daisy, :daisy, :daisy])
-  expect ledger.biggest_pile_besides(5) is none
+  expect ledger.donor_for(5) is none
 
-  stock(edit ledger, 2, [:daisy])
+  stock(edit ledger, 2, [:gentian])
   stock(edit ledger, 3, [:gentian, :gentian])
-  stock(edit ledger, 6, [:daisy, :daisy])
-  expect ledger.biggest_pile_besides(5) == 3 and ledger.biggest_pile_besides(3) == 5
+  stock(edit ledger, 6, [:avens, :avens])
+  expect ledger.donor_for(5) == 3 and ledger.donor_for(3) == 5
+}
+
+test "a pile with a good sprig comes before any that's all bitter, and its bitter ones count" {
+  var ledger = Ledger(0)
+  stock(edit ledger, 1, List.filled(5, Species.gentian))
+  stock(edit ledger, 2, [:daisy, :daisy])
+  expect ledger.donor_for(5) == 2 and ledger.donor_for(2) == 1
+
+  for den in [3, 4] { stock(edit ledger, den, [:gentian, :gentian, :daisy]) }
+  expect ledger.donor_for(5) == 3
 }
