@@ -103,6 +103,21 @@ spec fn keeps_to_its_den(den: Den, before: Ledger, after: Ledger) -> Bool {
   }
 }
 
+// Whether it's down to a third, with no good hay stored or carried.
+pub spec fn Pika.is_destitute(self, ledger: Ledger) -> Bool {
+  larder = ledger.larders[@den]
+  @stomach.energy * 3 < most_energy
+    and (every hay in larder.pile { hay.sprig.taste(ledger.today) != :good })
+    and (every hay in larder.mouth { hay.sprig.taste(ledger.today) != :good })
+}
+
+// Whether the plot has a mild flower in bloom, which is in reach.
+pub spec fn Pika.can_graze(self, plot: Plot, ledger: Ledger, snow_row: Int) -> Bool {
+  ledger.plants[plot].sprigs > 0
+    and ledger.plants[plot].species is some(:clover | :daisy)
+    and slope.is_reachable(plot, @door(), snow_row)
+}
+
 // ## Being fed by hand
 
 pub fn Pika.feed(edit self, edit ledger: Ledger, take donor: Donor?) {
@@ -191,6 +206,15 @@ pub fn Pika.step(edit self, edit ledger: Ledger, edit rng: Rng, shift: Shift, st
   // It never makes for hay that it won't live to eat, while it knows of a meal that's nearer.
   claim if @task is :go_home and mind.is_hay_too_far(self, ledger, step_of_day) {
     every plot in @known { not mind.is_nearer_meal(self, plot, ledger, line) }
+  }
+
+  // With no hay to live on, it never rests or runs errands while there's a meal in its reach.
+  spec has_choice = any plot in 0..slope.plot_count { old @can_graze(plot, ledger, line) }
+  claim if old @is_destitute(ledger) and has_choice and old @task is not :graze(_) {
+    @task is :graze(plot)
+      and @can_graze(plot, ledger, line)
+      and @pause == 0
+      and ledger == old ledger
   }
 
   claim keeps_to_its_den(old @den, old ledger, ledger) and @den == old @den
