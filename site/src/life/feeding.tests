@@ -44,7 +44,7 @@ test "four feeds see Sorrel and Wren through to the summer" {
   run_to(edit world, 610)
   expect feed(edit world, sorrel) == "17 of Cairn's 31"
   expect feed(edit world, wren) == "20 of Sedge's 30"
-  expect doomed_in(world).map(death => (death.name, death.day)) == [("Sorrel", 935)]
+  expect doomed_in(world).map(death => (death.name, death.day)) == [("Sorrel", 937)]
   run_to(edit world, 700)
   expect world.deaths.is_empty()
 }

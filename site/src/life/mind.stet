@@ -90,6 +90,21 @@ pub fn last_resort(pika: Pika, ledger: Ledger, snow_row: Int, step_of_day: Int) 
     .min_by(plot => pika.distance_to(place.root_of(plot)))
 }
 
+// The flower that a starving pika runs to, if it has no good hay. It needn't know the plant.
+pub fn only_hope(pika: Pika, ledger: Ledger, snow_row: Int) -> Plot? {
+  spec has_choice = any plot in 0..slope.plot_count { pika.can_graze(plot, ledger, snow_row) }
+  claim (result is not none) == (has_choice and pika.is_destitute(ledger))
+  claim if result is some(plot) { pika.can_graze(plot, ledger, snow_row) }
+
+  if not pika.is_hungry() or ledger.has_meal(pika.den) { return none }
+  if ledger.larders[pika.den].mouth.any(hay => hay.sprig.taste(ledger.today) == :good) {
+    return none
+  }
+
+  mild_plants(pika, slope.plots_near(pika.door(), slope.range), ledger, snow_row)
+    .min_by(plot => pika.distance_to(place.root_of(plot)))
+}
+
 // A pika with room in its mouth runs one more errand, if that's close by.
 fn top_up(pika: Pika, carried: Int, found: Errand?) -> Task {
   next = found else return :go_home

@@ -83,10 +83,12 @@ test "with the snow 100 m lower six are doomed, and each dies as was said" {
   world.obey(:shift_snow(10))
   doomed = doomed_in(world)
   expect doomed.size == 6
-  expect told([doomed[0], doomed[5]]) == ["Pebble 482 bitter_hay", "Moss 637 no_hay"]
+  expect told([doomed[0], doomed[5]]) == ["Pebble 469 bitter_hay", "Moss 641 no_hay"]
   expect watch_for_a_year(copy world) == doomed
-  run_to(edit world, 482)
-  expect world.ledger.has_meal(1)
+
+  // Flint's hay mellows on the very morning that it's gone.
+  run_to(edit world, 525)
+  expect told(doomed).has("Flint 525 bitter_hay") and world.ledger.has_meal(3)
 }
 
 test "the outlook reaches the morning 364 days off, and no further" {

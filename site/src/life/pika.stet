@@ -217,6 +217,11 @@ pub fn Pika.step(edit self, edit ledger: Ledger, edit rng: Rng, shift: Shift, st
       and ledger == old ledger
   }
 
+  // One that's grazing, or on its way to, never turns to another flower.
+  claim if old @task is :graze(plot) and slope.is_reachable(plot, @door(), line) {
+    @task == old @task or @task is :rest
+  }
+
   claim keeps_to_its_den(old @den, old ledger, ledger) and @den == old @den
   claim is_fed_by(old self, self, old ledger, ledger)
 
@@ -228,7 +233,9 @@ pub fn Pika.step(edit self, edit ledger: Ledger, edit rng: Rng, shift: Shift, st
 
   @stomach.chew()
   @is_running = false
-  if @pause > 0 {
+  if @task is not :graze(_) and mind.only_hope(self, ledger, snow_row) is some(plot) {
+    (@task, @pause) = (:graze(plot), 0)
+  } else if @pause > 0 {
     @pause -= 1
   } else if @task is :rest {
     @decide(ledger, edit rng, shift)

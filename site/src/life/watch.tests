@@ -10,7 +10,14 @@ import ./place
 import ./world { World, steps_per_day }
 
 // The counts show that a run had something to look at.
-type Watch { world: World, clipped: Int = 0, grazed: Int = 0, hay_meals: Int = 0, settled: Int = 0 }
+type Watch {
+  world: World,
+  clipped: Int = 0,
+  grazed: Int = 0,
+  hay_meals: Int = 0,
+  rescues: Int = 0,
+  settled: Int = 0,
+}
 
 fn Watch.run_days(edit self, days: Int) {
   for _ in 0..days * steps_per_day { @step() }
@@ -26,6 +33,7 @@ fn Watch.step(edit self) {
     @check_meal(before, was, now)
     check_appetite(before, @world, was, now)
     check_knowledge(before, @world, was, now)
+    @check_rescue(before, was, now)
     expect (now.at.x < place.stream_x(now.at.y)) == slope.is_west_of_stream(now.door())
     expect (now.at - was.at).length() < 1
   }
@@ -33,10 +41,12 @@ fn Watch.step(edit self) {
   if @world.ledger.today != before.ledger.today { @check_morning(before) }
 }
 
-// The plot that the pika was going to, if it knows it, has got there, and may take from it.
+// The plot that the pika was going to, if it knows it, has got there, and may take from it. One
+// that it ran to when it was starving may only be known once it's there.
 fn plot_underfoot(before: World, was: Pika, now: Pika) -> Plot? {
   plot = try was.task.plot()
-  is_there = now.at == place.root_of(plot) and was.known.has(plot)
+  is_known = was.known.has(plot) or (was.task is :graze(_) and now.known.has(plot))
+  is_there = now.at == place.root_of(plot) and is_known
   if is_there and slope.is_reachable(plot, was.door(), before.snow_row()) { plot } else { none }
 }
 
@@ -88,6 +98,30 @@ fn check_appetite(before: World, after: World, was: Pika, now: Pika) {
       hay => hay.sprig.taste(before.ledger.today) != :good
     )
   }
+}
+
+// A starving pika with no good hay turns at once to the nearest mild flower. No other sets out to
+// graze a plant that it doesn't know.
+fn Watch.check_rescue(edit self, before: World, was: Pika, now: Pika) {
+  held = before.ledger.larders[was.den].pile + before.ledger.larders[was.den].mouth
+  if was.stomach.energy >= 56 or held.any(hay => hay.sprig.taste(before.ledger.today) == :good) {
+    if now.task != was.task and now.task is :graze(plot) { expect now.known.has(plot) }
+    return
+  }
+
+  in_reach = slope.plots_near(was.door(), 12)
+    .filter(plot => slope.is_reachable(plot, was.door(), before.snow_row()))
+  if was.task is :graze(plot) and in_reach.has(plot) { return }
+
+  // Flowers sprout overnight, and a neighbor may take the last sprig first.
+  meals = in_reach.filter(plot => {
+    before.ledger.sprig_at(plot)?.species is some(:clover | :daisy)
+      and @world.ledger.plants[plot].sprigs > 0
+  })
+
+  nearest = meals.map(plot => was.distance_to(place.root_of(plot))).min() else return
+  expect now.task is :graze(_) and was.distance_to(now.destination()) <= nearest
+  @rescues += 1
 }
 
 // A pika learns of the plants within three plots of where it stops, and of no others.
@@ -165,7 +199,7 @@ test "they keep to them while the snow line sweeps up and down the slope" {
     for _ in 0..29 { watch.step() }
   }
 
-  expect watch.clipped > 100 and watch.grazed > 100
+  expect watch.clipped > 100 and watch.grazed > 100 and watch.rescues > 5
 }
 
 test "they keep to them while each plant that they set out for is sown over" {

@@ -58,15 +58,34 @@ pub fn distance_squared(a: Plot, b: Plot) -> Int {
 }
 
 pub fn plots_near(center: Plot, radius: Int) -> List<Plot> {
+  claim every plot in 0..plot_count { if is_within(plot, center, radius) { result.has(plot) } }
+
   var found = List<Plot>()
-  for down in -radius..=radius {
-    for across in -radius..=radius {
+  for down in -radius..radius + 1 {
+    invariant every plot in 0..plot_count {
+      if is_within(plot, center, radius) and row_of(plot) - row_of(center) < down {
+        found.has(plot)
+      }
+    }
+
+    for across in -radius..radius + 1 {
+      invariant every plot in 0..plot_count {
+        is_done = row_of(plot) - row_of(center) < down
+          or (row_of(plot) - row_of(center) == down and column_of(plot) - column_of(center) < across)
+        if is_within(plot, center, radius) and is_done { found.has(plot) }
+      }
+
       plot = plot_at(column_of(center) + across, row_of(center) + down) else continue
       if distance_squared(center, plot) <= radius * radius { found.push(plot) }
     }
   }
 
   found
+}
+
+spec fn is_within(plot: Plot, center: Plot, radius: Int) -> Bool {
+  (across, down) = (column_of(plot) - column_of(center), row_of(plot) - row_of(center))
+  radius >= 0 and across * across + down * down <= radius * radius
 }
 
 // The snow covers every row above `snow_row`. A pika whose door it covers stays in.
