@@ -96,10 +96,10 @@ pub fn only_hope(pika: Pika, ledger: Ledger, snow_row: Int) -> Plot? {
   claim (result is not none) == (has_choice and pika.is_destitute(ledger))
   claim if result is some(plot) { pika.can_graze(plot, ledger, snow_row) }
 
-  if not pika.is_hungry() or ledger.has_meal(pika.den) { return none }
-  if ledger.larders[pika.den].mouth.any(hay => hay.sprig.taste(ledger.today) == :good) {
-    return none
-  }
+  if not pika.is_hungry() or slope.is_snowed(pika.door(), snow_row) { return none }
+  is_carrying_a_meal =
+    ledger.larders[pika.den].mouth.any(hay => hay.sprig.taste(ledger.today) == :good)
+  if is_carrying_a_meal or ledger.has_meal(pika.den) { return none }
 
   mild_plants(pika, slope.plots_near(pika.door(), slope.range), ledger, snow_row)
     .min_by(plot => pika.distance_to(place.root_of(plot)))

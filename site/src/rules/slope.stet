@@ -58,7 +58,9 @@ pub fn distance_squared(a: Plot, b: Plot) -> Int {
 }
 
 pub fn plots_near(center: Plot, radius: Int) -> List<Plot> {
-  claim every plot in 0..plot_count { if is_within(plot, center, radius) { result.has(plot) } }
+  claim every plot in 0..plot_count {
+    if is_within(plot, center, radius) { result.has(plot) }
+  }
 
   var found = List<Plot>()
   for down in -radius..radius + 1 {
@@ -71,7 +73,8 @@ pub fn plots_near(center: Plot, radius: Int) -> List<Plot> {
     for across in -radius..radius + 1 {
       invariant every plot in 0..plot_count {
         is_done = row_of(plot) - row_of(center) < down
-          or (row_of(plot) - row_of(center) == down and column_of(plot) - column_of(center) < across)
+          or (row_of(plot) - row_of(center) == down
+            and column_of(plot) - column_of(center) < across)
         if is_within(plot, center, radius) and is_done { found.has(plot) }
       }
 
