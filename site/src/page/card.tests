@@ -200,12 +200,14 @@ test "N shows each haypile in windows of many shapes, even from a view that's zo
 test "a haypile that's tapped stays in view, wherever it was in a view that's zoomed right in" {
   set_time_limit(12m)
   (width, height) = each((375, 667), (667, 375))
-  tab = open_paused(width, height)
+  tab = open_paused(width, height, has_gpu: true)
+  counts = tab.bounding_box(css(".tally"))
+  below_counts = max(F64(height) * 0.4, counts.y + counts.height + 25.0)
   for den in [1, 4, 15, 17] {
     for across in [0.1, 0.47] {
       zoom_right_in(tab)
       pile = place.door_of(den) - vec2(0, 3)
-      drag_to(tab, pile, F64(width) * across, F64(height) * 0.4)
+      drag_to(tab, pile, F64(width) * across, below_counts)
       tap(tab, pile)
       check_in_view(tab, den)
       tab.press("escape")

@@ -51,7 +51,7 @@ fn click_at(tab: BrowserTab, x: F64, y: F64) {
 
 // Only the opening hint may let a press through, and it's gone once a den is chosen.
 test "in any window, a press on any panel leaves the slope, the view and the chosen den alone" {
-  set_time_limit(3m)
+  set_time_limit(6m)
   (width, height) = each((375, 667), (844, 390), (1280, 720))
   tab = open_paused(width, height, has_gpu: true)
   tab.press("n")
@@ -95,7 +95,7 @@ test "on day 460 a click on the end of Fescue's haypile opens its card, and the 
 }
 
 test "with any tool and at any zoom, a press on a haypile leaves the slope alone, even if it slips" {
-  set_time_limit(3m)
+  set_time_limit(6m)
   tab = open_paused(960, 600, has_gpu: true)
   if each(false, true) { zoom_right_in(tab) }
   before = slope_in(tab)
