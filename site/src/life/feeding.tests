@@ -1,13 +1,15 @@
 // Feeding a pika by hand.
 import random
+import ../helpers/worlds {
+  doomed_in, run_to_day, tansy_with_room_for, told, with_no_hay_to_give, world_on,
+}
 import ../rules/flora { Sprig }
 import ../rules/larder { Hay }
 import ../rules/ledger { Tally }
 import ../rules/slope { Den }
 import ../rules/snow { Shift }
-import ./outlook { doomed_in, run_to, told, world_on }
 import ./pika { Donor, Feed, Pika }
-import ./world { World, tansy_with_room_for, with_no_hay_to_give }
+import ./world { World }
 
 const sorrel: Den = 0
 const juniper: Den = 2
@@ -39,13 +41,13 @@ test "on day 570 Pebble and Moss tie, and 20 of Pebble's sprigs put Sorrel's dea
 test "four feeds see Sorrel and Wren through to the summer" {
   var world = world_on(570)
   world.obey(:feed(sorrel))
-  run_to(edit world, 590)
+  run_to_day(edit world, 590)
   expect feed(edit world, sorrel) == "17 of Moss's 60"
-  run_to(edit world, 610)
+  run_to_day(edit world, 610)
   expect feed(edit world, sorrel) == "17 of Cairn's 31"
   expect feed(edit world, wren) == "20 of Sedge's 30"
   expect doomed_in(world).map(death => (death.name, death.day)) == [("Sorrel", 937)]
-  run_to(edit world, 700)
+  run_to_day(edit world, 700)
   expect world.deaths.is_empty()
 }
 
@@ -156,7 +158,7 @@ test "in any season and at any time of day, a feed does what the slow model does
 test "Thistle's hay is all bitter on day 330, so Juniper gets three other dens' good sprigs" {
   var world = World(1)
   world.obey(:shift_snow(20))
-  run_to(edit world, 330)
+  run_to_day(edit world, 330)
   before = world.ledger.tally()
   expect (before.stored, before.eaten) == (658, 201)
   for got in ["5 of Cairn's 47", "6 of Burr's 46", "4 of Tansy's 35", "0 of Thistle's 62"] {

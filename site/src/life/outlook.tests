@@ -1,38 +1,14 @@
 import random
-import shading { vec2 }
+import ../helpers/worlds { doomed_in, forecast_of, run_to_day, sow_below, told, world_on }
 import ../rules/fate { Cause }
 import ../rules/flora { Species }
 import ../rules/ledger { Tally }
-import ../rules/slope { Plot }
+import ../rules/slope { Den, Plot }
 import ../rules/snow { Shift }
 import ./place
 import ./world { Order }
 
-pub fn world_on(day: Int) -> World {
-  var world = World(1)
-  run_to(edit world, day)
-  world
-}
-
-pub fn run_to(edit world: World, day: Int) { world.run_days(day - world.ledger.today) }
-
-pub fn forecast_of(world: World, until: Int) -> Forecast {
-  var future = copy world
-  look_ahead(edit future, until)
-}
-
-pub fn doomed_in(world: World) -> List<Death> {
-  forecast_of(world, horizon(world)).doomed(world) else panic("a year's forecast has an outlook")
-}
-
-// Four plots below Sorrel's door.
-pub fn sow_for_sorrel(species: Species) -> Order {
-  :sow(place.door_of(0) + vec2(0, 4 * place.plot_size), species)
-}
-
-pub fn told(deaths: [Death]) -> List<Text> {
-  deaths.map(death => "{death.name} {death.day} {death.cause.name}")
-}
+const sorrel: Den = 0
 
 test "at the opening, Sorrel and Wren are doomed" {
   expect told(doomed_in(World(1))) == ["Sorrel 575 no_hay", "Wren 615 no_hay"]
@@ -41,21 +17,21 @@ test "at the opening, Sorrel and Wren are doomed" {
 test "a young pika joins the outlook on the day that it settles" {
   var world = World(1)
   forecast = forecast_of(world, 630 + 364)
-  run_to(edit world, 629)
+  run_to_day(edit world, 629)
   expect forecast.doomed(world)?.size == 0
-  run_to(edit world, 630)
+  run_to_day(edit world, 630)
   expect forecast.doomed(world).map(doomed => told(doomed)) == ["Rowan 973 no_hay"]
 
   // Tomorrow's outlook would have to see a day further.
-  run_to(edit world, 631)
+  run_to_day(edit world, 631)
   expect forecast.doomed(world) is none
 }
 
 test "a handful of paintbrush saves Sorrel, and one of gentian only puts its death off" {
   var saved = World(1), delayed = World(1)
-  saved.obey(sow_for_sorrel(:paintbrush))
+  saved.obey(sow_below(sorrel, :paintbrush))
   expect told(doomed_in(saved)) == ["Wren 616 no_hay"]
-  delayed.obey(sow_for_sorrel(:gentian))
+  delayed.obey(sow_below(sorrel, :gentian))
   expect told(doomed_in(delayed)) == ["Wren 609 no_hay", "Sorrel 620 bitter_hay"]
 }
 
@@ -87,7 +63,7 @@ test "with the snow 100 m lower six are doomed, and each dies as was said" {
   expect watch_for_a_year(copy world) == doomed
 
   // Flint's hay mellows on the very morning that it's gone.
-  run_to(edit world, 525)
+  run_to_day(edit world, 525)
   expect told(doomed).has("Flint 525 bitter_hay") and world.ledger.has_meal(3)
 }
 
@@ -98,7 +74,7 @@ test "the outlook reaches the morning 364 days off, and no further" {
   expect doomed_in(world).map(death => "{death.name} {death.day}")
     == ["Sorrel 575", "Wren 615", "Flint 662", "Pebble 685"]
   for (day, juniper_dies) in [(590, none), (591, some(955))] {
-    run_to(edit world, day)
+    run_to_day(edit world, day)
     expect forecast.doomed(world) == doomed_in(world)
     expect doomed_in(world).first_where(death => death.name == "Juniper")?.day == juniper_dies
   }
@@ -115,7 +91,7 @@ test "any order ends an outlook for good, even one that's undone" {
   forecast = forecast_of(world, 700)
   expect forecast.doomed(world)?.size == 2
   world.obey(
-    each(sow_for_sorrel(:clover), Order.shift_snow(1), Order.put_snow_line(3), Order.feed(0))
+    each(sow_below(sorrel, :clover), Order.shift_snow(1), Order.put_snow_line(3), Order.feed(0))
   )
   expect forecast.doomed(world) is none
   world.obey(:shift_snow(0))

@@ -1,6 +1,13 @@
-import ./world { World, steps_per_day }
+import ../helpers/ledgers { bloom, give_mouthful, stock }
 import ../rules/calendar
-import ../rules/ledger { give_mouthful, stock }
+import ./world { World, steps_per_day }
+
+// A pika that's out on the slope, with only so many days left.
+pub fn stranded(den: Den, at: Vec2, days_left: Int, known: [Plot], task: Task = :rest) -> Pika {
+  var pika = Pika { ..Pika(den, "Tansy", 0, at), known, task }
+  for _ in days_left..28 { pika.stomach.burn_a_day() }
+  pika
+}
 
 test "a lower snow line makes a pika plan for a longer winter" {
   ledger = Ledger(calendar.opening_day)
@@ -36,8 +43,7 @@ test "a pika whose plant is sown over leaves it for another that covers its firs
   var ledger = Ledger(calendar.opening_day), rng = random.new(1)
   (near, far) = (Plot(slope.door_of(5) + 6), Plot(slope.door_of(5) + 9))
   for (plot, species) in [(near, Species.gentian), (far, Species.avens)] {
-    ledger.sow(plot, species)
-    ledger.sprout(plot)
+    bloom(edit ledger, plot, species)
   }
 
   // It set out for avens. The gentian that's there now will be bitter when its winter begins.
@@ -51,13 +57,6 @@ test "a pika whose plant is sown over leaves it for another that covers its firs
   while ledger.larders[5].mouth.is_empty() { pika.step(edit ledger, edit rng, 0, step_of_day: 0) }
   hay = ledger.larders[5].mouth[0]
   expect hay.sprig.species == :avens and hay.week == first_week
-}
-
-// A pika that's out on the slope, with only so many days left.
-pub fn stranded(den: Den, at: Vec2, days_left: Int, known: [Plot], task: Task = :rest) -> Pika {
-  var pika = Pika { ..Pika(den, "Tansy", 0, at), known, task }
-  for _ in days_left..28 { pika.stomach.burn_a_day() }
-  pika
 }
 
 // It's doing anything but grazing, and has only bitter hay. It knows none of the flowers, and some
@@ -80,8 +79,7 @@ test "a starving pika drops everything for the nearest mild flower, and eats as 
   ground = around.filter(plot => slope.is_reachable(plot, door, line))
   start = ground[spot % ground.size]
   for (where_it_is, species) in flowers + [(spot / 7, Species.daisy)] {
-    ledger.sow(around[where_it_is % around.size], species)
-    ledger.sprout(around[where_it_is % around.size])
+    bloom(edit ledger, around[where_it_is % around.size], species)
   }
 
   task = each(Task.rest, Task.go_home, Task.explore(ground[0]), Task.gather(ground[0]))

@@ -1,8 +1,7 @@
 // A starving pika with no good hay, and the flowers that could save it.
-import shading { vec2 }
+import ../helpers/worlds { doomed_in, run_to_day, sow_below }
 import ../rules/flora { Species }
 import ../rules/slope { Den, Plot }
-import ./outlook { doomed_in, run_to }
 import ./place
 import ./world { World, steps_per_day }
 
@@ -14,14 +13,10 @@ fn all_gentian() -> World {
   world
 }
 
-fn sow_clover_for(edit world: World, den: Den) {
-  world.obey(:sow(place.door_of(den) + vec2(0, 4 * place.plot_size), :clover))
-}
-
 test "Burr sets off at once for the clover that's sown on day 328, and lives" {
   var world = all_gentian()
-  run_to(edit world, 328)
-  sow_clover_for(edit world, burr)
+  run_to_day(edit world, 328)
+  world.obey(sow_below(burr, :clover))
   energy = world.pikas[burr].stomach.energy
   world.step()
   expect world.pikas[burr].task is :graze(_)
@@ -38,8 +33,8 @@ test "each of the twenty is saved by clover that's sown on the last day that it 
   expect doomed.size == 20
   for death in doomed {
     var world = copy start
-    run_to(edit world, death.day - 1)
-    sow_clover_for(edit world, death.den)
+    run_to_day(edit world, death.day - 1)
+    world.obey(sow_below(death.den, :clover))
     world.run_days(1)
     expect world.pika_in(death.den)?.name == death.name
   }

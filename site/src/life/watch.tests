@@ -1,9 +1,10 @@
 // Watches every step of a whole world, for what the proofs leave out: where each pika is standing
 // when it acts, what it can see, and whether the world gives it the real snow line.
+import ../helpers/worlds { Meddling, sow_at }
 import ../rules/calendar
 import ../rules/flora { Species }
 import ../rules/slope { Den, Plot }
-import ../rules/snow { Shift }
+import ../rules/snow
 import ../rules/stomach { energy_of_hay, most_energy, steps_per_bite }
 import ./pika { Pika }
 import ./place
@@ -271,14 +272,12 @@ test "they keep to them between feeds, so a fed pika doesn't help itself afterwa
   expect watch.world.pikas.count(pika => (pika.last_feed?.sprigs else 0) > 0) >= 15
 }
 
-type Meddling = sow(Plot, Species) | move_snow(Shift) | wait(u8)
-
-test "they keep to them whatever the viewer does, at any time of day" (steps: [Meddling; 10]) {
+test "they keep to them whatever the viewer does, at any time of day" (steps: [Meddling; 14]) {
   set_time_limit(3m)
   var watch = Watch { world: World(3) }
   for step in steps {
     match step {
-      :sow(plot, species) => watch.world.obey(:sow(place.root_of(plot), species))
+      :sow(spot, species) => watch.world.obey(sow_at(spot, species))
       :move_snow(shift) => watch.world.obey(:shift_snow(shift))
       :wait(count) => for _ in 0..count { watch.step() }
     }

@@ -1,22 +1,30 @@
-import ../rules/ledger { stock }
+import ../helpers/ledgers { bloom }
+import ../helpers/worlds { Meddling, barren, run_to_day, run_to_month, sow_at }
 import ../rules/slope { Plot }
 import ./pika { Task, stranded }
 
-fn World.run_to(edit self, month: Str) {
-  while calendar.month_of(@ledger.today) != month { @run_days(1) }
+pub fn world_of(take ledger: Ledger, take pikas: List<Pika>, step_of_day: Int = 0) -> World {
+  World { ledger, pikas, step_of_day, rng: random.new(1) }
+}
+
+// Every plant on the slope becomes this one.
+pub fn replant(edit world: World, species: Species) {
+  for plot in 0..slope.plot_count {
+    if world.ledger.plants[plot].species is not none { world.ledger.sow(plot, species) }
+  }
 }
 
 test "haypiles fill with thousands of sprigs by autumn, and dwindle by spring" {
   var world = World.new(1)
-  world.run_to("November")
+  run_to_month(edit world, "November")
   expect world.ledger.tally().stored > 2500
-  world.run_to("April")
+  run_to_month(edit world, "April")
   expect world.ledger.tally().stored < 900
 }
 
 test "mild flowers are kept for the start of winter, and bitter ones for the end" {
   var world = World.new(1)
-  world.run_to("November")
+  run_to_month(edit world, "November")
   hay = world.ledger.larders.flat_map(larder => larder.pile)
   mean_weeks = Species.all.map(species => {
     weeks = hay.filter(item => item.sprig.species == species).map(item => item.week)
@@ -43,7 +51,7 @@ test "a pika only sets out for a plant that it knows and can reach, and keeps to
 
 test "under the snow a pika eats six sprigs a week, and a seventh if it came in hungry" {
   var world = World.new(1)
-  world.run_to("January")
+  run_to_month(edit world, "January")
   before = world.ledger.eaten.count
   energy = world.pikas.sum(pika => pika.stomach.energy)
   world.run_days(7)
@@ -55,8 +63,8 @@ test "under the snow a pika eats six sprigs a week, and a seventh if it came in 
 test "left alone, most of the colony lives through each of three winters" {
   var world = World.new(1)
   for _ in 0..3 {
-    world.run_to("November")
-    world.run_to("May")
+    run_to_month(edit world, "November")
+    run_to_month(edit world, "May")
     expect world.pikas.size >= 16
   }
 }
@@ -81,16 +89,9 @@ test "snow in June starves pikas beside hay that's too bitter to eat" {
   expect world.pikas.is_empty() and world.ledger.tally().stored > 300
 }
 
-// Every plant on the slope becomes this one.
-fn World.replant(edit self, species: Species) {
-  for plot in 0..slope.plot_count {
-    if @ledger.plants[plot].species is not none { @ledger.sow(plot, species) }
-  }
-}
-
 test "a pika with only clover wishes for more, and gathers what the viewer sows" {
   var world = World.new(1)
-  world.replant(:clover)
+  replant(edit world, :clover)
   world.run_days(21)
   expect world.pikas[5].wish(world.snow_row()) is some(:paintbrush | :avens | :gentian)
 
@@ -104,7 +105,7 @@ test "a pika with only clover wishes for more, and gathers what the viewer sows"
 
 test "the snow line can be put at any row in any season, and then moves on with the season" {
   var world = World.new(1)
-  world.run_to(each("August", "January"))
+  run_to_month(edit world, each("August", "January"))
   row = each(0, 20, slope.rows)
   world.obey(:put_snow_line(row))
   expect world.snow_row() == row
@@ -133,8 +134,8 @@ test "the pikas with no bitter flowers starve, unless the viewer sows what they 
 // Returns how many pikas are alive after 150 days with nothing to graze.
 fn live_on_hay_alone(seed: Int) -> Int {
   var world = World.new(seed)
-  world.run_to("October")
-  world.replant(:gentian)
+  run_to_month(edit world, "October")
+  replant(edit world, :gentian)
   world.obey(:shift_snow(-snow.most_shift))
   for day in 0..150 {
     // Hay alone keeps half of the colony alive for four months.
@@ -158,15 +159,13 @@ test "with nothing to graze, no pika starves while it has hay that's good to eat
   expect [1, 2, 3, 4, 5, 6].sum(live_on_hay_alone) >= 54
 }
 
-type Meddling = sow(u8, u8, Species) | move_snow(Shift) | wait(u8)
-
 test "whatever the viewer does, pikas stay on the slope and no spoiled hay is kept" (
-  steps: [Meddling; 6],
+  steps: [Meddling; 8],
 ) {
   var world = World.new(3)
   for step in steps {
     match step {
-      :sow(x, y, species) => world.obey(:sow(vec2(F32(x), F32(y)), species))
+      :sow(spot, species) => world.obey(sow_at(spot, species))
       :move_snow(shift) => world.shift = shift
       :wait(days) => world.run_days(days % 40)
     }
@@ -247,13 +246,6 @@ test "a young pika from the trees starts on its den's side of the stream, and ge
   expect world.pikas[0].is_at_home()
 }
 
-// One pika at its door, on a slope where nothing grows.
-fn barren(den: Den) -> World {
-  var world = World { ledger: Ledger(calendar.opening_day), rng: random.new(1) }
-  world.add_pika(den, place.door_of(den), born_on: 0)
-  world
-}
-
 test "a pika with no food starves after four weeks, to the day" {
   var world = barren(each(0..slope.den_count))
   world.run_days(27)
@@ -271,8 +263,7 @@ test "a pika with nothing to graze wishes for clover" {
 test "what a pika was carrying when it starved is left in its den" {
   var world = barren(5)
   plot = slope.door_of(5) + 6
-  world.ledger.sow(plot, :gentian)
-  world.ledger.sprout(plot)
+  bloom(edit world.ledger, plot, :gentian)
   expect world.ledger.pick(plot, 5, 52 + 30, 0)
   for _ in 0..28 { world.pikas[0].live_a_day(edit world.ledger, 0) }
   world.remove_starved()
@@ -287,8 +278,7 @@ test "nobody settles until there's a mild flower in reach" {
     (13, Species.daisy, false),
     (7, Species.daisy, true),
   ] {
-    world.ledger.sow(slope.door_of(5) + east, species)
-    world.ledger.sprout(slope.door_of(5) + east)
+    bloom(edit world.ledger, slope.door_of(5) + east, species)
     world.resettle(5)
     expect (world.pika_in(5) is not none) == is_enough
   }
@@ -303,7 +293,7 @@ test "seed that the viewer sows on the snow doesn't come up" {
 
 test "every pika that has nothing to gather but clover in July wishes for a bitter flower" {
   var world = World.new(1)
-  world.replant(:clover)
+  replant(edit world, :clover)
   world.run_days(21)
   expect world.pikas.all(
     pika => pika.wish(world.snow_row()) is some(:paintbrush | :avens | :gentian)
@@ -312,7 +302,7 @@ test "every pika that has nothing to gather but clover in July wishes for a bitt
 
 test "a pika that keeps losing its meal goes home to its hay before it starves" {
   var world = World.new(1)
-  world.run_to("October")
+  run_to_month(edit world, "October")
   world.obey(:shift_snow(-snow.most_shift))
   for plot in slope.plots_near(slope.door_of(5), slope.range) {
     world.obey(:sow(place.root_of(plot), :clover))
@@ -334,14 +324,14 @@ test "a pika that keeps losing its meal goes home to its hay before it starves" 
 
 test "Tansy runs to the clover that's sown for her, and eats it though hay mellows meanwhile" {
   var world = World.new(1)
-  world.run_days(379 - world.ledger.today)
+  run_to_day(edit world, 379)
   for den in 0..slope.den_count {
     for plot in slope.plots_near(slope.door_of(den), 12) {
       world.obey(:sow(place.root_of(plot), :gentian))
     }
   }
 
-  world.run_days(400 - world.ledger.today)
+  run_to_day(edit world, 400)
   expect world.pika_in(5)?.stomach.energy == 3 * 6 and not world.ledger.has_meal(5)
   world.obey(:sow(place.door_of(5) - vec2(12 * place.plot_size, 0), :clover))
   world.run_days(2)
@@ -352,16 +342,11 @@ test "Tansy runs to the clover that's sown for her, and eats it though hay mello
   expect world.pika_in(5)?.name == "Tansy"
 }
 
-fn World.bloom(edit self, plot: Plot, species: Species) {
-  @ledger.sow(plot, species)
-  @ledger.sprout(plot)
-}
-
 // A slope where nothing grows, and one sprig of paintbrush in the den has just become good. The
 // den's pika is standing at the plot, and knows just that one. It's October, so nobody will settle.
 fn far_from_hay(den: Den, plot: Plot, days_left: Int) -> World {
   var world = World { ledger: Ledger(0), rng: random.new(1) }
-  world.bloom(slope.door_of(den), :paintbrush)
+  bloom(edit world.ledger, slope.door_of(den), :paintbrush)
   expect world.ledger.pick(slope.door_of(den), den, Species.paintbrush.mellows, 0)
   world.ledger.store(den)
   world.ledger.sow(slope.door_of(den), none)
@@ -382,7 +367,7 @@ test "twelve plots out, a pika with one day left eats the clover, and one with e
   (days_left, meal) = each((1, Species.clover), (8, Species.paintbrush))
   plot = slope.door_of(5) - 12
   var world = far_from_hay(5, plot, days_left)
-  world.bloom(plot, :clover)
+  bloom(edit world.ledger, plot, :clover)
   expect world.first_meal() == meal
   world.run_days(3)
   expect world.pikas.size == 1 and world.deaths.is_empty()
@@ -399,7 +384,7 @@ test "a cause goes by the last evening, though the hay mellows or spoils overnig
   (species, last_day, cause) =
     each((Species.paintbrush, 69, fate.Cause.bitter_hay), (Species.clover, 76, fate.Cause.away))
   var world = World { ledger: Ledger(0), rng: random.new(1) }
-  world.bloom(slope.door_of(5), species)
+  bloom(edit world.ledger, slope.door_of(5), species)
   expect world.ledger.pick(slope.door_of(5), 5, 10, 0)
   while world.ledger.today < last_day { world.ledger.next_day() }
   world.pikas.push(stranded(5, place.root_of(slope.door_of(5) - 12), 1, []))
@@ -428,7 +413,7 @@ test "a starving pika leaves the meal at its feet just when it would live to eat
     for step_of_day in 0..steps_per_day - 1 {
       var bare = World { ..start, step_of_day }
       var sown = copy bare
-      sown.bloom(plot, :clover)
+      bloom(edit sown.ledger, plot, :clover)
       expect sown.first_meal() == (bare.first_meal() else :clover)
     }
   }
@@ -448,7 +433,7 @@ test "a pika that can't get home makes for the nearest mild flower it knows, if 
   around = slope.plots_near(start, 13)
   for (where_it_is, species, is_known) in flowers {
     plot = around[where_it_is % around.size]
-    world.bloom(plot, species)
+    bloom(edit world.ledger, plot, species)
     if is_known { known.push(plot) }
   }
 
@@ -503,32 +488,4 @@ test "the world runs as it always has, sprig for sprig" {
 
   world.run_days(300)
   expect world.fingerprint() == 211_590_776
-}
-
-// Tansy is out on the slope, and has the biggest haypile. The next is three daisies in an empty
-// den, picked on days 0, 1 and 2. Pebble has two clovers.
-pub fn tansy_with_room_for(sprigs: Int) -> World {
-  var world = World { ledger: Ledger(0), rng: random.new(1) }
-  for _ in 0..3 {
-    ledger.give_mouthful(edit world.ledger, 7, :daisy)
-    world.ledger.next_day()
-  }
-
-  world.ledger.store(7)
-  stock(edit world.ledger, 5, List.filled(6, Species.clover))
-  stock(edit world.ledger, 1, [:clover, :clover])
-  plot = slope.door_of(5) - 12
-  world.pikas.push(Pika(1, "Pebble", 0, place.door_of(1)))
-  world.pikas.push(stranded(5, place.root_of(plot), 27 - sprigs, [], task: :explore(plot + 3)))
-  world
-}
-
-// Tansy is hungry, and the only hay is her own.
-pub fn with_no_hay_to_give() -> World {
-  var world = World { ledger: Ledger(0), rng: random.new(1) }
-  stock(edit world.ledger, 5, [:clover, :clover])
-  ledger.give_mouthful(edit world.ledger, 1, :daisy)
-  world.pikas.push(Pika(1, "Pebble", 0, place.door_of(1)))
-  world.pikas.push(stranded(5, place.door_of(5), 20, []))
-  world
 }

@@ -1,6 +1,6 @@
 // The Feed button, and F.
 import test_tabs { BrowserTab, css, wait }
-import ../life/outlook { world_on }
+import ../helpers/worlds { world_on }
 import ../rules/calendar
 import ./lookout { comes_to_say, open_paused, will_starve }
 

@@ -1,5 +1,6 @@
-import ../life/outlook { doomed_in, run_to, world_on }
-import ../life/world { tansy_with_room_for, with_no_hay_to_give }
+import ../helpers/worlds {
+  doomed_in, run_to_day, tansy_with_room_for, with_no_hay_to_give, world_on,
+}
 import ../rules/snow
 
 test "a portrait has every sprig, in its week, and marks the first of the leanest weeks" {
@@ -67,11 +68,11 @@ test "a portrait says when and why its pika will starve, or that it will live" {
 test "an empty den tells of its last pika, until another settles" {
   var world = world_on(575)
   for day in 575..646 {
-    run_to(edit world, day)
+    run_to_day(edit world, day)
     expect Portrait(world, 0).fate == "Sorrel starved in February, year 1, with no hay left."
   }
 
-  run_to(edit world, 646)
+  run_to_day(edit world, 646)
   slate = Portrait(world, 0, doomed_in(world))
   expect slate.name == "Slate" and slate.fate?.starts_with("Left alone, it will") == true
 
@@ -128,7 +129,7 @@ test "a card says when the hay was too bitter, and goes on naming a neighbor tha
 test "a card names each pile that it's fed from, and the biggest once all the rest is bitter" {
   var world = World(1)
   world.obey(:shift_snow(20))
-  run_to(edit world, 330)
+  run_to_day(edit world, 330)
   for words in [
     "Fed 5 sprigs from Cairn's haypile.",
     "Fed 6 sprigs from Burr's haypile.",

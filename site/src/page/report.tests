@@ -1,6 +1,4 @@
-import shading { vec2 }
-import ../life/place
-import ../life/outlook { doomed_in, forecast_of, run_to, sow_for_sorrel, world_on }
+import ../helpers/worlds { doomed_in, forecast_of, run_to_day, sow_below, world_on }
 
 test "the news follows a colony that's snowed in too soon" {
   var world = World(1)
@@ -94,8 +92,7 @@ test "all year and wherever the snow line is, the news is right about when the s
 
 test "the news doesn't ask for flowers on the day that the snow covers a den" {
   (day, den) = each((463, 0), (475, 9))
-  var world = World(1)
-  world.run_days(day - world.ledger.today)
+  world = world_on(day)
   expect slope.is_snowed(slope.door_of(den), world.snow_row())
   expect Report(world).trouble?.den != den
 }
@@ -114,7 +111,7 @@ test "left alone, the news asks for Sorrel until it's snowed in, and then tells 
   var world = World(1)
   forecast = forecast_of(world, 640 + 364)
   for day in 312..640 {
-    run_to(edit world, day)
+    run_to_day(edit world, day)
     trouble = Report(world, forecast.doomed(world)).trouble
     match day {
       312..=462 =>
@@ -140,7 +137,7 @@ test "left alone, the news asks for Sorrel until it's snowed in, and then tells 
 
 test "the news asks for Wren once Sorrel is saved, or will outlast it" {
   var world = World(1)
-  world.obey(sow_for_sorrel(each(flora.Species.paintbrush, flora.Species.gentian)))
+  world.obey(sow_below(0, each(flora.Species.paintbrush, flora.Species.gentian)))
   expect Report(world, none).trouble?.text == wish_of("Sorrel")
   expect Report(world, doomed_in(world)).trouble?.text == wish_of("Wren")
 }
@@ -155,14 +152,14 @@ test "the news passes over a doomed pika that shows no wish" {
 test "a warning comes before a death, and of one day's deaths the news has the first den's" {
   var world = World(1)
   world.obey(:shift_snow(20))
-  run_to(edit world, 331)
+  run_to_day(edit world, 331)
   expect world.deaths.size == 5
   expect Report(world).trouble?.text == "Pebble is starving, beside hay that's still too bitter."
 
   // Pebble can graze again.
   world.obey(:shift_snow(0))
-  world.obey(:sow(place.door_of(1) + vec2(0, 8), :clover))
-  run_to(edit world, 344)
+  world.obey(sow_below(1, :clover))
+  run_to_day(edit world, 344)
   expect world.deaths.size == 5
   expect Report(world).trouble?.text == "Sorrel starved in June, year 1, with no hay left."
 }

@@ -1,4 +1,4 @@
-import ../life/outlook { world_on }
+import ../helpers/worlds { world_on }
 import ../rules/larder { Larder }
 
 const winter = Winter { first: 15, end: 38 }

@@ -1,3 +1,4 @@
+import ../helpers/ledgers { bloom }
 import ./flora { Species }
 
 // The door is in row 16. Each plot here is in that row too, and is named by how far east it is.
@@ -5,11 +6,7 @@ const door: Plot = slope.door_of(5)
 
 fn meadow_of(plants: [(Int, Species)]) -> Ledger {
   var ledger = Ledger(0)
-  for (east, species) in plants {
-    ledger.sow(door + east, species)
-    ledger.sprout(door + east)
-  }
-
+  for (east, species) in plants { bloom(edit ledger, door + east, species) }
   ledger
 }
 

@@ -1,35 +1,34 @@
+import ../helpers/ledgers { give_mouthful, in_bloom, stock }
+
+// This is in the top row, in reach of den 0, whose door is in row 7.
+const plot: Plot = 5
+
 // Growing, carried, stored, eaten and spoiled.
 fn Ledger.counts(self) -> List<Int> {
   Tally { growing, carried, stored, eaten, spoiled } = @tally()
   [growing, carried, stored, eaten, spoiled]
 }
 
-// Plot 5 is in the top row, in reach of den 0, whose door is in row 7.
-fn in_bloom(species: Species) -> Ledger {
-  var ledger = Ledger(0)
-  ledger.sow(5, species)
-  for _ in 0..9 { ledger.sprout(5) }
-  ledger
-}
-
 test "a plant's four sprigs are grazed, eaten as hay, left to spoil and frozen" {
-  var ledger = in_bloom(:clover)
+  var ledger = in_bloom(plot, :clover)
   expect ledger.counts() == [4, 0, 0, 0, 0]
-  expect ledger.graze(5, 0, 0) is not none and ledger.pick(5, 0, 3, 0) and ledger.pick(5, 0, 4, 0)
+  expect ledger.graze(plot, 0, 0) is not none
+    and ledger.pick(plot, 0, 3, 0)
+    and ledger.pick(plot, 0, 4, 0)
   expect ledger.counts() == [1, 2, 0, 1, 0]
   ledger.store(0)
   expect ledger.counts() == [1, 0, 2, 1, 0]
   expect ledger.eat_hay(1) is none and ledger.eat_hay(0) is not none
   for _ in 0..11 * 7 { ledger.next_day() }
   expect ledger.counts() == [1, 0, 0, 2, 1]
-  ledger.wither(5)
+  ledger.wither(plot)
   expect ledger.counts() == [0, 0, 0, 2, 2]
-  expect ledger.plants[5].species == :clover
+  expect ledger.plants[plot].species == :clover
 }
 
 test "avens can't be grazed, or eaten as hay until it has mellowed" {
-  var ledger = in_bloom(:avens)
-  expect ledger.graze(5, 0, 0) is none and ledger.pick(5, 0, 20, 0)
+  var ledger = in_bloom(plot, :avens)
+  expect ledger.graze(plot, 0, 0) is none and ledger.pick(plot, 0, 20, 0)
   ledger.store(0)
   for _ in 0..19 * 7 {
     expect ledger.eat_hay(0) is none
@@ -41,30 +40,15 @@ test "avens can't be grazed, or eaten as hay until it has mellowed" {
 
 test "bare soil grows nothing" {
   var ledger = Ledger(0)
-  ledger.sprout(5)
-  expect ledger.sprouted == 0 and not ledger.pick(5, 0, 1, 0)
+  ledger.sprout(plot)
+  expect ledger.sprouted == 0 and not ledger.pick(plot, 0, 1, 0)
 }
 
 test "a plant can't be clipped or grazed from under the snow, or from a distant den" {
-  var ledger = in_bloom(:clover)
+  var ledger = in_bloom(plot, :clover)
   (den, snow_row) = each((0, 1), (1, 0))
-  expect not ledger.pick(5, den, 3, snow_row) and ledger.graze(5, den, snow_row) is none
+  expect not ledger.pick(plot, den, 3, snow_row) and ledger.graze(plot, den, snow_row) is none
   expect ledger.counts() == [4, 0, 0, 0, 0]
-}
-
-// Picks a sprig today for the den's pika, for the first whole week that it will be good.
-pub fn give_mouthful(edit ledger: Ledger, den: Den, species: Species) {
-  door = slope.door_of(den)
-  ledger.sow(door, species)
-  ledger.sprout(door)
-  expect ledger.pick(door, den, ledger.today / 7 + species.mellows + 1, 0)
-}
-
-pub fn stock(edit ledger: Ledger, den: Den, hay: [Species]) {
-  for species in hay {
-    give_mouthful(edit ledger, den, species)
-    ledger.store(den)
-  }
 }
 
 test "the donor is another den, counts just what's stored, and is the first of a tie" {

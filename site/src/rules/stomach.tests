@@ -1,16 +1,9 @@
+import ../helpers/ledgers { in_bloom, stock }
 import ./flora { Species }
-import ./ledger { stock }
 
 // The door is in row 16, and the plant is six plots east of it.
 const den: Den = 5
 const plot: Plot = slope.door_of(den) + 6
-
-fn in_bloom(species: Species) -> Ledger {
-  var ledger = Ledger(0)
-  ledger.sow(plot, species)
-  for _ in 0..4 { ledger.sprout(plot) }
-  ledger
-}
 
 fn after_fasting(days: Int) -> Stomach {
   var stomach = Stomach()
@@ -23,20 +16,21 @@ test "a full stomach lasts four weeks" {
 }
 
 test "a hungry pika gets nothing from a bitter plant" {
-  var ledger = in_bloom(each(Species.paintbrush, :avens, :gentian)), stomach = after_fasting(20)
+  var ledger = in_bloom(plot, each(Species.paintbrush, :avens, :gentian))
+  var stomach = after_fasting(20)
   expect not stomach.graze(edit ledger, plot, den, 0)
   expect stomach == after_fasting(20) and ledger.tally().growing == 4
 }
 
 test "a pika grazes until it has no room for another sprig" {
-  var ledger = in_bloom(:daisy), stomach = after_fasting(10)
+  var ledger = in_bloom(plot, :daisy), stomach = after_fasting(10)
   expect stomach.graze(edit ledger, plot, den, 0) and stomach.graze(edit ledger, plot, den, 0)
   expect not stomach.graze(edit ledger, plot, den, 0)
   expect stomach.energy == 164 and ledger.tally().growing == 2
 }
 
 test "hay feeds a pika from the day that it mellows, and is chewed for a moment" {
-  var ledger = in_bloom(:paintbrush), stomach = after_fasting(10)
+  var ledger = in_bloom(plot, :paintbrush), stomach = after_fasting(10)
   expect ledger.pick(plot, den, 12, 0)
   ledger.store(den)
   for _ in 0..10 * 7 {
