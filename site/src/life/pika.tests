@@ -1,10 +1,17 @@
-import ../helpers/ledgers { bloom, give_mouthful, stock }
+import ../helpers/ledgers { bloom }
 import ../rules/calendar
 import ./world { World, steps_per_day }
 
 // A pika that's out on the slope, with only so many days left.
-pub fn stranded(den: Den, at: Vec2, days_left: Int, known: [Plot], task: Task = :rest) -> Pika {
-  var pika = Pika { ..Pika(den, "Tansy", 0, at), known, task }
+pub fn stranded(
+  den: Den,
+  at: Vec2,
+  days_left: Int,
+  known: [Plot],
+  task: Task = :rest,
+  pause: Int = 0,
+) -> Pika {
+  var pika = Pika { ..Pika(den, "Tansy", 0, at), known, task, pause }
   for _ in days_left..28 { pika.stomach.burn_a_day() }
   pika
 }
@@ -57,41 +64,4 @@ test "a pika whose plant is sown over leaves it for another that covers its firs
   while ledger.larders[5].mouth.is_empty() { pika.step(edit ledger, edit rng, 0, step_of_day: 0) }
   hay = ledger.larders[5].mouth[0]
   expect hay.sprig.species == :avens and hay.week == first_week
-}
-
-// It's doing anything but grazing, and has only bitter hay. It knows none of the flowers, and some
-// of them are out of its reach.
-test "a starving pika drops everything for the nearest mild flower, and eats as it gets there" (
-  den: Den,
-  spot: u16,
-  flowers: List<(u16, Species)>,
-  pause: u8,
-  snow_row: u8,
-) {
-  door = slope.door_of(den)
-  var ledger = Ledger(calendar.opening_day), rng = random.new(1)
-  shift = Shift(snow_row % (slope.row_of(door) + 1) - snow.line(ledger.today, 0))
-  line = snow.line(ledger.today, shift)
-  stock(edit ledger, den, [:gentian])
-  give_mouthful(edit ledger, den, :avens)
-
-  around = slope.plots_near(door, 13).filter(slope.is_fertile)
-  ground = around.filter(plot => slope.is_reachable(plot, door, line))
-  start = ground[spot % ground.size]
-  for (where_it_is, species) in flowers + [(spot / 7, Species.daisy)] {
-    bloom(edit ledger, around[where_it_is % around.size], species)
-  }
-
-  task = each(Task.rest, Task.go_home, Task.explore(ground[0]), Task.gather(ground[0]))
-  var pika = Pika { ..stranded(den, place.root_of(start), 9, [], task), pause }
-  meal = ground
-      .filter(plot => ledger.plants[plot].species is some(:clover | :daisy))
-      .min_by(plot => (place.root_of(plot) - pika.at).length())
-    else return
-  larders = ledger.larders
-  for _ in 0..2 { pika.step(edit ledger, edit rng, shift, step_of_day: 0) }
-  expect pika.task == :graze(meal)
-  while pika.is_running { pika.step(edit ledger, edit rng, shift, step_of_day: 0) }
-  expect pika.at == place.root_of(meal) and pika.stomach.energy == 9 * 6 + 28
-  expect ledger.larders == larders
 }

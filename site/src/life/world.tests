@@ -1,7 +1,5 @@
 import ../helpers/ledgers { bloom }
-import ../helpers/worlds { Meddling, barren, run_to_day, run_to_month, sow_at }
-import ../rules/slope { Plot }
-import ./pika { Task, stranded }
+import ../helpers/worlds { Meddling, barren, run_to_month, sow_at }
 
 pub fn world_of(take ledger: Ledger, take pikas: List<Pika>, step_of_day: Int = 0) -> World {
   World { ledger, pikas, step_of_day, rng: random.new(1) }
@@ -34,7 +32,8 @@ test "mild flowers are kept for the start of winter, and bitter ones for the end
   expect mean_weeks == mean_weeks.sorted()
 }
 
-test "a pika only sets out for a plant that it knows and can reach, and keeps to its own bank" {
+// One that's starving may run to a plant that it has never seen, as starving.tests shows.
+test "a pika that isn't starving only sets out for plants that it knows and can reach, on its bank" {
   var world = World.new(2)
   for _ in 0..200 * steps_per_day {
     tasks = world.pikas.map(pika => pika.task)
@@ -82,13 +81,6 @@ test "a winter that never ends starves everyone, and pikas return once it does e
   expect Set.of(world.pikas.map(pika => pika.den)).size == world.pikas.size
 }
 
-test "snow in June starves pikas beside hay that's too bitter to eat" {
-  var world = World.new(1)
-  world.shift = snow.most_shift
-  world.run_days(35)
-  expect world.pikas.is_empty() and world.ledger.tally().stored > 300
-}
-
 test "a pika with only clover wishes for more, and gathers what the viewer sows" {
   var world = World.new(1)
   replant(edit world, :clover)
@@ -129,34 +121,6 @@ test "the pikas with no bitter flowers starve, unless the viewer sows what they 
   }
 
   expect world.deaths.size == (if is_helped { 0 } else { meadow.poor_dens.size })
-}
-
-// Returns how many pikas are alive after 150 days with nothing to graze.
-fn live_on_hay_alone(seed: Int) -> Int {
-  var world = World.new(seed)
-  run_to_month(edit world, "October")
-  replant(edit world, :gentian)
-  world.obey(:shift_snow(-snow.most_shift))
-  for day in 0..150 {
-    // Hay alone keeps half of the colony alive for four months.
-    if day == 120 { expect world.pikas.size >= 10 }
-    dens = world.pikas.map(pika => pika.den)
-    world.run_days(1)
-    for den in dens.filter(den => world.pika_in(den) is none) {
-      yesterday = world.ledger.today - 1
-      expect world.ledger.larders[den].pile.all(hay => hay.sprig.taste(yesterday) != :good)
-    }
-  }
-
-  expect 0 < world.pikas.size < slope.den_count
-  world.pikas.size
-}
-
-test "with nothing to graze, no pika starves while it has hay that's good to eat" {
-  set_time_limit(3m)
-
-  // One seed's count is luck, so this judges 120 pikas together.
-  expect [1, 2, 3, 4, 5, 6].sum(live_on_hay_alone) >= 54
 }
 
 test "whatever the viewer does, pikas stay on the slope and no spoiled hay is kept" (
@@ -246,14 +210,6 @@ test "a young pika from the trees starts on its den's side of the stream, and ge
   expect world.pikas[0].is_at_home()
 }
 
-test "a pika with no food starves after four weeks, to the day" {
-  var world = barren(each(0..slope.den_count))
-  world.run_days(27)
-  expect world.pikas.size == 1 and world.deaths.is_empty()
-  world.run_days(1)
-  expect world.pikas.is_empty() and world.deaths.size == 1
-}
-
 test "a pika with nothing to graze wishes for clover" {
   var world = barren(5)
   world.run_days(14)
@@ -298,161 +254,6 @@ test "every pika that has nothing to gather but clover in July wishes for a bitt
   expect world.pikas.all(
     pika => pika.wish(world.snow_row()) is some(:paintbrush | :avens | :gentian)
   )
-}
-
-test "a pika that keeps losing its meal goes home to its hay before it starves" {
-  var world = World.new(1)
-  run_to_month(edit world, "October")
-  world.obey(:shift_snow(-snow.most_shift))
-  for plot in slope.plots_near(slope.door_of(5), slope.range) {
-    world.obey(:sow(place.root_of(plot), :clover))
-  }
-
-  // The viewer sows gentian over each plant just as the pika gets to it.
-  for _ in 0..30 * steps_per_day {
-    pika = copy (world.pika_in(5) else break)
-    if pika.task is :graze(plot) and (pika.destination() - pika.at).length() < 2 {
-      world.obey(:sow(place.root_of(plot), :gentian))
-    }
-
-    world.step()
-  }
-
-  expect world.ledger.larders[5].pile.any(hay => hay.sprig.taste(world.ledger.today) == :good)
-  expect world.pika_in(5) is not none and world.deaths.is_empty()
-}
-
-test "Tansy runs to the clover that's sown for her, and eats it though hay mellows meanwhile" {
-  var world = World.new(1)
-  run_to_day(edit world, 379)
-  for den in 0..slope.den_count {
-    for plot in slope.plots_near(slope.door_of(den), 12) {
-      world.obey(:sow(place.root_of(plot), :gentian))
-    }
-  }
-
-  run_to_day(edit world, 400)
-  expect world.pika_in(5)?.stomach.energy == 3 * 6 and not world.ledger.has_meal(5)
-  world.obey(:sow(place.door_of(5) - vec2(12 * place.plot_size, 0), :clover))
-  world.run_days(2)
-  expect world.ledger.has_meal(5)
-  world.run_days(1)
-  expect world.pika_in(5)?.stomach.bite?.sprig.species == :clover
-  world.run_days(3)
-  expect world.pika_in(5)?.name == "Tansy"
-}
-
-// A slope where nothing grows, and one sprig of paintbrush in the den has just become good. The
-// den's pika is standing at the plot, and knows just that one. It's October, so nobody will settle.
-fn far_from_hay(den: Den, plot: Plot, days_left: Int) -> World {
-  var world = World { ledger: Ledger(0), rng: random.new(1) }
-  bloom(edit world.ledger, slope.door_of(den), :paintbrush)
-  expect world.ledger.pick(slope.door_of(den), den, Species.paintbrush.mellows, 0)
-  world.ledger.store(den)
-  world.ledger.sow(slope.door_of(den), none)
-  while not world.ledger.has_meal(den) { world.ledger.next_day() }
-  world.pikas.push(stranded(den, place.root_of(plot), days_left, [plot]))
-  world
-}
-
-// Runs until the only pika eats, or has starved.
-fn World.first_meal(edit self) -> Species? {
-  loop {
-    if (try @pikas.first()).stomach.bite is some(bite) { return bite.sprig.species }
-    @step()
-  }
-}
-
-test "twelve plots out, a pika with one day left eats the clover, and one with eight goes home" {
-  (days_left, meal) = each((1, Species.clover), (8, Species.paintbrush))
-  plot = slope.door_of(5) - 12
-  var world = far_from_hay(5, plot, days_left)
-  bloom(edit world.ledger, plot, :clover)
-  expect world.first_meal() == meal
-  world.run_days(3)
-  expect world.pikas.size == 1 and world.deaths.is_empty()
-}
-
-test "with one day left and no flower, a pika twelve plots from its hay starves away from home" {
-  var world = far_from_hay(5, slope.door_of(5) - 12, days_left: 1)
-  tomorrow = world.ledger.today + 1
-  world.run_days(1)
-  expect world.deaths == [Death { name: "Tansy", den: 5, born_on: 0, day: tomorrow, cause: :away }]
-}
-
-test "a cause goes by the last evening, though the hay mellows or spoils overnight" {
-  (species, last_day, cause) =
-    each((Species.paintbrush, 69, fate.Cause.bitter_hay), (Species.clover, 76, fate.Cause.away))
-  var world = World { ledger: Ledger(0), rng: random.new(1) }
-  bloom(edit world.ledger, slope.door_of(5), species)
-  expect world.ledger.pick(slope.door_of(5), 5, 10, 0)
-  while world.ledger.today < last_day { world.ledger.next_day() }
-  world.pikas.push(stranded(5, place.root_of(slope.door_of(5) - 12), 1, []))
-  world.run_days(1)
-  expect world.deaths.map(death => (death.day, death.cause)) == [(last_day + 1, cause)]
-  expect fate.cause_of(world.ledger.larders[5], last_day + 1) != cause
-}
-
-fn ground_of(den: Den) -> List<Plot> {
-  door = slope.door_of(den)
-  slope.plots_near(door, 12)
-    .filter(plot => slope.is_fertile(plot) and slope.is_reachable(plot, door, 0))
-}
-
-// The same pika, with no flower to turn to, shows whether it could have got home.
-test "a starving pika leaves the meal at its feet just when it would live to eat its hay" (
-  den: Den,
-  spot: u16,
-) {
-  ground = ground_of(den)
-  plot = ground[spot % ground.size]
-  for days_left in [0, 1, 2, 3, 9] {
-    start = far_from_hay(den, plot, days_left)
-
-    // It takes one step to make up its mind, and another to eat.
-    for step_of_day in 0..steps_per_day - 1 {
-      var bare = World { ..start, step_of_day }
-      var sown = copy bare
-      bloom(edit sown.ledger, plot, :clover)
-      expect sown.first_meal() == (bare.first_meal() else :clover)
-    }
-  }
-}
-
-test "a pika that can't get home makes for the nearest mild flower it knows, if that's nearer" (
-  den: Den,
-  spot: u16,
-  flowers: List<(u16, Species, Bool)>,
-  snow_row: u8,
-) {
-  (door, ground) = (slope.door_of(den), ground_of(den))
-  start = ground[spot % ground.size]
-  var world = far_from_hay(den, start, 1), known = List<Plot>()
-
-  // Some of these are out of reach, and some of them it has never seen.
-  around = slope.plots_near(start, 13)
-  for (where_it_is, species, is_known) in flowers {
-    plot = around[where_it_is % around.size]
-    bloom(edit world.ledger, plot, species)
-    if is_known { known.push(plot) }
-  }
-
-  // It will starve in three steps, and is on its way home already or has stopped to think.
-  at = place.root_of(start)
-  world.pikas[0] = stranded(den, at, 0, known, task: each(Task.rest, Task.go_home))
-  world.step_of_day = steps_per_day - 3
-  world.obey(:put_snow_line(snow_row % (slope.row_of(door) + 1)))
-  world.step()
-
-  here = world.pikas[0].at
-  meals = known.filter(plot => {
-    world.ledger.plants[plot].species is some(:clover | :daisy)
-      and slope.is_reachable(plot, door, world.snow_row())
-      and (place.root_of(plot) - here).length() < (place.door_of(den) - here).length()
-  })
-
-  nearest = meals.min_by(plot => (place.root_of(plot) - here).length())
-  expect world.pikas[0].task == (nearest.map(plot => Task.graze(plot)) else :go_home)
 }
 
 // One number that stands for every sprig on a plant or in a den, and for every pika.
