@@ -1,39 +1,20 @@
 import shading { Vec2, vec2 }
 import test_tabs { BrowserTab, TestColor, becomes_true, css, open_blank_tab, role, wait }
+import ./helpers/tabs {
+  canvas, counts, counts_of, drag, lift, locate, open_paused, open_playing, paint, put_down, tap_at,
+}
 import ./life/place
 import ./life/world { World }
 import ./page/portrait { Portrait }
 import ./page/session
 import ./picture/marks
 import ./rules/flora { Species }
-import ./rules/ledger { Tally }
 import ./rules/slope { Den, Plot }
 
 with test_tabs
 
 // The window shows the whole world, at five pixels to each of its units.
 const scale = 5.0
-const canvas = css("canvas")
-
-// A world that's paused from the start is just the one that `World(session.seed)` gives.
-fn open_world(is_paused: Bool = false) -> BrowserTab {
-  tab = open_blank_tab()
-  tab.add_gpu()
-  tab.resize(960, 600)
-  tab.set_frame_rate(5)
-  tab.set_gpu_drawing(false)
-  tab.visit("/")
-  if is_paused { tab.press("p") }
-  draw(tab)
-  tab
-}
-
-// The GPU is slow in a test, so it only draws just before a test looks.
-fn draw(tab: BrowserTab) {
-  tab.set_gpu_drawing(true)
-  wait(400ms)
-  tab.set_gpu_drawing(false)
-}
 
 fn color_at(tab: BrowserTab, at: Vec2) -> TestColor {
   tab.color_at(canvas, F64(at.x) * scale, F64(at.y) * scale)
@@ -47,7 +28,8 @@ fn is_white(color: TestColor) -> Bool { color.r > 150 and color.g > 165 and colo
 
 test "the first picture has a sky, a snowy summit, turf and a stream" {
   set_time_limit(3m)
-  tab = open_world()
+  tab = open_playing(has_gpu: true)
+  paint(tab)
   expect is_blue(color_at(tab, vec2(84, 8)))
   expect is_white(color_at(tab, vec2(110, 8)))
   expect is_green(color_at(tab, vec2(70, 26.5)))
@@ -62,7 +44,8 @@ fn is_stone(color: TestColor) -> Bool { color.r > 80 and color.b > 80 and color.
 
 test "every den has a slab over a dark hollow, and there's a forest below them all" {
   set_time_limit(3m)
-  tab = open_world(is_paused: true)
+  tab = open_paused(has_gpu: true)
+  paint(tab)
   pikas = World(session.seed).pikas
   var checked = 0
   for den in 0..slope.den_count {
@@ -98,7 +81,8 @@ fn looks_like(color: TestColor, species: Species) -> Bool {
 
 test "each kind of flower is drawn in its own color where it grows" {
   set_time_limit(3m)
-  tab = open_world()
+  tab = open_playing(has_gpu: true)
+  paint(tab)
   ledger = World(session.seed).ledger
   for species in Species.all {
     plots = List
@@ -115,17 +99,6 @@ test "each kind of flower is drawn in its own color where it grows" {
   }
 }
 
-fn point_at(tab: BrowserTab, at: Vec2) {
-  tab.point_at(canvas, F64(at.x) * scale, F64(at.y) * scale)
-}
-
-fn drag(tab: BrowserTab, from: Vec2, to: Vec2) {
-  point_at(tab, from)
-  tab.pointer_down()
-  point_at(tab, to)
-  tab.pointer_up()
-}
-
 // How many of the points along a line show this flower.
 fn count_along(tab: BrowserTab, from: Vec2, to: Vec2, species: Species) -> Int {
   List
@@ -135,39 +108,42 @@ fn count_along(tab: BrowserTab, from: Vec2, to: Vec2, species: Species) -> Int {
 
 test "dragging sows the chosen flower all along the way" {
   set_time_limit(12m)
-  tab = open_world()
+  tab = open_playing(has_gpu: true)
+  paint(tab)
   (from, middle, to) = (vec2(4, 48), vec2(14, 48), vec2(24, 48))
   expect count_along(tab, from, to, :avens) == 0
   tab.click("Avens")
-  drag(tab, from, to)
+  drag(tab, :mouse, locate(tab, from), locate(tab, to), on: canvas)
   wait(2s)
-  draw(tab)
+  paint(tab)
   expect count_along(tab, from, middle, :avens) >= 4 and count_along(tab, middle, to, :avens) >= 4
 }
 
 test "dragging the snow line covers what's above it, until it's reset" {
   set_time_limit(12m)
-  tab = open_world()
+  tab = open_playing(has_gpu: true)
+  paint(tab)
   tab.click("Snow")
-  drag(tab, vec2(100, 30), vec2(100, 67))
+  drag(tab, :mouse, locate(tab, vec2(100, 30)), locate(tab, vec2(100, 67)), on: canvas)
   wait(2s)
-  draw(tab)
+  paint(tab)
   expect is_white(color_at(tab, vec2(5, 60))) and not is_white(color_at(tab, vec2(160, 104)))
   expect tab.texts(css("output")) == ["230 m lower"]
 
   tab.click("Reset")
   wait(2s)
-  draw(tab)
+  paint(tab)
   expect is_green(color_at(tab, vec2(5, 60))) and tab.is_visible("The usual snow line")
 }
 
 test "the wheel zooms in, and the hand drags a den into view" {
   set_time_limit(3m)
-  tab = open_world()
+  tab = open_playing(has_gpu: true)
+  paint(tab)
   for _ in 0..8 { tab.scroll_by(canvas, 0.0, -300.0) }
   tab.click("Look")
-  drag(tab, vec2(150, 50), vec2(50, 50))
-  draw(tab)
+  drag(tab, :mouse, (750.0, 250.0), (250.0, 250.0), on: canvas)
+  paint(tab)
 
   // A test turns the wheel over the middle of the window, and this many turns magnify by six.
   middle = vec2(96, 60)
@@ -176,39 +152,28 @@ test "the wheel zooms in, and the hand drags a den into view" {
   expect is_stone(color_at(tab, hollow - vec2(0, 18)))
 }
 
-// The world runs without a GPU too, which is much quicker for a test that only reads.
-fn open_unpainted() -> BrowserTab {
-  tab = test_tabs.open_tab("/")
-  tab.set_frame_rate(5)
-  wait(600ms)
-  tab
-}
-
 test "the page counts the sprigs in each state, and holds still while it's paused" {
-  tab = test_tabs.open_tab("/")
-  tab.press("p")
-  wait(1s)
+  tab = open_paused(frame_rate: 60)
   expect tab.texts(css(".date")) == ["June, year 1 · 20 pikas"]
   expect tab.texts(css(".tally dt")) == ["Growing", "Carried", "Stored", "Eaten", "Spoiled"]
-  shown = tab.texts(css(".tally dd"))
-  Tally { growing, carried, stored, eaten, spoiled } = World(session.seed).ledger.tally()
-  expect shown == [growing, carried, stored, eaten, spoiled].map(count => count.with_commas())
+  shown = tab.texts(counts)
+  expect shown == counts_of(World(session.seed).ledger.tally())
   wait(10s)
-  expect tab.texts(css(".tally dd")) == shown
+  expect tab.texts(counts) == shown
 }
 
 test "a month takes 18 seconds, and a fifth of that in a hurry" {
-  tab = open_unpainted()
+  tab = open_playing()
   wait(18s)
   expect tab.has_text(css(".date"), "July")
   tab.click("Hurry")
   wait(20s)
   expect tab.has_text(css(".date"), "December")
-  expect tab.texts(css(".tally dd"))[0] == "0"
+  expect tab.texts(counts)[0] == "0"
 }
 
 test "the slider brings the snow down, and a June winter empties the dens" {
-  tab = open_unpainted()
+  tab = open_playing()
   expect tab.has_text(css(".trouble"), "Sorrel can't find enough")
   tab.type("Snow line", "52")
   wait(3s)
@@ -220,9 +185,7 @@ test "the slider brings the snow down, and a June winter empties the dens" {
 }
 
 test "the news keeps up with the season's snow, to within a frame or two" {
-  tab = test_tabs.open_tab("/")
-  tab.press("p")
-  wait(400ms)
+  tab = open_paused(frame_rate: 60)
   rows = each(0, 1, 2)
   tab.type("Snow line", "{rows}")
   tab.click("Hurry")
@@ -235,16 +198,13 @@ test "the news keeps up with the season's snow, to within a frame or two" {
 }
 
 test "tapping a haypile shows its pika's plan, and sows nothing" {
-  tab = open_unpainted()
-  tab.resize(960, 600)
+  tab = open_playing()
   tab.click("Pause")
   wait(1s)
-  tally = tab.texts(css(".tally dd"))
-  point_at(tab, place.door_of(1) - vec2(0, 3))
-  tab.pointer_down()
-  tab.pointer_up()
+  tally = tab.texts(counts)
+  tap_at(tab, :mouse, locate(tab, place.door_of(1) - vec2(0, 3)), on: canvas)
   wait(1s)
-  expect tab.texts(css("h2")) == ["Pebble"] and tab.texts(css(".tally dd")) == tally
+  expect tab.texts(css("h2")) == ["Pebble"] and tab.texts(counts) == tally
   expect tab.texts(css(".months small")) == ["November", "27 weeks, at 6 sprigs each", "May"]
   expect tab.count(css(".week")) == 27 and tab.count(css(".week.leanest")) == 1
   expect tab.count(css(".week .portion.bitter")) > 20
@@ -262,30 +222,30 @@ fn is_turquoise(color: TestColor) -> Bool { color.r < 150 and color.g > 225 and 
 
 test "a wish, the chosen den, its reach and the handful of seed are marked" {
   set_time_limit(3m)
-  tab = open_world()
+  tab = open_playing(has_gpu: true)
+  paint(tab)
   expect looks_like(color_at(tab, marks.wish_place(9)), :paintbrush)
   ring = place.door_of(6) + vec2(-12.5, -3)
   farthest = place.door_of(6) + vec2(0, 12.5 * place.plot_size)
   expect not is_cream(color_at(tab, ring)) and not is_turquoise(color_at(tab, farthest))
 
-  point_at(tab, place.door_of(6) - vec2(0, 3))
-  tab.pointer_down()
-  tab.pointer_up()
-  point_at(tab, vec2(84, 58))
-  draw(tab)
+  tap_at(tab, :mouse, locate(tab, place.door_of(6) - vec2(0, 3)), on: canvas)
+  tab.point_at(canvas, 84.0 * scale, 58.0 * scale)
+  paint(tab)
   expect is_cream(color_at(tab, ring)) and is_turquoise(color_at(tab, farthest))
   expect looks_like(color_at(tab, vec2(84, 58 - 3.2)), :paintbrush)
 }
 
 test "snow that's brought down in a pause ends every wish, until the line is reset" {
   set_time_limit(3m)
-  tab = open_world(is_paused: true)
+  tab = open_paused(has_gpu: true)
+  paint(tab)
   wish = "Sorrel can't find enough paintbrush. Sow some near the den."
   expect tab.texts(css(".trouble")) == [wish] and has_bubble(tab, 0) and has_bubble(tab, 9)
 
   tab.type("Snow line", "52")
   wait(1s)
-  draw(tab)
+  paint(tab)
   expect tab.count(css(".trouble")) == 0
   for den in 0..slope.den_count { expect not has_bubble(tab, den) }
 
@@ -312,46 +272,48 @@ fn flagged_dens(tab: BrowserTab) -> List<Den> {
 
 test "just the doomed have flags, and a handful of paintbrush takes Sorrel's down" {
   set_time_limit(5m)
-  tab = open_world(is_paused: true)
+  tab = open_paused(has_gpu: true)
+  paint(tab)
   expect flagged_dens(tab) == [0, 9] and has_bubble(tab, 0) and has_bubble(tab, 9)
 
-  point_at(tab, place.door_of(0) + vec2(0, 4 * place.plot_size))
-  tab.pointer_down()
+  put_down(tab, :mouse, locate(tab, place.door_of(0) + vec2(0, 4 * place.plot_size)), on: canvas)
 
   // Lifting the pointer takes one frame.
   tab.set_gpu_drawing(true)
-  tab.pointer_up()
+  lift(tab, :mouse)
   expect tab.is_visible("Looking ahead…") and flagged_dens(tab).is_empty()
 
-  draw(tab)
+  paint(tab)
   expect tab.is_visible("Left alone, 1 will starve within a year.") and flagged_dens(tab) == [9]
   expect tab.is_visible("Wren can't find enough paintbrush. Sow some near the den.")
 }
 
 test "flags show on the snow" {
   set_time_limit(5m)
-  tab = open_world(is_paused: true)
+  tab = open_paused(has_gpu: true)
+  paint(tab)
   tab.type("Snow line", "20")
   wait(2s)
-  draw(tab)
+  paint(tab)
   expect flagged_dens(tab) == [0, 1, 2, 3, 4, 5, 6, 7, 8, 9]
 }
 
 test "the keyboard's aim is marked, with the handful that Enter would sow" {
   set_time_limit(3m)
-  tab = open_world(is_paused: true)
+  tab = open_paused(has_gpu: true)
+  paint(tab)
   aim = vec2(96, 72)
   expect not is_cream(color_at(tab, aim + vec2(1, 0)))
 
   tab.focus(canvas)
   tab.press("down")
-  draw(tab)
+  paint(tab)
   expect is_cream(color_at(tab, aim + vec2(1, 0)))
   expect looks_like(color_at(tab, aim - vec2(0, 3.2)), :paintbrush)
 }
 
 test "the guide says how long each flower is bitter, and how long it keeps" {
-  tab = open_unpainted()
+  tab = open_playing()
   tab.click("Guide")
   expect tab.texts(css(".timelines b")) == ["Clover", "Daisy", "Paintbrush", "Avens", "Gentian"]
   expect tab.texts(css(".timelines small")) == [
@@ -366,7 +328,7 @@ test "the guide says how long each flower is bitter, and how long it keeps" {
 }
 
 test "the guide explains the outlook, the marks of a den, and how far a handful's luck spreads" {
-  tab = open_unpainted()
+  tab = open_playing()
   tab.click("Guide")
   for words in [
     "The outlook says exactly who will starve",
@@ -381,7 +343,7 @@ test "the guide explains the outlook, the marks of a den, and how far a handful'
 }
 
 test "the guide explains feeding, and lists its key" {
-  tab = open_unpainted()
+  tab = open_playing()
   tab.click("Guide")
   expect tab.has_text(role(:dialog), "press Feed on a pika's card")
   tab.click("Keys")
@@ -390,7 +352,7 @@ test "the guide explains feeding, and lists its key" {
 }
 
 test "keys choose the seed, pause, and go from den to den" {
-  tab = open_unpainted()
+  tab = open_playing()
   for key in ["4", "p", "n", "n"] { tab.press(key) }
   wait(1s)
   expect tab.texts(css("[aria-pressed=true]")) == ["Avens", "Pause"]
@@ -401,26 +363,18 @@ test "keys choose the seed, pause, and go from den to den" {
 }
 
 test "the keyboard can sow at the very edge of the slope" {
-  tab = test_tabs.open_tab("/")
-  tab.press("p")
-  tab.set_frame_rate(5)
-  tab.resize(960, 600)
-  wait(600ms)
+  tab = open_paused()
   tab.focus(canvas)
   for key in List.filled(12, "+") + List.filled(40, "left") + ["enter"] { tab.press(key) }
   wait(600ms)
 
   var world = World(session.seed)
   world.obey(:sow(vec2(1, 60), :paintbrush))
-  Tally { growing, carried, stored, eaten, spoiled } = world.ledger.tally()
-  expect tab.texts(css(".tally dd"))
-    == [growing, carried, stored, eaten, spoiled].map(count => count.with_commas())
+  expect tab.texts(counts) == counts_of(world.ledger.tally())
 }
 
 test "pressing the news of trouble goes to that pika's den" {
-  tab = test_tabs.open_tab("/")
-  tab.press("p")
-  wait(400ms)
+  tab = open_paused(frame_rate: 60)
   tab.click("Sorrel can't find enough paintbrush. Sow some near the den.")
   wait(400ms)
   expect tab.texts(css("h2")) == ["Sorrel"]
@@ -428,8 +382,7 @@ test "pressing the news of trouble goes to that pika's den" {
 }
 
 test "on a phone, the card, the figures and the buttons all fit" {
-  tab = open_unpainted()
-  tab.resize(390, 800)
+  tab = open_playing(390, 800)
   tab.press("n")
   wait(1s)
   boxes = tab.bounding_boxes(css(".panel:not([role=alert])"))
@@ -440,25 +393,23 @@ test "on a phone, the card, the figures and the buttons all fit" {
 }
 
 test "on a phone that's held sideways, the top of the card is in the window" {
-  tab = open_unpainted()
-  tab.resize(740, 320)
+  tab = open_playing(740, 320)
   tab.press("n")
   wait(1s)
   expect tab.bounding_box("Close").y >= 0
 }
 
 test "the card moves aside when its den is dragged under it" {
-  tab = open_unpainted()
-  tab.resize(960, 600)
+  tab = open_playing()
   for _ in 0..8 { tab.scroll_by(canvas, 0.0, -300.0) }
   for key in ["l", "n", "n"] { tab.press(key) }
-  drag(tab, vec2(96, 40), vec2(160, 60))
+  drag(tab, :mouse, (480.0, 200.0), (800.0, 300.0), on: canvas)
   wait(1s)
   expect tab.bounding_box(css(".den-card")).x < 100
 }
 
 test "in any window, the card is inside it and clear of the buttons" {
-  tab = open_unpainted()
+  tab = open_playing()
   tab.press("n")
   for width in [320, 568, 800, 801, 1280] {
     for height in [280, 320, 400, 700] {
@@ -473,8 +424,7 @@ test "in any window, the card is inside it and clear of the buttons" {
 
 test "wherever a den is in a wide window, its card is on the other side" {
   set_time_limit(3m)
-  tab = open_unpainted()
-  tab.resize(960, 600)
+  tab = open_playing()
   for _ in 0..8 { tab.scroll_by(canvas, 0.0, -300.0) }
   tab.press("l")
 
@@ -482,8 +432,8 @@ test "wherever a den is in a wide window, its card is on the other side" {
   for den in 0..9 {
     tab.press("n")
     if den == 0 { continue }
-    for (east, is_card_west) in [(30, true), (-60, false)] {
-      drag(tab, vec2(96, 40), vec2(96 + F32(east), 40))
+    for (east, is_card_west) in [(150.0, true), (-300.0, false)] {
+      drag(tab, :mouse, (480.0, 200.0), (480.0 + east, 200.0), on: canvas)
       wait(400ms)
       expect (tab.bounding_box(css(".den-card")).x < 100) == is_card_west
     }
@@ -496,7 +446,8 @@ fn is_fur(color: TestColor) -> Bool {
 
 test "pikas are drawn where they are, with their mouthfuls and their haypiles" {
   set_time_limit(3m)
-  tab = open_world(is_paused: true)
+  tab = open_paused(has_gpu: true)
+  paint(tab)
   world = World(session.seed)
   var carriers = 0, piles = 0
   for pika in world.pikas {
@@ -531,11 +482,12 @@ test "pikas are drawn where they are, with their mouthfuls and their haypiles" {
 
 test "in February it's night, and the dens glow, with the first half of each haypile gone" {
   set_time_limit(5m)
-  tab = open_world()
+  tab = open_playing(has_gpu: true)
+  paint(tab)
   tab.click("Hurry")
   wait(29s)
   tab.click("Pause")
-  draw(tab)
+  paint(tab)
   expect tab.has_text(css(".date"), "February")
   expect is_dark(color_at(tab, vec2(84, 0.4))) and is_blue(color_at(tab, vec2(5, 60)))
   for den in [1, 5, 6, 7, 8] {
@@ -552,17 +504,17 @@ test "in February it's night, and the dens glow, with the first half of each hay
 
 test "the world goes on while the GPU is lost, and is drawn again afterward" {
   set_time_limit(3m)
-  tab = open_world()
+  tab = open_playing(has_gpu: true)
+  paint(tab)
   tab.lose_gpu(missing_for: 15s)
   wait(16s)
   tab.type("Snow line", "30")
   wait(4s)
-  draw(tab)
+  paint(tab)
   expect tab.has_text(css(".date"), "July") and is_white(color_at(tab, vec2(5, 60)))
 }
 
 test "a browser with no GPU is told so" {
-  tab = test_tabs.open_tab("/")
-  wait(100ms)
+  tab = open_playing()
   expect tab.texts(role(:alert)) == ["This page needs a browser with WebGPU."]
 }

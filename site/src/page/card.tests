@@ -1,39 +1,10 @@
 // Where the card is, and whether its den can be seen.
 import shading { Vec2, vec2 }
 import test_tabs { BoundingBox, BrowserTab, css, open_blank_tab, wait }
+import ../helpers/tabs { canvas, drag, locate, open_paused, paint, settle, tap_at, zoom_right_in }
 import ../rules/slope { Den }
 
 with test_tabs
-
-const canvas = css("canvas")
-
-pub fn open_paused(width: Int, height: Int, has_gpu: Bool = false) -> BrowserTab {
-  tab = open_blank_tab()
-  if has_gpu {
-    tab.add_gpu()
-    tab.set_gpu_drawing(false)
-  }
-
-  tab.resize(width, height)
-  tab.set_frame_rate(5)
-  tab.visit("/")
-  tab.press("p")
-  settle()
-  tab
-}
-
-// The card takes a frame to appear, and the view one to make room, or two if the card changes
-// sides.
-pub fn settle() { wait(600ms) }
-
-// Where a point of the world is in the window.
-pub fn locate(tab: BrowserTab, at: Vec2) -> (F64, F64) {
-  words = tab.attribute(canvas, "data-view") else panic("the canvas has no view")
-  [left, top, width, _] = words.split(' ').list().filter_map(word => word.to_float())
-    else panic("a view has four numbers")
-  scale = tab.bounding_box(canvas).width / width
-  ((F64(at.x) - left) * scale, (F64(at.y) - top) * scale)
-}
 
 // As large as a haypile can be drawn.
 fn haypile(tab: BrowserTab, den: Den) -> BoundingBox {
@@ -114,17 +85,9 @@ test "the next den's card starts at its outlook, however far the last was scroll
   check_fate_in_view(tab)
 }
 
-// This fails if anything is over the picture there.
-fn tap(tab: BrowserTab, at: Vec2) {
-  (x, y) = locate(tab, at)
-  tab.finger_down(canvas, x, y)
-  tab.finger_up()
-  settle()
-}
-
 // Takes the Look tool, and drags a point of the world as near as it goes to a point of the window.
 // Each drag starts in a corner, where nothing covers the picture.
-fn drag_to(tab: BrowserTab, at: Vec2, to_x: F64, to_y: F64) {
+fn bring_to(tab: BrowserTab, at: Vec2, to_x: F64, to_y: F64) {
   window = tab.bounding_box(canvas)
   (right, bottom) = (window.width - 2.0, window.height - 2.0)
   var last = (0.0, 0.0)
@@ -136,10 +99,8 @@ fn drag_to(tab: BrowserTab, at: Vec2, to_x: F64, to_y: F64) {
     last = (x, y)
     from_x = if across < 0.0 { right } else { 2.0 }
     from_y = if down < 0.0 { bottom } else { 2.0 }
-    tab.point_at(canvas, from_x, from_y)
-    tab.pointer_down()
-    tab.point_at(canvas, (from_x + across).clamp(2.0, right), (from_y + down).clamp(2.0, bottom))
-    tab.pointer_up()
+    to = ((from_x + across).clamp(2.0, right), (from_y + down).clamp(2.0, bottom))
+    drag(tab, :mouse, (from_x, from_y), to, on: canvas)
   }
 
   settle()
@@ -147,9 +108,7 @@ fn drag_to(tab: BrowserTab, at: Vec2, to_x: F64, to_y: F64) {
 
 // How many points of a handful's patch show the blue of gentian.
 fn gentian_near(tab: BrowserTab, at: Vec2) -> Int {
-  tab.set_gpu_drawing(true)
-  wait(200ms)
-  tab.set_gpu_drawing(false)
+  paint(tab, 200ms)
   ((left, top), (right, bottom)) = (locate(tab, at - vec2(2, 2.5)), locate(tab, at + vec2(2, 1.5)))
   List.filled_by(100, k => (F64(k % 10) / 9.0, F64(k / 10) / 9.0)).count(((across, down)) => {
     color = tab.color_at(canvas, left + (right - left) * across, top + (bottom - top) * down)
@@ -162,23 +121,20 @@ test "on a phone, a handful can be sown beside a low den while its card is open"
   tab = open_paused(390, 844, has_gpu: true)
   den = each(16, 18)
   door = place.door_of(den)
-  drag_to(tab, door, 195.0, 680.0)
-  tap(tab, door - vec2(0, 3))
+  bring_to(tab, door, 195.0, 680.0)
+  tap_at(tab, :finger, locate(tab, door - vec2(0, 3)), on: canvas)
+  settle()
   check_in_view(tab, den)
 
   bed = door + vec2(14, -2)
   expect gentian_near(tab, bed) == 0
   tab.click("Gentian")
-  tap(tab, bed)
+  tap_at(tab, :finger, locate(tab, bed), on: canvas)
+  settle()
   tab.click("Play")
   wait(2s)
   expect gentian_near(tab, bed) >= 10
   check_in_view(tab, den)
-}
-
-pub fn zoom_right_in(tab: BrowserTab) {
-  tab.focus(canvas)
-  for _ in 0..9 { tab.press("+") }
 }
 
 // These are at the sides, the top and the bottom, where the view has the least room to move.
@@ -207,8 +163,9 @@ test "a haypile that's tapped stays in view, wherever it was in a view that's zo
     for across in [0.1, 0.47] {
       zoom_right_in(tab)
       pile = place.door_of(den) - vec2(0, 3)
-      drag_to(tab, pile, F64(width) * across, below_counts)
-      tap(tab, pile)
+      bring_to(tab, pile, F64(width) * across, below_counts)
+      tap_at(tab, :finger, locate(tab, pile), on: canvas)
+      settle()
       check_in_view(tab, den)
       tab.press("escape")
     }
@@ -244,7 +201,7 @@ test "once a den is chosen, the view can still be dragged away from it" {
   tab = open_paused(375, 667)
   tab.press("n")
   settle()
-  drag_to(tab, place.door_of(15), 187.0, 333.0)
+  bring_to(tab, place.door_of(15), 187.0, 333.0)
   expect is_inside(haypile(tab, 15), tab.bounding_box(canvas)) and haypile(tab, 0).x < -375.0
   expect tab.texts(css("h2")) == ["Sorrel"]
 }
@@ -253,7 +210,8 @@ test "a tap on a haypile that's already in the clear doesn't move the view" {
   tab = open_paused(1280, 800)
   before = tab.attribute(canvas, "data-view")
   for den in [0, 5, 12, 18] {
-    tap(tab, place.door_of(den) - vec2(0, 3))
+    tap_at(tab, :finger, locate(tab, place.door_of(den) - vec2(0, 3)), on: canvas)
+    settle()
     expect tab.count(css("h2")) == 1 and tab.attribute(canvas, "data-view") == before
     tab.press("escape")
     settle()

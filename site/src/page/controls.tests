@@ -1,31 +1,13 @@
 // What a press does, wherever it lands.
 import shading { vec2 }
 import test_tabs { BoundingBox, BrowserTab, css, role, wait }
+import ../helpers/tabs {
+  canvas, comes_to_say, counts, drag, locate, open_paused, play_days, settle, slope_in, tap_at,
+  will_starve, window, zoom_right_in,
+}
 import ../life/place
-import ./card { locate, open_paused, settle, zoom_right_in }
-import ./feeding { play_days }
-import ./lookout { comes_to_say, will_starve }
 
 with test_tabs
-
-// A point of this is a point of the window, whatever is there.
-const window = css("body")
-
-// All that a tool can change.
-fn slope_in(tab: BrowserTab) -> List<Text> {
-  tab.texts(css(".tally dd, .snow-slider small, .banner .outlook"))
-}
-
-fn tap_at(tab: BrowserTab, x: F64, y: F64) {
-  tab.finger_down(window, x, y)
-  tab.finger_up()
-}
-
-fn drag_from(tab: BrowserTab, x: F64, y: F64, to: (F64, F64)) {
-  tab.finger_down(window, x, y)
-  tab.finger_move(window, to.0, to.1)
-  tab.finger_up()
-}
 
 test "on a phone, a tap on Stored or a drag from it neither sows nor moves the line" {
   set_time_limit(3m)
@@ -34,19 +16,13 @@ test "on a phone, a tap on Stored or a drag from it neither sows nor moves the l
   expect before.has(will_starve(2)) and before.has("The usual snow line")
   for tool in ["Paintbrush", "Snow"] {
     tab.click(tool)
-    tap_at(tab, 155.0, 191.0)
+    tap_at(tab, :finger, (155.0, 191.0))
     settle()
     expect slope_in(tab) == before
-    drag_from(tab, 155.0, 191.0, (155.0, 400.0))
+    drag(tab, :finger, (155.0, 191.0), (155.0, 400.0))
     settle()
     expect slope_in(tab) == before
   }
-}
-
-fn click_at(tab: BrowserTab, x: F64, y: F64) {
-  tab.point_at(window, x, y)
-  tab.pointer_down()
-  tab.pointer_up()
 }
 
 // Only the opening hint may let a press through, and it's gone once a den is chosen.
@@ -56,7 +32,7 @@ test "in any window, a press on any panel leaves the slope, the view and the cho
   tab = open_paused(width, height, has_gpu: true)
   tab.press("n")
   settle()
-  shown = (slope_in(tab), tab.texts(css("h2")), tab.attribute(css("canvas"), "data-view"))
+  shown = (slope_in(tab), tab.texts(css("h2")), tab.attribute(canvas, "data-view"))
   panels = tab.bounding_boxes(css(".panel"))
   expect panels.size >= 5
   for tool in ["5", "s", "l"] {
@@ -64,39 +40,36 @@ test "in any window, a press on any panel leaves the slope, the view and the cho
     for panel in panels {
       // These are just inside its edge, where there's no button.
       (x, y) = (panel.x + panel.width / 2.0, panel.y + panel.height / 2.0)
-      click_at(tab, x, panel.y + 2.0)
-      tab.point_at(window, panel.x + 1.5, y)
-      tab.pointer_down()
-      tab.point_at(window, F64(width) * 0.4, F64(height) * 0.6)
-      tab.pointer_up()
+      tap_at(tab, :mouse, (x, panel.y + 2.0))
+      drag(tab, :mouse, (panel.x + 1.5, y), (F64(width) * 0.4, F64(height) * 0.6))
     }
 
     settle()
-    expect (slope_in(tab), tab.texts(css("h2")), tab.attribute(css("canvas"), "data-view")) == shown
+    expect (slope_in(tab), tab.texts(css("h2")), tab.attribute(canvas, "data-view")) == shown
   }
 }
 
 test "on day 460 a click on the end of Fescue's haypile opens its card, and the grass takes the tool" {
   set_time_limit(3m)
-  tab = open_paused(960, 600, has_gpu: true)
+  tab = open_paused(has_gpu: true)
   play_days(tab, 460 - 312)
   tab.click("Snow")
   before = slope_in(tab)
   expect before.has("2,757") and before.has(will_starve(2))
-  click_at(tab, 416.0, 399.0)
+  tap_at(tab, :mouse, (416.0, 399.0))
   settle()
   expect tab.texts(css("h2")) == ["Fescue"] and slope_in(tab) == before
 
   tab.press("escape")
   settle()
-  click_at(tab, 310.0, 420.0)
+  tap_at(tab, :mouse, (310.0, 420.0))
   settle()
   expect tab.texts(css("output")) == ["240 m lower"] and tab.count(css("h2")) == 0
 }
 
 test "with any tool and at any zoom, a press on a haypile leaves the slope alone, even if it slips" {
   set_time_limit(6m)
-  tab = open_paused(960, 600, has_gpu: true)
+  tab = open_paused(has_gpu: true)
   if each(false, true) { zoom_right_in(tab) }
   before = slope_in(tab)
   for tool in ["5", "s"] {
@@ -109,8 +82,8 @@ test "with any tool and at any zoom, a press on a haypile leaves the slope alone
       outward = if east < 0 { -1.0 } else { 1.0 }
 
       // The first is a drag, and the second is a tap that ends on open ground.
-      drag_from(tab, x, y, (x + outward * 60.0, y + 30.0))
-      drag_from(tab, x, y, (x + outward * 4.0, y))
+      drag(tab, :finger, (x, y), (x + outward * 60.0, y + 30.0))
+      drag(tab, :finger, (x, y), (x + outward * 4.0, y))
       settle()
       expect slope_in(tab) == before and tab.texts(css("h2")) == ["Burr"]
       tab.press("escape")
@@ -120,7 +93,7 @@ test "with any tool and at any zoom, a press on a haypile leaves the slope alone
 
 test "Enter on the end of a haypile opens its card" {
   set_time_limit(3m)
-  tab = open_paused(960, 600, has_gpu: true)
+  tab = open_paused(has_gpu: true)
   before = slope_in(tab)
   zoom_right_in(tab)
   for key in List.filled(7, "n") + ["escape", "right", "down"] { tab.press(key) }
@@ -150,18 +123,18 @@ test "two or three quick taps on Lichen's haypile open its card, and a slow one 
   tab = open_for_quick_presses(844, 390, label)
   before = slope_in(tab)
   for _ in 0..taps {
-    tap_at(tab, 295.0, 315.0)
+    tap_at(tab, :finger, (295.0, 315.0))
     wait(150ms)
   }
 
   expect tab.texts(css("h2")) == ["Lichen"] and slope_in(tab) == before
   wait(1s)
-  tap_at(tab, 295.0, 315.0)
+  tap_at(tab, :finger, (295.0, 315.0))
   wait(100ms)
   if label == "Snow" {
     expect tab.texts(css("output")) == ["410 m lower"]
   } else {
-    expect tab.texts(css(".tally dd"))[4] == "20"
+    expect tab.texts(counts)[4] == "20"
   }
 }
 
@@ -173,7 +146,7 @@ test "a double click on the top of Feed feeds Sorrel, though the card shrinks fr
   wait(100ms)
   feed = tab.bounding_box("Feed")
   (x, y) = (feed.x + feed.width / 2.0, feed.y + 2.0)
-  click_at(tab, x, y)
+  tap_at(tab, :mouse, (x, y))
   expect tab.texts(css(".fate")) == ["Looking ahead…"] and tab.bounding_box(css(".den-card")).y > y
   press_again(tab)
   expect tab.is_visible("The usual snow line") and comes_to_say(tab, will_starve(2))
@@ -209,7 +182,7 @@ test "two quick clicks on open ground leave the line at the second" {
   set_time_limit(3m)
   tab = open_for_quick_presses(1280, 720, "Snow")
   for (y, shown) in [(440.0, "260 m lower"), (420.0, "240 m lower")] {
-    click_at(tab, 600.0, y)
+    tap_at(tab, :mouse, (600.0, y))
     wait(150ms)
     expect tab.texts(css("output")) == [shown]
   }
@@ -227,7 +200,7 @@ test "a double tap on any haypile that can be seen does just what a single one d
     is_covered = tab.bounding_boxes(css(".panel, .banner button")).any(box => box.overlaps(finger))
     if is_covered or not finger.overlaps(tab.bounding_box(window)) { continue }
     for _ in 0..2 {
-      tap_at(tab, x, y)
+      tap_at(tab, :finger, (x, y))
       wait(100ms)
     }
 
@@ -269,8 +242,8 @@ test "a double press on anything that closes a dialog leaves the slope alone, wh
 test "a repeat is within half a second and 30 pixels of the press before, however many there are" {
   set_time_limit(5m)
   tab = open_for_quick_presses(1280, 720, "Snow")
-  counts = tab.bounding_box(css(".tally"))
-  (x, y) = ((counts.x + 100.0).round(), (counts.y + counts.height).round() - 3.0)
+  panel = tab.bounding_box(css(".tally"))
+  (x, y) = ((panel.x + 100.0).round(), (panel.y + panel.height).round() - 3.0)
   for (taps, moves_line) in [
     ([(500ms, 0.0, 30.0)].list(), false),
     ([(550ms, 0.0, 20.0)].list(), true),
@@ -279,10 +252,10 @@ test "a repeat is within half a second and 30 pixels of the press before, howeve
     ([(100ms, 0.0, 100.0), (100ms, 0.0, 20.0)].list(), true),
   ] {
     tab.type("Snow line", "52")
-    tap_at(tab, x, y)
+    tap_at(tab, :finger, (x, y))
     for (gap, across, down) in taps {
       wait(gap)
-      tap_at(tab, x + across, y + down)
+      tap_at(tab, :finger, (x + across, y + down))
     }
 
     wait(50ms)
@@ -295,15 +268,15 @@ test "a repeat neither drags a tool, nor closes a card, nor opens one" {
   tab = open_for_quick_presses(1280, 720, each("Gentian", "Snow", "Look"))
   before = slope_in(tab)
   (x, y) = locate(tab, place.door_of(6) + vec2(0, 2))
-  tap_at(tab, x, y)
-  tap_at(tab, x, y + 20.0)
-  drag_from(tab, x, y + 20.0, (x + 100.0, y + 60.0))
+  tap_at(tab, :finger, (x, y))
+  tap_at(tab, :finger, (x, y + 20.0))
+  drag(tab, :finger, (x, y + 20.0), (x + 100.0, y + 60.0))
   wait(550ms)
   expect tab.texts(css("h2")) == ["Burr"] and slope_in(tab) == before
 
-  tap_at(tab, x, y)
+  tap_at(tab, :finger, (x, y))
   tab.press("escape")
-  tap_at(tab, x, y)
+  tap_at(tab, :finger, (x, y))
   wait(50ms)
   expect tab.count(css("h2")) == 0
 }
@@ -337,7 +310,7 @@ test "quick presses on the slider all count" {
   slider = tab.bounding_box("Snow line")
   var shifts = Set<Text>()
   for across in [20.0, 35.0, 50.0] {
-    click_at(tab, slider.x + across, slider.y + 10.0)
+    tap_at(tab, :mouse, (slider.x + across, slider.y + 10.0))
     wait(150ms)
     shifts.add(tab.texts(css("output"))[0])
   }
@@ -353,7 +326,7 @@ test "a press on a Feed button that's disabled can be repeated like any other" {
   settle()
   expect tab.texts(css("h2")) == ["Tarn"] and tab.is_disabled("Feed")
   (feed, card) = (tab.bounding_box("Feed"), tab.bounding_box(css(".den-card")))
-  for y in [feed.y + 2.0, card.y - 3.0] { click_at(tab, feed.x + 20.0, y) }
+  for y in [feed.y + 2.0, card.y - 3.0] { tap_at(tab, :mouse, (feed.x + 20.0, y)) }
   settle()
   expect tab.is_visible("The usual snow line")
 }

@@ -1,31 +1,17 @@
 // The Feed button, and F.
 import test_tabs { BrowserTab, css, wait }
+import ../helpers/tabs { comes_to_say, counts, open_paused, outlook_line, play_days, will_starve }
 import ../helpers/worlds { world_on }
 import ../rules/calendar
-import ./lookout { comes_to_say, open_paused, will_starve }
 
 with test_tabs
 
-const counts = css(".tally dd")
 const doing = css(".doing")
-const line = css(".banner .outlook")
 const fed = "Fed 20 sprigs from Pebble's haypile."
-
-// At five frames a second, a day is three frames, and five days are in a hurry.
-pub fn play_days(tab: BrowserTab, days: Int) {
-  for (pace, turns) in [("Hurry", days / 5), ("Play", days % 5)] {
-    tab.click(pace)
-    wait(turns * 600ms)
-  }
-
-  tab.click("Pause")
-  wait(400ms)
-}
 
 // Sorrel's card is open, and the world is paused at the very start of the day.
 fn visit_sorrel_on(day: Int) -> BrowserTab {
   tab = open_paused()
-  tab.set_frame_rate(5)
   tab.press("n")
   wait(400ms)
   play_days(tab, day - calendar.opening_day)
@@ -43,7 +29,7 @@ test "F feeds Sorrel in a pause, a second press does nothing, and the card tells
   wait(200ms)
   tab.press("f")
   wait(17ms)
-  expect tab.texts(doing) == [fed] and tab.texts(line) == ["Looking ahead…"]
+  expect tab.texts(doing) == [fed] and tab.texts(outlook_line) == ["Looking ahead…"]
   expect tab.texts(counts) == [growing, carried, "1,083", "2,593", spoiled]
   expect not tab.has_text(css(".banner"), "starving") and tab.is_disabled("Feed")
   expect comes_to_say(tab, will_starve(2))

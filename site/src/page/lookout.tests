@@ -1,38 +1,25 @@
 // The outlook on the page: when it comes, when it goes, and that it keeps up.
 import test_tabs { BrowserTab, becomes_true, css, open_tab, wait }
+import ../helpers/tabs { comes_to_say, open_paused, outlook_line, will_starve }
 
 with test_tabs
 
-const line = css(".banner .outlook")
 const looking = "Looking ahead…"
-
-pub fn will_starve(count: Int) -> Text { "Left alone, {count} will starve within a year." }
-
-pub fn comes_to_say(tab: BrowserTab, text: Str) -> Bool {
-  becomes_true(3s, () => tab.texts(line) == [text])
-}
-
-pub fn open_paused() -> BrowserTab {
-  tab = open_tab("/")
-  tab.press("p")
-  expect comes_to_say(tab, will_starve(2))
-  tab
-}
 
 test "a change ends the outlook by the next frame, and a new one comes even in a pause" {
   set_time_limit(3m)
-  tab = open_paused()
+  tab = open_paused(frame_rate: 60)
   for (shift, count) in [(20, 10), (10, 6), (0, 2)] {
     tab.type("Snow line", "{shift}")
     wait(17ms)
-    expect tab.texts(line) == [looking]
+    expect tab.texts(outlook_line) == [looking]
     expect comes_to_say(tab, will_starve(count))
   }
 }
 
 test "an outlook that was on its way when the viewer changed something is never shown" {
   set_time_limit(3m)
-  tab = open_paused()
+  tab = open_paused(frame_rate: 60)
 
   // In a test, an outlook takes four jobs of 10 ms. The second change comes during each of them.
   for gap in [17ms, 34ms, 51ms] {
@@ -41,22 +28,21 @@ test "an outlook that was on its way when the viewer changed something is never 
     tab.type("Snow line", "10")
     wait(17ms)
     always(
-      () => tab.texts(line) == [looking] or tab.texts(line) == [will_starve(6)],
+      () => tab.texts(outlook_line) == [looking] or tab.texts(outlook_line) == [will_starve(6)],
       () => wait(1s),
     )
-    expect tab.texts(line) == [will_starve(6)]
+    expect tab.texts(outlook_line) == [will_starve(6)]
   }
 }
 
 test "in a hurry the outlook moves on daily, and never has to stop and look ahead" {
   set_time_limit(3m)
-  tab = open_paused()
-  tab.set_frame_rate(10)
+  tab = open_paused(frame_rate: 10)
   tab.click("Hurry")
-  var said = tab.texts(line)
+  var said = tab.texts(outlook_line)
   for _ in 0..(632 - 312) * 120 / 100 {
     wait(100ms)
-    if tab.texts(line)[0] != said.last() { said.extend(tab.texts(line)) }
+    if tab.texts(outlook_line)[0] != said.last() { said.extend(tab.texts(outlook_line)) }
   }
 
   // Sorrel and Wren die, and then Rowan settles.
@@ -67,17 +53,16 @@ test "in a hurry the outlook moves on daily, and never has to stop and look ahea
 test "the banner says when no pikas are left" {
   set_time_limit(3m)
   tab = open_paused()
-  tab.set_frame_rate(5)
   tab.type("Snow line", "52")
   expect comes_to_say(tab, will_starve(20))
   tab.click("Hurry")
   wait(5s)
-  expect tab.texts(line) == ["No pikas are left."]
+  expect tab.texts(outlook_line) == ["No pikas are left."]
 }
 
 test "the card has its pika's outlook, which goes and comes with the banner's" {
   set_time_limit(3m)
-  tab = open_paused()
+  tab = open_paused(frame_rate: 60)
   tab.press("n")
   wait(17ms)
   expect tab.texts(css(".fate"))

@@ -1,5 +1,5 @@
 import test_tabs { BrowserTab, css, role, wait }
-import ./lookout { comes_to_say, open_paused, will_starve }
+import ../helpers/tabs { comes_to_say, open_paused, tap_at, will_starve }
 
 with test_tabs
 
@@ -28,7 +28,7 @@ fn is_open(tab: BrowserTab) -> Bool { tab.count(role(:dialog)) == 1 }
 
 test "O lists the doomed, soonest first, and nobody while the page is looking ahead" {
   set_time_limit(3m)
-  tab = open_paused()
+  tab = open_paused(frame_rate: 60)
   tab.type("Snow line", "20")
   tab.press("o")
   wait(17ms)
@@ -45,7 +45,7 @@ test "O lists the doomed, soonest first, and nobody while the page is looking ah
 
 test "choosing a row visits its den, and Escape closes the list but not the card" {
   set_time_limit(3m)
-  tab = open_paused()
+  tab = open_paused(frame_rate: 60)
   tab.press("o")
   tab.click("Wren")
   wait(17ms)
@@ -59,9 +59,7 @@ test "choosing a row visits its den, and Escape closes the list but not the card
 
 // The list is open, with the focus on Sorrel, while the first six die.
 fn open_through_june(width: Int, height: Int) -> BrowserTab {
-  tab = open_paused()
-  tab.resize(width, height)
-  tab.set_frame_rate(5)
+  tab = open_paused(width, height)
   tab.type("Snow line", "20")
   expect comes_to_say(tab, will_starve(10))
   for key in ["h", "o"] { tab.press(key) }
@@ -88,9 +86,7 @@ test "on a phone the list fits, Escape works once the focused row has gone, and 
   expect not is_open(tab)
 
   tab.press("o")
-  tab.point_at(css(".roll .doomed tbody tr:nth-child(2)"), 250.0, 15.0)
-  tab.pointer_down()
-  tab.pointer_up()
+  tap_at(tab, :mouse, (250.0, 15.0), on: css(".roll .doomed tbody tr:nth-child(2)"))
   wait(200ms)
   expect not is_open(tab) and tab.texts(css("h2")) == ["Cairn"]
 }
@@ -98,7 +94,6 @@ test "on a phone the list fits, Escape works once the focused row has gone, and 
 test "a change in the middle of a day's play gives a list that comes true" {
   set_time_limit(3m)
   tab = open_paused()
-  tab.set_frame_rate(5)
   tab.press("p")
   wait(1s)
   tab.type("Snow line", "10")
