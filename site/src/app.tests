@@ -1,385 +1,9 @@
-import shading { Vec2, vec2 }
-import test_tabs { BrowserTab, TestColor, becomes_true, css, open_blank_tab, role, wait }
-import ./helpers/tabs {
-  canvas, counts, counts_of, drag, lift, locate, open_paused, open_playing, paint, put_down, tap_at,
-}
-import ./life/place
-import ./life/world { World }
-import ./page/portrait { Portrait }
-import ./page/session
-import ./picture/marks
-import ./rules/flora { Species }
-import ./rules/slope { Den, Plot }
+// The page as a whole. The tests of each part are beside it, and those of the picture are in
+// picture/scene.tests.
+import test_tabs { css, role, wait }
+import ./helpers/tabs { open_playing }
 
 with test_tabs
-
-// The window shows the whole world, at five pixels to each of its units.
-const scale = 5.0
-
-fn color_at(tab: BrowserTab, at: Vec2) -> TestColor {
-  tab.color_at(canvas, F64(at.x) * scale, F64(at.y) * scale)
-}
-
-fn is_green(color: TestColor) -> Bool { color.g > color.r + 15 and color.g > color.b + 15 }
-
-fn is_blue(color: TestColor) -> Bool { color.b > color.r + 30 and color.b > color.g }
-
-fn is_white(color: TestColor) -> Bool { color.r > 150 and color.g > 165 and color.b > 185 }
-
-test "the first picture has a sky, a snowy summit, turf and a stream" {
-  set_time_limit(3m)
-  tab = open_playing(has_gpu: true)
-  paint(tab)
-  expect is_blue(color_at(tab, vec2(84, 8)))
-  expect is_white(color_at(tab, vec2(110, 8)))
-  expect is_green(color_at(tab, vec2(70, 26.5)))
-  stream = color_at(tab, vec2(place.stream_x(60), 60))
-  expect stream.b > 150 and stream.b > stream.r
-}
-
-fn is_dark(color: TestColor) -> Bool { color.r < 60 and color.g < 75 and color.b < 75 }
-
-// Stone is gray, or tan where there's lichen on it.
-fn is_stone(color: TestColor) -> Bool { color.r > 80 and color.b > 80 and color.r > color.g - 10 }
-
-test "every den has a slab over a dark hollow, and there's a forest below them all" {
-  set_time_limit(3m)
-  tab = open_paused(has_gpu: true)
-  paint(tab)
-  pikas = World(session.seed).pikas
-  var checked = 0
-  for den in 0..slope.den_count {
-    slab = place.door_of(den) - vec2(0, 8.2)
-
-    // A pika that's climbing over the den would be in the way.
-    if pikas.any(pika => (pika.at - slab - vec2(0, 2.5)).length() < 5) { continue }
-    expect is_stone(color_at(tab, slab)) and is_dark(color_at(tab, slab + vec2(0, 2.6)))
-    checked += 1
-  }
-
-  expect checked >= 15
-  expect is_dark(color_at(tab, vec2(10, 119)))
-}
-
-// Whether any pixel close to this point passes the test. Flowers sway, and pikas fidget.
-fn shows_near(tab: BrowserTab, at: Vec2, is_wanted: fn(TestColor) -> Bool) -> Bool {
-  [vec2(0, 0), vec2(0.25, 0), vec2(-0.25, 0), vec2(0, 0.25), vec2(0, -0.25)].any(
-    offset => is_wanted(color_at(tab, at + offset))
-  )
-}
-
-fn looks_like(color: TestColor, species: Species) -> Bool {
-  TestColor { r, g, b, .. } = color
-  match species {
-    :clover => r > 170 and b > 130 and g < b - 20
-    :daisy => r > 190 and g > 190 and b > 170
-    :paintbrush => r > 180 and g < 130 and b < 90
-    :avens => r > 190 and g > 150 and b < 100
-    :gentian => b > 180 and r < b - 50
-  }
-}
-
-test "each kind of flower is drawn in its own color where it grows" {
-  set_time_limit(3m)
-  tab = open_playing(has_gpu: true)
-  paint(tab)
-  ledger = World(session.seed).ledger
-  for species in Species.all {
-    plots = List
-      .filled_by(slope.plot_count, plot => Plot(plot))
-      .filter(plot => ledger.plants[plot].species == species and ledger.plants[plot].sprigs == 4)
-    seen = plots[..8].count(
-      plot => shows_near(
-        tab,
-        place.root_of(plot) - vec2(0.1, 0.85),
-        color => looks_like(color, species),
-      )
-    )
-    expect seen >= 6
-  }
-}
-
-// How many of the points along a line show this flower.
-fn count_along(tab: BrowserTab, from: Vec2, to: Vec2, species: Species) -> Int {
-  List
-    .filled_by(40, k => from.mix(to, F32(k) / 40))
-    .count(at => looks_like(color_at(tab, at), species))
-}
-
-test "dragging sows the chosen flower all along the way" {
-  set_time_limit(12m)
-  tab = open_playing(has_gpu: true)
-  paint(tab)
-  (from, middle, to) = (vec2(4, 48), vec2(14, 48), vec2(24, 48))
-  expect count_along(tab, from, to, :avens) == 0
-  tab.click("Avens")
-  drag(tab, :mouse, locate(tab, from), locate(tab, to), on: canvas)
-  wait(2s)
-  paint(tab)
-  expect count_along(tab, from, middle, :avens) >= 4 and count_along(tab, middle, to, :avens) >= 4
-}
-
-test "dragging the snow line covers what's above it, until it's reset" {
-  set_time_limit(12m)
-  tab = open_playing(has_gpu: true)
-  paint(tab)
-  tab.click("Snow")
-  drag(tab, :mouse, locate(tab, vec2(100, 30)), locate(tab, vec2(100, 67)), on: canvas)
-  wait(2s)
-  paint(tab)
-  expect is_white(color_at(tab, vec2(5, 60))) and not is_white(color_at(tab, vec2(160, 104)))
-  expect tab.texts(css("output")) == ["230 m lower"]
-
-  tab.click("Reset")
-  wait(2s)
-  paint(tab)
-  expect is_green(color_at(tab, vec2(5, 60))) and tab.is_visible("The usual snow line")
-}
-
-test "the wheel zooms in, and the hand drags a den into view" {
-  set_time_limit(3m)
-  tab = open_playing(has_gpu: true)
-  paint(tab)
-  for _ in 0..8 { tab.scroll_by(canvas, 0.0, -300.0) }
-  tab.click("Look")
-  drag(tab, :mouse, (750.0, 250.0), (250.0, 250.0), on: canvas)
-  paint(tab)
-
-  // A test turns the wheel over the middle of the window, and this many turns magnify by six.
-  middle = vec2(96, 60)
-  hollow = middle + (place.door_of(7) - vec2(0, 5.2) - middle) * 6 - vec2(100, 0)
-  for across in [-7, 0, 7] { expect is_dark(color_at(tab, hollow + vec2(F32(across), 0))) }
-  expect is_stone(color_at(tab, hollow - vec2(0, 18)))
-}
-
-test "the page counts the sprigs in each state, and holds still while it's paused" {
-  tab = open_paused(frame_rate: 60)
-  expect tab.texts(css(".date")) == ["June, year 1 · 20 pikas"]
-  expect tab.texts(css(".tally dt")) == ["Growing", "Carried", "Stored", "Eaten", "Spoiled"]
-  shown = tab.texts(counts)
-  expect shown == counts_of(World(session.seed).ledger.tally())
-  wait(10s)
-  expect tab.texts(counts) == shown
-}
-
-test "a month takes 18 seconds, and a fifth of that in a hurry" {
-  tab = open_playing()
-  wait(18s)
-  expect tab.has_text(css(".date"), "July")
-  tab.click("Hurry")
-  wait(20s)
-  expect tab.has_text(css(".date"), "December")
-  expect tab.texts(counts)[0] == "0"
-}
-
-test "the slider brings the snow down, and a June winter empties the dens" {
-  tab = open_playing()
-  expect tab.has_text(css(".trouble"), "Sorrel can't find enough")
-  tab.type("Snow line", "52")
-  wait(3s)
-  expect tab.texts(css("output")) == ["520 m lower"]
-  expect tab.has_text(css(".news"), "Wide awake under the snow")
-  expect tab.count(css(".trouble")) == 0
-  wait(25s)
-  expect tab.texts(css(".date")) == ["July, year 1 · 0 pikas · 20 lost so far"]
-}
-
-test "the news keeps up with the season's snow, to within a frame or two" {
-  tab = open_paused(frame_rate: 60)
-  rows = each(0, 1, 2)
-  tab.type("Snow line", "{rows}")
-  tab.click("Hurry")
-
-  // In a hurry a day takes 120 ms. The snow comes down a row a day, to Sorrel's door on day 463.
-  wait((463 - 312 - rows) * 120ms - 20ms)
-  expect tab.has_text(css(".trouble"), "Sorrel can't find enough")
-  wait(60ms)
-  expect not tab.has_text(css(".banner"), "Sorrel can't find enough")
-}
-
-test "tapping a haypile shows its pika's plan, and sows nothing" {
-  tab = open_playing()
-  tab.click("Pause")
-  wait(1s)
-  tally = tab.texts(counts)
-  tap_at(tab, :mouse, locate(tab, place.door_of(1) - vec2(0, 3)), on: canvas)
-  wait(1s)
-  expect tab.texts(css("h2")) == ["Pebble"] and tab.texts(counts) == tally
-  expect tab.texts(css(".months small")) == ["November", "27 weeks, at 6 sprigs each", "May"]
-  expect tab.count(css(".week")) == 27 and tab.count(css(".week.leanest")) == 1
-  expect tab.count(css(".week .portion.bitter")) > 20
-  lean = tab.count(css(".week.leanest .portion"))
-  expect tab.has_text(css(".lean"), ", with {lean} sprig")
-
-  tab.click("Close")
-  wait(1s)
-  expect tab.count(css("h2")) == 0
-}
-
-fn is_cream(color: TestColor) -> Bool { color.r > 235 and color.g > 205 and 130 < color.b < 190 }
-
-fn is_turquoise(color: TestColor) -> Bool { color.r < 150 and color.g > 225 and color.b > 210 }
-
-test "a wish, the chosen den, its reach and the handful of seed are marked" {
-  set_time_limit(3m)
-  tab = open_playing(has_gpu: true)
-  paint(tab)
-  expect looks_like(color_at(tab, marks.wish_place(9)), :paintbrush)
-  ring = place.door_of(6) + vec2(-12.5, -3)
-  farthest = place.door_of(6) + vec2(0, 12.5 * place.plot_size)
-  expect not is_cream(color_at(tab, ring)) and not is_turquoise(color_at(tab, farthest))
-
-  tap_at(tab, :mouse, locate(tab, place.door_of(6) - vec2(0, 3)), on: canvas)
-  tab.point_at(canvas, 84.0 * scale, 58.0 * scale)
-  paint(tab)
-  expect is_cream(color_at(tab, ring)) and is_turquoise(color_at(tab, farthest))
-  expect looks_like(color_at(tab, vec2(84, 58 - 3.2)), :paintbrush)
-}
-
-test "snow that's brought down in a pause ends every wish, until the line is reset" {
-  set_time_limit(3m)
-  tab = open_paused(has_gpu: true)
-  paint(tab)
-  wish = "Sorrel can't find enough paintbrush. Sow some near the den."
-  expect tab.texts(css(".trouble")) == [wish] and has_bubble(tab, 0) and has_bubble(tab, 9)
-
-  tab.type("Snow line", "52")
-  wait(1s)
-  paint(tab)
-  expect tab.count(css(".trouble")) == 0
-  for den in 0..slope.den_count { expect not has_bubble(tab, den) }
-
-  // A week takes 4.2 seconds.
-  tab.click("Reset")
-  tab.click("Play")
-  expect becomes_true(4.2s, () => tab.texts(css(".trouble")) == [wish])
-}
-
-// A bubble is dark inside, round its flower.
-fn has_bubble(tab: BrowserTab, den: Den) -> Bool {
-  [vec2(-1.8, 0), vec2(1.8, 0)].all(offset => {
-    TestColor { r, g, b, .. } = color_at(tab, marks.wish_place(den) + offset)
-    (r - 0x1c).abs() + (g - 0x2a).abs() + (b - 0x3c).abs() < 12
-  })
-}
-
-fn flagged_dens(tab: BrowserTab) -> List<Den> {
-  List.filled_by(slope.den_count, den => Den(den)).filter(den => {
-    TestColor { r, g, b, .. } = color_at(tab, marks.flag_place(den) + vec2(1.5, -1.1))
-    (r - 0xd4).abs() + (g - 0x10).abs() + (b - 0x2c).abs() < 12
-  })
-}
-
-test "just the doomed have flags, and a handful of paintbrush takes Sorrel's down" {
-  set_time_limit(5m)
-  tab = open_paused(has_gpu: true)
-  paint(tab)
-  expect flagged_dens(tab) == [0, 9] and has_bubble(tab, 0) and has_bubble(tab, 9)
-
-  put_down(tab, :mouse, locate(tab, place.door_of(0) + vec2(0, 4 * place.plot_size)), on: canvas)
-
-  // Lifting the pointer takes one frame.
-  tab.set_gpu_drawing(true)
-  lift(tab, :mouse)
-  expect tab.is_visible("Looking ahead…") and flagged_dens(tab).is_empty()
-
-  paint(tab)
-  expect tab.is_visible("Left alone, 1 will starve within a year.") and flagged_dens(tab) == [9]
-  expect tab.is_visible("Wren can't find enough paintbrush. Sow some near the den.")
-}
-
-test "flags show on the snow" {
-  set_time_limit(5m)
-  tab = open_paused(has_gpu: true)
-  paint(tab)
-  tab.type("Snow line", "20")
-  wait(2s)
-  paint(tab)
-  expect flagged_dens(tab) == [0, 1, 2, 3, 4, 5, 6, 7, 8, 9]
-}
-
-test "the keyboard's aim is marked, with the handful that Enter would sow" {
-  set_time_limit(3m)
-  tab = open_paused(has_gpu: true)
-  paint(tab)
-  aim = vec2(96, 72)
-  expect not is_cream(color_at(tab, aim + vec2(1, 0)))
-
-  tab.focus(canvas)
-  tab.press("down")
-  paint(tab)
-  expect is_cream(color_at(tab, aim + vec2(1, 0)))
-  expect looks_like(color_at(tab, aim - vec2(0, 3.2)), :paintbrush)
-}
-
-test "the guide says how long each flower is bitter, and how long it keeps" {
-  tab = open_playing()
-  tab.click("Guide")
-  expect tab.texts(css(".timelines b")) == ["Clover", "Daisy", "Paintbrush", "Avens", "Gentian"]
-  expect tab.texts(css(".timelines small")) == [
-    "Mild, and spoils at 11 weeks",
-    "Mild, and spoils at 17 weeks",
-    "Bitter for 10 weeks, and spoils at 25 weeks",
-    "Bitter for 19 weeks, and spoils at 34 weeks",
-    "Bitter for 28 weeks, and spoils at 50 weeks",
-  ]
-  tab.click("Close the guide")
-  expect tab.count(role(:dialog)) == 0
-}
-
-test "the guide explains the outlook, the marks of a den, and how far a handful's luck spreads" {
-  tab = open_playing()
-  tab.click("Guide")
-  for words in [
-    "The outlook says exactly who will starve",
-    "A red flag",
-    "outline is the ground that its pika can reach",
-    "The big ring",
-    "the dots are",
-    "One handful anywhere can change every pika's luck a little",
-  ] {
-    expect tab.has_text(role(:dialog), words)
-  }
-}
-
-test "the guide explains feeding, and lists its key" {
-  tab = open_playing()
-  tab.click("Guide")
-  expect tab.has_text(role(:dialog), "press Feed on a pika's card")
-  tab.click("Keys")
-  row = tab.texts(css(".guide dt")).find("Feed the chosen pika") else panic("F isn't listed")
-  expect tab.texts(css(".guide dd"))[row] == "F"
-}
-
-test "keys choose the seed, pause, and go from den to den" {
-  tab = open_playing()
-  for key in ["4", "p", "n", "n"] { tab.press(key) }
-  wait(1s)
-  expect tab.texts(css("[aria-pressed=true]")) == ["Avens", "Pause"]
-  expect tab.texts(css("h2")) == ["Pebble"]
-  for key in ["p", "escape"] { tab.press(key) }
-  wait(1s)
-  expect tab.texts(css("[aria-pressed=true]")) == ["Avens", "Play"] and tab.count(css("h2")) == 0
-}
-
-test "the keyboard can sow at the very edge of the slope" {
-  tab = open_paused()
-  tab.focus(canvas)
-  for key in List.filled(12, "+") + List.filled(40, "left") + ["enter"] { tab.press(key) }
-  wait(600ms)
-
-  var world = World(session.seed)
-  world.obey(:sow(vec2(1, 60), :paintbrush))
-  expect tab.texts(counts) == counts_of(world.ledger.tally())
-}
-
-test "pressing the news of trouble goes to that pika's den" {
-  tab = open_paused(frame_rate: 60)
-  tab.click("Sorrel can't find enough paintbrush. Sow some near the den.")
-  wait(400ms)
-  expect tab.texts(css("h2")) == ["Sorrel"]
-  expect tab.texts(css(".doing")) == [Portrait(World(session.seed), 0).doing]
-}
 
 test "on a phone, the card, the figures and the buttons all fit" {
   tab = open_playing(390, 800)
@@ -390,128 +14,6 @@ test "on a phone, the card, the figures and the buttons all fit" {
     expect box.x >= 0 and box.x + box.width <= 390 and box.y + box.height <= 800
     expect not boxes[..index].any(other => other.overlaps(box))
   }
-}
-
-test "on a phone that's held sideways, the top of the card is in the window" {
-  tab = open_playing(740, 320)
-  tab.press("n")
-  wait(1s)
-  expect tab.bounding_box("Close").y >= 0
-}
-
-test "the card moves aside when its den is dragged under it" {
-  tab = open_playing()
-  for _ in 0..8 { tab.scroll_by(canvas, 0.0, -300.0) }
-  for key in ["l", "n", "n"] { tab.press(key) }
-  drag(tab, :mouse, (480.0, 200.0), (800.0, 300.0), on: canvas)
-  wait(1s)
-  expect tab.bounding_box(css(".den-card")).x < 100
-}
-
-test "in any window, the card is inside it and clear of the buttons" {
-  tab = open_playing()
-  tab.press("n")
-  for width in [320, 568, 800, 801, 1280] {
-    for height in [280, 320, 400, 700] {
-      tab.resize(width, height)
-      wait(400ms)
-      card = tab.bounding_box(css(".den-card"))
-      expect card.x >= 0 and card.y >= 0 and card.x + card.width <= F64(width)
-      expect not tab.bounding_boxes(css(".toolbar > .panel")).any(box => box.overlaps(card))
-    }
-  }
-}
-
-test "wherever a den is in a wide window, its card is on the other side" {
-  set_time_limit(3m)
-  tab = open_playing()
-  for _ in 0..8 { tab.scroll_by(canvas, 0.0, -300.0) }
-  tab.press("l")
-
-  // The first den is too near the edge to be dragged both ways.
-  for den in 0..9 {
-    tab.press("n")
-    if den == 0 { continue }
-    for (east, is_card_west) in [(150.0, true), (-300.0, false)] {
-      drag(tab, :mouse, (480.0, 200.0), (480.0 + east, 200.0), on: canvas)
-      wait(400ms)
-      expect (tab.bounding_box(css(".den-card")).x < 100) == is_card_west
-    }
-  }
-}
-
-fn is_fur(color: TestColor) -> Bool {
-  color.r > 130 and color.r > color.g + 10 and color.g > color.b + 10 and color.b > 60
-}
-
-test "pikas are drawn where they are, with their mouthfuls and their haypiles" {
-  set_time_limit(3m)
-  tab = open_paused(has_gpu: true)
-  paint(tab)
-  world = World(session.seed)
-  var carriers = 0, piles = 0
-  for pika in world.pikas {
-    // The buttons cover the bottom of the slope, and a bubble may cover a pika.
-    if pika.at.y > 98 or (pika.at - marks.wish_place(pika.den)).length() < 5 { continue }
-    expect is_fur(color_at(tab, pika.at - vec2(0, 1.1)))
-    if world.ledger.larders[pika.den].mouth.first() is some(hay) {
-      // A running pika holds it higher, at the top of a hop.
-      ahead = vec2(if pika.is_facing_west { -3 } else { 3 }, -2.3)
-      expect [0, 1, 2, 3].any(
-        up => shows_near(
-          tab,
-          pika.at + ahead - vec2(0, F32(up) * 0.5),
-          color => looks_like(color, hay.sprig.species),
-        )
-      )
-      carriers += 1
-    }
-  }
-
-  // In June, the middle and the end of winter are being stocked with gentian.
-  for den in 0..slope.den_count {
-    door = place.door_of(den)
-    has_gentian = world.ledger.larders[den].pile.count(hay => hay.sprig.species == :gentian) > 12
-    if not has_gentian or world.pikas.any(pika => (pika.at - door).length() < 6) { continue }
-    expect shows_near(tab, door + vec2(1.4, -2.3), color => looks_like(color, :gentian))
-    piles += 1
-  }
-
-  expect carriers >= 3 and piles >= 5
-}
-
-test "in February it's night, and the dens glow, with the first half of each haypile gone" {
-  set_time_limit(5m)
-  tab = open_playing(has_gpu: true)
-  paint(tab)
-  tab.click("Hurry")
-  wait(29s)
-  tab.click("Pause")
-  paint(tab)
-  expect tab.has_text(css(".date"), "February")
-  expect is_dark(color_at(tab, vec2(84, 0.4))) and is_blue(color_at(tab, vec2(5, 60)))
-  for den in [1, 5, 6, 7, 8] {
-    west = color_at(tab, place.door_of(den) + vec2(-4, -2.6))
-    east = color_at(tab, place.door_of(den) + vec2(3.4, -3))
-    expect west.r > west.b + 15 and west.r < 130
-    expect max(east.r, east.b) > 140
-  }
-
-  // Only a snowflake is this bright against the night's snow.
-  expect List.filled_by(400, k => vec2(F32(k) * 0.45, 27.5)).any(at => color_at(tab, at).r > 150)
-  expect flagged_dens(tab) == [0, 9]
-}
-
-test "the world goes on while the GPU is lost, and is drawn again afterward" {
-  set_time_limit(3m)
-  tab = open_playing(has_gpu: true)
-  paint(tab)
-  tab.lose_gpu(missing_for: 15s)
-  wait(16s)
-  tab.type("Snow line", "30")
-  wait(4s)
-  paint(tab)
-  expect tab.has_text(css(".date"), "July") and is_white(color_at(tab, vec2(5, 60)))
 }
 
 test "a browser with no GPU is told so" {

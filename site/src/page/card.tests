@@ -1,10 +1,31 @@
-// Where the card is, and whether its den can be seen.
+// What the card shows, where it is, and whether its den can be seen.
 import shading { Vec2, vec2 }
-import test_tabs { BoundingBox, BrowserTab, css, open_blank_tab, wait }
-import ../helpers/tabs { canvas, drag, locate, open_paused, paint, settle, tap_at, zoom_right_in }
+import test_tabs { BoundingBox, BrowserTab, css, wait }
+import ../helpers/tabs {
+  canvas, counts, drag, locate, open_paused, open_playing, paint, settle, tap_at, zoom_right_in,
+}
 import ../rules/slope { Den }
 
 with test_tabs
+
+test "tapping a haypile shows its pika's plan, and sows nothing" {
+  tab = open_playing()
+  tab.click("Pause")
+  wait(1s)
+  tally = tab.texts(counts)
+  tap_at(tab, :mouse, locate(tab, place.door_of(1) - vec2(0, 3)), on: canvas)
+  wait(1s)
+  expect tab.texts(css("h2")) == ["Pebble"] and tab.texts(counts) == tally
+  expect tab.texts(css(".months small")) == ["November", "27 weeks, at 6 sprigs each", "May"]
+  expect tab.count(css(".week")) == 27 and tab.count(css(".week.leanest")) == 1
+  expect tab.count(css(".week .portion.bitter")) > 20
+  lean = tab.count(css(".week.leanest .portion"))
+  expect tab.has_text(css(".lean"), ", with {lean} sprig")
+
+  tab.click("Close")
+  wait(1s)
+  expect tab.count(css("h2")) == 0
+}
 
 // As large as a haypile can be drawn.
 fn haypile(tab: BrowserTab, den: Den) -> BoundingBox {
@@ -157,8 +178,8 @@ test "a haypile that's tapped stays in view, wherever it was in a view that's zo
   set_time_limit(12m)
   (width, height) = each((375, 667), (667, 375))
   tab = open_paused(width, height, has_gpu: true)
-  counts = tab.bounding_box(css(".tally"))
-  below_counts = max(F64(height) * 0.4, counts.y + counts.height + 25.0)
+  panel = tab.bounding_box(css(".tally"))
+  below_counts = max(F64(height) * 0.4, panel.y + panel.height + 25.0)
   for den in [1, 4, 15, 17] {
     for across in [0.1, 0.47] {
       zoom_right_in(tab)
@@ -218,12 +239,50 @@ test "a tap on a haypile that's already in the clear doesn't move the view" {
   }
 }
 
-test "on a phone, the banner holds still while the page looks ahead" {
-  tab = open_paused(375, 667)
-  before = tab.bounding_box(css(".banner"))
-  tab.set_frame_rate(60)
-  wait(200ms)
-  tab.type("Snow line", "1")
-  wait(17ms)
-  expect tab.is_visible("Looking ahead…") and tab.bounding_box(css(".banner")) == before
+test "on a phone that's held sideways, the top of the card is in the window" {
+  tab = open_playing(740, 320)
+  tab.press("n")
+  wait(1s)
+  expect tab.bounding_box("Close").y >= 0
+}
+
+test "the card moves aside when its den is dragged under it" {
+  tab = open_playing()
+  for _ in 0..8 { tab.scroll_by(canvas, 0.0, -300.0) }
+  for key in ["l", "n", "n"] { tab.press(key) }
+  drag(tab, :mouse, (480.0, 200.0), (800.0, 300.0), on: canvas)
+  wait(1s)
+  expect tab.bounding_box(css(".den-card")).x < 100
+}
+
+test "in any window, the card is inside it and clear of the buttons" {
+  tab = open_playing()
+  tab.press("n")
+  for width in [320, 568, 800, 801, 1280] {
+    for height in [280, 320, 400, 700] {
+      tab.resize(width, height)
+      wait(400ms)
+      card = tab.bounding_box(css(".den-card"))
+      expect card.x >= 0 and card.y >= 0 and card.x + card.width <= F64(width)
+      expect not tab.bounding_boxes(css(".toolbar > .panel")).any(box => box.overlaps(card))
+    }
+  }
+}
+
+test "wherever a den is in a wide window, its card is on the other side" {
+  set_time_limit(3m)
+  tab = open_playing()
+  for _ in 0..8 { tab.scroll_by(canvas, 0.0, -300.0) }
+  tab.press("l")
+
+  // The first den is too near the edge to be dragged both ways.
+  for den in 0..9 {
+    tab.press("n")
+    if den == 0 { continue }
+    for (east, is_card_west) in [(150.0, true), (-300.0, false)] {
+      drag(tab, :mouse, (480.0, 200.0), (480.0 + east, 200.0), on: canvas)
+      wait(400ms)
+      expect (tab.bounding_box(css(".den-card")).x < 100) == is_card_west
+    }
+  }
 }

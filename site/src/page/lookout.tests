@@ -1,5 +1,5 @@
 // The outlook on the page: when it comes, when it goes, and that it keeps up.
-import test_tabs { BrowserTab, becomes_true, css, open_tab, wait }
+import test_tabs { css, wait }
 import ../helpers/tabs { comes_to_say, open_paused, outlook_line, will_starve }
 
 with test_tabs
