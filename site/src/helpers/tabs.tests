@@ -86,9 +86,7 @@ pub type Point = (F64, F64)
 
 // Where a point of the world is in the window.
 pub fn locate(tab: BrowserTab, at: Vec2) -> Point {
-  words = tab.attribute(canvas, "data-view") else panic("the canvas has no view")
-  [left, top, width, _] = words.split(' ').list().filter_map(word => word.to_float())
-    else panic("a view has four numbers")
+  [left, top, width, _] = view_of(tab) else panic("a view has four numbers")
   scale = tab.bounding_box(canvas).width / width
   ((F64(at.x) - left) * scale, (F64(at.y) - top) * scale)
 }
@@ -132,6 +130,12 @@ pub fn zoom_right_in(tab: BrowserTab) {
 }
 
 // ## Reading
+
+// The left, top, width and height of the part of the world that's shown.
+pub fn view_of(tab: BrowserTab) -> List<F64> {
+  words = tab.attribute(canvas, "data-view") else panic("the canvas has no view")
+  words.split(' ').list().filter_map(word => word.to_float())
+}
 
 pub fn will_starve(count: Int) -> Text { "Left alone, {count} will starve within a year." }
 

@@ -2,7 +2,6 @@ import random
 import ../helpers/worlds { doomed_in, forecast_of, run_to_day, sow_below, told, world_on }
 import ../rules/fate { Cause }
 import ../rules/flora { Species }
-import ../rules/ledger { Tally }
 import ../rules/slope { Den, Plot }
 import ../rules/snow { Shift }
 import ./place
@@ -157,12 +156,4 @@ test "whatever the viewer has done, at any time of day, the outlook comes true" 
   forecast = look_ahead(edit future, world.ledger.today + 420)
   world.run_days(rng.below(50))
   expect forecast.doomed(world) == watch_for_a_year(world)
-}
-
-test "left alone for 1,100 days, the counts and the deaths are what they've always been" {
-  set_time_limit(3m)
-  world = world_on(312 + 1100)
-  expect world.ledger.tally()
-    == Tally { growing: 4457, carried: 15, stored: 862, eaten: 10_204, spoiled: 15_234 }
-  expect world.deaths.map(death => death.day) == [575, 615, 933, 973, 1319, 1343]
 }

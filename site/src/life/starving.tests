@@ -6,7 +6,7 @@ import ../helpers/worlds { barren, doomed_in, run_to_day, run_to_month, sow_belo
 import ../rules/calendar
 import ../rules/fate { Death }
 import ../rules/flora { Species }
-import ../rules/ledger { Ledger }
+import ../rules/ledger { Ledger, Tally }
 import ../rules/slope { Den, Plot }
 import ../rules/snow { Shift }
 import ./pika { Pika, Task, stranded }
@@ -295,4 +295,16 @@ test "each of the twenty is saved by clover that's sown on the last day that it 
     world.run_days(1)
     expect world.pika_in(death.den)?.name == death.name
   }
+}
+
+test "clover that's sown at every den on day 326 is too late for just Thistle and Lichen" {
+  set_time_limit(3m)
+  var world = all_gentian()
+  run_to_day(edit world, 326)
+  for den in 0..slope.den_count { world.obey(sow_below(den, :clover)) }
+  run_to_day(edit world, 400)
+  expect world.deaths.map(death => "{death.name} {death.day}") == ["Thistle 326", "Lichen 326"]
+  expect world.pikas.size == 20
+  expect world.ledger.tally()
+    == Tally { growing: 9383, carried: 8, stored: 1585, eaten: 509, spoiled: 3979 }
 }

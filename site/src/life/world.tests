@@ -1,5 +1,6 @@
 import ../helpers/ledgers { bloom }
-import ../helpers/worlds { Meddling, barren, run_to_month, sow_at }
+import ../helpers/worlds { Meddling, barren, run_to_month, sow_at, world_on }
+import ../rules/ledger { Tally }
 
 pub fn world_of(take ledger: Ledger, take pikas: List<Pika>, step_of_day: Int = 0) -> World {
   World { ledger, pikas, step_of_day, rng: random.new(1) }
@@ -289,4 +290,23 @@ test "the world runs as it always has, sprig for sprig" {
 
   world.run_days(300)
   expect world.fingerprint() == 211_590_776
+}
+
+test "left alone for 1,100 days, the counts and the deaths are what they've always been" {
+  set_time_limit(3m)
+  world = world_on(312 + 1100)
+  expect world.ledger.tally()
+    == Tally { growing: 4457, carried: 15, stored: 862, eaten: 10_204, spoiled: 15_234 }
+  expect world.deaths.map(death => death.day) == [575, 615, 933, 973, 1319, 1343]
+}
+
+test "with the snow 200 m higher for 1,100 days, just three starve" {
+  set_time_limit(3m)
+  var world = World.new(1)
+  world.obey(:shift_snow(-20))
+  world.run_days(1100)
+  expect world.deaths.map(death => "{death.name} {death.day}")
+    == ["Sorrel 606", "Rowan 970", "Slate 1330"]
+  expect world.ledger.tally()
+    == Tally { growing: 4711, carried: 4, stored: 325, eaten: 8157, spoiled: 11_344 }
 }

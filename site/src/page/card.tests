@@ -27,6 +27,38 @@ test "tapping a haypile shows its pika's plan, and sows nothing" {
   expect tab.count(css("h2")) == 0
 }
 
+// Goes round all the dens, and returns what each pika is doing, by its name.
+fn read_every_card(tab: BrowserTab) -> Map<Text, Text> {
+  var doings = Map<Text, Text>()
+  for _ in 0..slope.den_count {
+    tab.press("n")
+    wait(200ms)
+    doings[tab.texts(css("h2"))[0]] = tab.texts(css(".doing"))[0]
+  }
+
+  doings
+}
+
+test "each card says what its pika is doing, before and after the snow comes down in a pause" {
+  tab = open_paused()
+  in_june = read_every_card(tab)
+  for (name, doing) in [
+    ("Sorrel", "Searching for paintbrush."),
+    ("Pebble", "Gathering gentian."),
+    ("Moss", "Exploring."),
+    ("Cairn", "Carrying 4 sprigs home."),
+    ("Fescue", "Taking it easy."),
+    ("Tarn", "Grazing on clover."),
+  ] {
+    expect in_june.get(name) == doing
+  }
+
+  tab.type("Snow line", "52")
+  in_snow = read_every_card(tab)
+  expect in_snow.get("Moss") == "Running home through the snow."
+  expect in_snow.get("Fescue") == "Snowed in, and wide awake."
+}
+
 // As large as a haypile can be drawn.
 fn haypile(tab: BrowserTab, den: Den) -> BoundingBox {
   (x, y) = locate(tab, place.door_of(den) - vec2(8, 7.5))

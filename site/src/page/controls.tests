@@ -2,8 +2,8 @@
 import shading { vec2 }
 import test_tabs { BoundingBox, BrowserTab, css, role, wait }
 import ../helpers/tabs {
-  canvas, comes_to_say, counts, drag, locate, open_paused, play_days, settle, slope_in, tap_at,
-  will_starve, window, zoom_right_in,
+  Pointer, canvas, comes_to_say, counts, drag, locate, open_paused, play_days, settle, slope_in,
+  tap_at, view_of, will_starve, window, zoom_right_in,
 }
 import ../life/place
 
@@ -104,6 +104,55 @@ test "Enter on the end of a haypile opens its card" {
   for key in [each("5", "s", "l"), "enter"] { tab.press(key) }
   settle()
   expect slope_in(tab) == before and tab.texts(css("h2")) == ["Burr"]
+}
+
+// Growing and Spoiled.
+fn sown_in(tab: BrowserTab) -> (Text, Text) { (tab.texts(counts)[0], tab.texts(counts)[4]) }
+
+test "a drag from open ground sows across Burr's haypile, and one from the haypile does nothing" {
+  set_time_limit(3m)
+  hand = each(Pointer.mouse, Pointer.finger)
+  tab = open_paused(has_gpu: true)
+  tab.click("Gentian")
+  before = slope_in(tab)
+  expect sown_in(tab) == ("4,037", "0")
+  drag(tab, hand, (345.0, 295.0), (420.0, 295.0))
+  wait(1s)
+  expect slope_in(tab) == before and tab.count(css("h2")) == 0
+  drag(tab, hand, (270.0, 295.0), (420.0, 295.0))
+  wait(1s)
+  expect sown_in(tab) == ("4,086", "8") and tab.count(css("h2")) == 0
+}
+
+test "a pinch magnifies the view, and the finger that's left over pans it without sowing" {
+  set_time_limit(3m)
+  tab = open_paused(has_gpu: true)
+  tab.click("Gentian")
+  before = slope_in(tab)
+  tab.finger_down(window, 430.0, 300.0, finger: 1)
+  tab.finger_down(window, 530.0, 300.0, finger: 2)
+  tab.finger_move(window, 380.0, 300.0, finger: 1)
+  tab.finger_move(window, 580.0, 300.0, finger: 2)
+  expect view_of(tab).map(units => units.to_fixed(2)) == ["48.00", "30.00", "96.00", "60.00"]
+  tab.finger_up(2)
+  tab.finger_move(window, 480.0, 300.0, finger: 1)
+  tab.finger_up(1)
+  wait(1s)
+  expect view_of(tab).map(units => units.to_fixed(2)) == ["38.00", "30.00", "96.00", "60.00"]
+  expect slope_in(tab) == before
+}
+
+test "a click on open ground closes the card with Look in hand, and sows behind it with seed" {
+  set_time_limit(3m)
+  (label, cards, growing) = each(("Look", 0, "4,037"), ("Gentian", 1, "4,061"))
+  tab = open_paused(has_gpu: true)
+  tab.click(label)
+  tap_at(tab, :mouse, (345.0, 295.0))
+  wait(1s)
+  expect tab.texts(css("h2")) == ["Burr"]
+  tap_at(tab, :mouse, (270.0, 295.0))
+  wait(1s)
+  expect tab.texts(css("h2")) == List.filled(cards, "Burr") and tab.texts(counts)[0] == growing
 }
 
 // ## Double presses
@@ -302,6 +351,30 @@ test "a double or a held Enter on a haypile only opens its card, though the view
   tab.press("enter")
   wait(50ms)
   expect slope_in(tab) != before
+}
+
+test "Enter on open ground moves the line each time, however soon it's pressed again" {
+  set_time_limit(3m)
+  tab = open_for_quick_presses(960, 600, "Snow")
+  tab.focus(canvas)
+  tab.press("enter")
+  wait(100ms)
+  expect tab.texts(css("output")) == ["200 m lower"]
+  for key in ["up", "enter"] { tab.press(key) }
+  wait(100ms)
+  expect tab.texts(css("output")) == ["140 m lower"] and comes_to_say(tab, will_starve(6))
+}
+
+test "a second press that lands on another button still presses it" {
+  set_time_limit(3m)
+  tab = open_for_quick_presses(1280, 720, "Snow")
+  (daisy, clover) = (tab.bounding_box("Daisy"), tab.bounding_box("Clover"))
+  for x in [daisy.x + 5.0, clover.x + clover.width - 5.0] {
+    tap_at(tab, :mouse, (x, daisy.y + 20.0))
+    wait(100ms)
+  }
+
+  expect tab.texts(css("[aria-pressed=true]")) == ["Clover", "Pause"]
 }
 
 test "quick presses on the slider all count" {

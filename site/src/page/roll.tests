@@ -57,6 +57,24 @@ test "choosing a row visits its den, and Escape closes the list but not the card
   expect not is_open(tab) and tab.texts(css("h2")) == ["Wren"]
 }
 
+test "the list has a table of three columns for the doomed, and none when there's nobody to list" {
+  set_time_limit(3m)
+  tab = open_paused()
+  tab.press("o")
+  expect tab.count(css("table")) == 1 and tab.texts(css(".roll h3")) == ["Will starve"]
+  expect tab.texts(css(".roll thead th")) == ["Pika", "When", "Cause"]
+  tab.focus("Sorrel")
+  for key in ["tab", "enter"] { tab.press(key) }
+  wait(1s)
+  expect not is_open(tab) and tab.texts(css("h2")) == ["Wren"]
+
+  tab.type("Snow line", "-52")
+  tab.press("o")
+  wait(1s)
+  expect tab.texts(css(".roll > p")) == ["Left alone, all will live another year."]
+  expect tab.count(css("table, .roll h3")) == 0
+}
+
 // The list is open, with the focus on Sorrel, while the first six die.
 fn open_through_june(width: Int, height: Int) -> BrowserTab {
   tab = open_paused(width, height)
