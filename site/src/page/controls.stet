@@ -7,8 +7,9 @@ import ../life/world { Order }
 import ../picture/scene { Focus }
 import ../rules/flora { Species }
 import ../rules/slope { Den }
+import ../rules/snow { Shift }
 import ./camera { Area, Camera }
-import ./press { Press, repeat_ms }
+import ./press { Press, Presses, Target }
 
 pub type Tool = look | sow(Species) | snow
 
@@ -40,17 +41,7 @@ var is_following = false
 
 var pointers = gestures.Pointers.new()
 var is_panning = false
-
-// The latest press on the picture, and the haypile that it began on.
-var pressed: Press? = none
-var pressed_den: Den? = none
-var is_repeat = false
-
-// The latest press anywhere, if it chose a den, was on a control or a panel, or was a repeat.
-pub var repeatable: Press? = none
-
-// When Enter last chose a den or was a repeat, unless another key has been pressed since.
-var repeatable_enter: F64? = none
+var presses = Presses()
 
 var orders: List<Order> = []
 
@@ -103,25 +94,23 @@ fn point(x: F64, y: F64) -> Vec2 { vec2(F32(x), F32(y)) }
 
 // ## The pointer
 
-pub fn press_panel(event: PointerEvent) { @repeatable = Press(event) }
+pub fn press_panel(event: PointerEvent) { @presses.press_panel(Press(event)) }
 
 pub fn press_picture(event: PointerEvent) {
   @pointers.press(event)
   (@has_touched, @is_aiming) = (true, false)
-  @pressed = Press(event)
-  @pressed_den = place.den_at(@camera.to_world(point(event.x, event.y)))
-  @is_repeat = Press(event).follows(@repeatable)
-  @repeatable = if @is_repeat { @pressed } else { none }
+  @presses.press_picture(Press(event), place.den_at(@camera.to_world(point(event.x, event.y))))
 
   // A finger that's left over from a pinch goes on panning, and doesn't start to sow.
-  @is_panning = (@tool is :look and not @is_repeat) or event.button != 0 or @pointers.count() > 1
+  is_looking = @tool is :look and @presses.target is not :repeat
+  @is_panning = is_looking or event.button != 0 or @pointers.count() > 1
 }
 
 pub fn move(event: PointerEvent) {
   (@pointer, @is_aiming) = (point(event.x, event.y), false)
   motion = @pointers.move(event) else return
   if @is_panning { return move_camera(motion) }
-  if @is_repeat or @pressed_den is not none { return }
+  if @presses.target is not :ground { return }
 
   from = @camera.to_world(point(motion.x - motion.dx, motion.y - motion.dy))
   to = @camera.to_world(point(motion.x, motion.y))
@@ -130,11 +119,9 @@ pub fn move(event: PointerEvent) {
 }
 
 pub fn lift(event: PointerEvent) {
-  if @pointers.lift(event) and event.button == 0 and not @is_repeat {
+  if @pointers.lift(event) and event.button == 0 {
     at = @camera.to_world(point(event.x, event.y))
-    den = place.den_at(at) else @pressed_den
-    if den is not none { @repeatable = @pressed }
-    tap(at, den)
+    tap(at, @presses.tap(place.den_at(at)))
   }
 
   if event.touch { @pointer = none }
@@ -154,8 +141,12 @@ pub fn move_camera(motion: Motion) {
 }
 
 // A tap on a haypile chooses its den, whatever tool is in hand.
-fn tap(at: Vec2, den: Den?) {
-  if den is not none or @tool is :look { choose_den(den) } else { use_tool(at) }
+fn tap(at: Vec2, target: Target) {
+  match target {
+    :haypile(den) => choose_den(den)
+    :ground => if @tool is :look { choose_den(none) } else { use_tool(at) }
+    :repeat => {}
+  }
 }
 
 fn use_tool(at: Vec2) {
@@ -171,9 +162,10 @@ fn use_tool(at: Vec2) {
 // The arrows move the aim, + and - zoom, and Enter taps where it's aimed.
 pub fn press_key(event: KeyEvent) {
   if event.key == "Enter" {
-    press_enter(event)
+    aim = @camera.aim
+    tap(aim, @presses.press_enter(event.time_stamp, event.repeat, place.den_at(aim)))
   } else {
-    @repeatable_enter = none
+    @presses.press_other_key()
     motion = gestures.key(event, F64(@camera.window.x), F64(@camera.window.y)) else return
     event.prevent_default()
     @camera.steer(point(motion.dx, motion.dy), F32(motion.scale))
@@ -183,13 +175,14 @@ pub fn press_key(event: KeyEvent) {
   (@has_touched, @is_aiming) = (true, true)
 }
 
-// The ring moves with the view, so only the time says whether this is a repeat.
-fn press_enter(event: KeyEvent) {
-  den = place.den_at(@camera.aim)
-  is_again =
-    @repeatable_enter is some(time) and (event.repeat or event.time_stamp - time <= repeat_ms)
-  @repeatable_enter = if is_again or den is not none { event.time_stamp } else { none }
-  if not is_again { tap(@camera.aim, den) }
-}
-
 pub fn stop_aiming() { @is_aiming = false }
+
+// ## The snow line's slider, and its Reset
+
+pub fn press_slider(event: PointerEvent) { @presses.press_slider(Press(event)) }
+
+pub fn press_slider_key() { @presses.press_slider_key() }
+
+pub fn shift_snow(rows: Shift) {
+  if not @presses.is_slider_repeat { give(:shift_snow(rows)) }
+}

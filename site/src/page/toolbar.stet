@@ -3,7 +3,6 @@ import icons { Drawing, Icon }
 import ../rules/flora { Species }
 import ../rules/snow { Shift }
 import ./controls { Pace, Tool }
-import ./press { Press }
 
 pub table icon_of(species: Species) -> Drawing {
   :clover     => icons.clover
@@ -82,28 +81,20 @@ fn describe(shift: Shift) -> Text {
   "{shift.abs() * 10} m {if shift > 0 { "lower" } else { "higher" }}"
 }
 
+// A dialog can lie over the slider, so a double tap that closes one may end here.
 view SnowSlider(shift: Shift) {
-  // A dialog can lie over the slider, so a double tap that closes one may end here.
-  var is_stray = false
-  var own_press: Press? = none
-
-  fn note(press: Press) {
-    @is_stray = press.follows(controls.repeatable) and not press.follows(@own_press)
-    if not @is_stray { @own_press = press }
-  }
-
-  fn shift_to(rows: Shift) {
-    if not @is_stray { controls.give(:shift_snow(rows)) }
-  }
-
-  <div class="snow-slider" on.pointerdown={note(Press(event))} on.keydown={@is_stray = false}>
+  <div
+    class="snow-slider"
+    on.pointerdown={controls.press_slider(event)}
+    on.keydown={controls.press_slider_key()}
+  >
     <input
       type="range"
       aria-label="Snow line"
       min={-snow.most_shift}
       max={snow.most_shift}
       value={shift}
-      on.input={shift_to(value)}
+      on.input={controls.shift_snow(value)}
     />
     if shift == 0 {
       <small>"The usual snow line"</small>
@@ -111,7 +102,7 @@ view SnowSlider(shift: Shift) {
       <small>
         <output>{describe(shift)}</output>
         " · "
-        <button class="link" on.click={shift_to(0)}>"Reset"</button>
+        <button class="link" on.click={controls.shift_snow(0)}>"Reset"</button>
       </small>
     }
   </div>
