@@ -1,6 +1,7 @@
 // The title, the date and the count of sprigs, which lie over the sky.
-import ./controls
+import ./dialogs
 import ./report { Report }
+import ./viewpoint
 
 pub view Banner(report: Report) {
   <header class="banner">
@@ -11,13 +12,13 @@ pub view Banner(report: Report) {
           "{report.date} · {report.pikas.with_noun("pika", "pikas")}"
           if report.starved > 0 { " · {report.starved} lost so far" }
         </p>
-        <button class="plain outlook" aria-haspopup="dialog" on.click={controls.show_roll(true)}>
+        <button class="plain outlook" aria-haspopup="dialog" on.click={dialogs.show_roll(true)}>
           {report.outlook()}
         </button>
       </div>
       <p class="news">{report.news}</p>
       if report.trouble is some(trouble) {
-        <button class="plain trouble" on.click={controls.visit_den(trouble.den)}>
+        <button class="plain trouble" on.click={viewpoint.visit_den(trouble.den)}>
           {trouble.text}
         </button>
       }

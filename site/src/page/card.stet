@@ -3,13 +3,14 @@ import icons { Icon }
 import ../life/place
 import ../rules/plan
 import ../rules/slope
-import ./controls
+import ./orders
 import ./portrait { Portrait, Week }
+import ./viewpoint
 
 pub view Card(portrait: Portrait) {
   // It keeps to the far side of the window from its den. If the window is upright, it's above a
   // den on the lower half of the slope, and below any other.
-  live is_west = place.door_of(portrait.den).x > controls.camera.center().x
+  live is_west = place.door_of(portrait.den).x > viewpoint.camera.center().x
   live is_above = slope.row_of(slope.door_of(portrait.den)) >= slope.rows / 2
 
   <div class="stage" class.west={@is_west} class.above={@is_above}>
@@ -33,11 +34,15 @@ view Panel(portrait: Portrait) {
           optimum="100"
           value={percent}
         ></meter>
-        <button class="primary small" disabled={not portrait.can_feed} on.click={controls.feed()}>
+        <button
+          class="primary small"
+          disabled={not portrait.can_feed}
+          on.click={orders.feed_chosen_pika()}
+        >
           "Feed"
         </button>
       }
-      <button class="ghost icon small" aria-label="Close" on.click={controls.choose_den(none)}>
+      <button class="ghost icon small" aria-label="Close" on.click={viewpoint.choose_den(none)}>
         <Icon name={icons.x}/>
       </button>
     </header>

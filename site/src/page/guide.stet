@@ -3,7 +3,8 @@ import icons { Icon }
 import widgets/dialog { Dialog }
 import widgets/shortcuts
 import ../rules/flora { Species }
-import ./controls
+import ./dialogs
+import ./input
 import ./keys
 import ./toolbar
 
@@ -11,15 +12,15 @@ pub view Guide() {
   <Dialog
     class="guide"
     aria-label="Field guide"
-    on.close={controls.show_guide(false)}
-    on.pointerdown={controls.press_panel(event)}
+    on.close={dialogs.show_guide(false)}
+    on.pointerdown={input.press_panel(event)}
   >
     <header>
       <h2>"Field guide"</h2>
       <button
         class="ghost icon small"
         aria-label="Close the guide"
-        on.click={controls.show_guide(false)}
+        on.click={dialogs.show_guide(false)}
       >
         <Icon name={icons.x}/>
       </button>

@@ -3,6 +3,9 @@ import widgets/shortcuts { Command }
 import ../rules/flora { Species }
 import ../rules/slope { Den }
 import ./controls { Pace, Tool }
+import ./dialogs
+import ./orders
+import ./viewpoint
 
 pub type Action =
   | use_tool(Tool)
@@ -40,10 +43,10 @@ pub fn press(event: KeyEvent) {
   match @listener.press(event, commands) else return {
     :use_tool(tool) => controls.choose_tool(tool)
     :toggle_pace(pace) => controls.set_pace(if controls.pace == pace { :normal } else { pace })
-    :next_den => controls.visit_den(Den(((controls.chosen_den else -1) + 1) % slope.den_count))
-    :feed => controls.feed()
-    :close_card => controls.choose_den(none)
-    :show_roll => controls.show_roll(true)
-    :show_guide => controls.show_guide(true)
+    :next_den => viewpoint.visit_den(Den(((viewpoint.chosen_den else -1) + 1) % slope.den_count))
+    :feed => orders.feed_chosen_pika()
+    :close_card => viewpoint.choose_den(none)
+    :show_roll => dialogs.show_roll(true)
+    :show_guide => dialogs.show_guide(true)
   }
 }

@@ -6,22 +6,24 @@ import widgets/dialog { Dialog }
 import ../rules/calendar
 import ../rules/fate { Death }
 import ../rules/slope { Den }
-import ./controls
+import ./dialogs
+import ./input
 import ./report { Report }
+import ./viewpoint
 
 pub view Roll(report: Report) {
   <Dialog
     class="roll"
     aria-label="Outlook"
-    on.close={controls.show_roll(false)}
-    on.pointerdown={controls.press_panel(event)}
+    on.close={dialogs.show_roll(false)}
+    on.pointerdown={input.press_panel(event)}
   >
     <header>
       <h2>"Outlook"</h2>
       <button
         class="ghost icon small"
         aria-label="Close the list"
-        on.click={controls.show_roll(false)}
+        on.click={dialogs.show_roll(false)}
       >
         <Icon name={icons.x}/>
       </button>
@@ -72,6 +74,6 @@ view Deaths(label: Str, deaths: List<Death>, ...section) {
 }
 
 fn visit(den: Den) {
-  controls.show_roll(false)
-  controls.visit_den(den)
+  dialogs.show_roll(false)
+  viewpoint.visit_den(den)
 }

@@ -6,9 +6,12 @@ import shading { vec2 }
 import ../life/world { World }
 import ../picture/scene { Scene }
 import ./controls
+import ./input
 import ./lookout
+import ./orders
 import ./portrait { Portrait }
 import ./report { Report }
+import ./viewpoint
 
 const step_seconds = 1.0 / 60.0
 const report_gap_ms = 150.0
@@ -51,12 +54,12 @@ task play {
     last_frame = now
 
     // The card is measured as the last frame left it, since the news and the window can move it.
-    controls.resize(vec2(F32(canvas.client_width), F32(canvas.client_height)))
-    if @portrait is some(portrait) { controls.follow(portrait.den) }
+    viewpoint.resize(vec2(F32(canvas.client_width), F32(canvas.client_height)))
+    if @portrait is some(portrait) { viewpoint.follow(portrait.den) }
 
     scene.advance(world, seconds)
     changes = world.changes
-    for order in controls.take_orders() {
+    for order in orders.take_all() {
       world.obey(order)
       scene.show_order(order)
     }
@@ -78,18 +81,18 @@ task play {
     // The words never lag behind the outlook, the choice of a den, or a morning's snow and deaths.
     // Nor does the Feed button lag behind its pika's appetite.
     is_stale = @report?.doomed != doomed
-      or @portrait?.den != controls.chosen_den
-      or @portrait?.can_feed != controls.chosen_den.map(den => world.can_feed(den))
+      or @portrait?.den != viewpoint.chosen_den
+      or @portrait?.can_feed != viewpoint.chosen_den.map(den => world.can_feed(den))
       or world.ledger.today != today
     if has_changed or is_stale or now >= next_report {
       @report = Report(world, doomed)
-      @portrait = controls.chosen_den.map(den => Portrait(world, den, doomed))
+      @portrait = viewpoint.chosen_den.map(den => Portrait(world, den, doomed))
       next_report = now + report_gap_ms
     }
 
     if @has_gpu == true {
       graphics.resize_to_display(canvas, most_pixels: 3_000_000)
-      scene.draw(canvas, world, doomed else [], controls.camera.view(), controls.focus())
+      scene.draw(canvas, world, doomed else [], viewpoint.camera.view(), input.focus())
     }
   }
 }

@@ -3,6 +3,9 @@ import icons { Drawing, Icon }
 import ../rules/flora { Species }
 import ../rules/snow { Shift }
 import ./controls { Pace, Tool }
+import ./dialogs
+import ./input
+import ./viewpoint
 
 pub table icon_of(species: Species) -> Drawing {
   :clover     => icons.clover
@@ -52,11 +55,11 @@ pub view Toolbar(shift: Shift) {
           {pace.label}
         </button>
       }
-      <button class="tool" on.click={controls.show_guide(true)}>
+      <button class="tool" on.click={dialogs.show_guide(true)}>
         <Icon name={icons.book_open}/>"Guide"
       </button>
     </div>
-    if not controls.has_touched and controls.chosen_den is none {
+    if not input.has_touched and viewpoint.chosen_den is none {
       <p class="hint">
         <span class="panel">"Drag to sow flowers. Tap a haypile to see its pika's plan."</span>
       </p>
@@ -85,8 +88,8 @@ fn describe(shift: Shift) -> Text {
 view SnowSlider(shift: Shift) {
   <div
     class="snow-slider"
-    on.pointerdown={controls.press_slider(event)}
-    on.keydown={controls.press_slider_key()}
+    on.pointerdown={input.press_slider(event)}
+    on.keydown={input.press_slider_key()}
   >
     <input
       type="range"
@@ -94,7 +97,7 @@ view SnowSlider(shift: Shift) {
       min={-snow.most_shift}
       max={snow.most_shift}
       value={shift}
-      on.input={controls.shift_snow(value)}
+      on.input={input.shift_snow(value)}
     />
     if shift == 0 {
       <small>"The usual snow line"</small>
@@ -102,7 +105,7 @@ view SnowSlider(shift: Shift) {
       <small>
         <output>{describe(shift)}</output>
         " · "
-        <button class="link" on.click={controls.shift_snow(0)}>"Reset"</button>
+        <button class="link" on.click={input.shift_snow(0)}>"Reset"</button>
       </small>
     }
   </div>

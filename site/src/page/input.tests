@@ -5,7 +5,7 @@ import ../helpers/tabs {
   Pointer, canvas, comes_to_say, counts, drag, locate, open_paused, play_days, settle, slope_in,
   tap_at, view_of, will_starve, window, zoom_right_in,
 }
-import ../life/place
+import ../rules/slope
 
 with test_tabs
 
@@ -111,15 +111,15 @@ fn sown_in(tab: BrowserTab) -> (Text, Text) { (tab.texts(counts)[0], tab.texts(c
 
 test "a drag from open ground sows across Burr's haypile, and one from the haypile does nothing" {
   set_time_limit(3m)
-  hand = each(Pointer.mouse, Pointer.finger)
+  pointer = each(Pointer.mouse, Pointer.finger)
   tab = open_paused(has_gpu: true)
   tab.click("Gentian")
   before = slope_in(tab)
   expect sown_in(tab) == ("4,037", "0")
-  drag(tab, hand, (345.0, 295.0), (420.0, 295.0))
+  drag(tab, pointer, (345.0, 295.0), (420.0, 295.0))
   wait(1s)
   expect slope_in(tab) == before and tab.count(css("h2")) == 0
-  drag(tab, hand, (270.0, 295.0), (420.0, 295.0))
+  drag(tab, pointer, (270.0, 295.0), (420.0, 295.0))
   wait(1s)
   expect sown_in(tab) == ("4,086", "8") and tab.count(css("h2")) == 0
 }
