@@ -17,7 +17,7 @@ import ./page/viewpoint
 view Page() {
   <main class="dark" on.keydown={keys.press(event)}>
     <Picture/>
-    // A press doesn't leave a dialog, so each of those has this handler too.
+    // The next press may be a repeat of any that lands in here.
     <div on.pointerdown={input.press_panel(event)}>
       if session.report is some(report) {
         <div class="dock">

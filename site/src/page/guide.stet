@@ -1,30 +1,18 @@
 // The field guide, which says how to read the picture.
 import icons { Icon }
-import widgets/dialog { Dialog }
 import widgets/shortcuts
 import ../rules/flora { Species }
-import ./dialogs
-import ./input
+import ./dialogs { Frame }
 import ./keys
 import ./toolbar
 
 pub view Guide() {
-  <Dialog
+  <Frame
     class="guide"
-    aria-label="Field guide"
+    title="Field guide"
+    close_label="Close the guide"
     on.close={dialogs.show_guide(false)}
-    on.pointerdown={input.press_panel(event)}
   >
-    <header>
-      <h2>"Field guide"</h2>
-      <button
-        class="ghost icon small"
-        aria-label="Close the guide"
-        on.click={dialogs.show_guide(false)}
-      >
-        <Icon name={icons.x}/>
-      </button>
-    </header>
     <p>
       "Pikas are small relatives of rabbits, and they stay awake all winter under the rocks. "
       "Mild flowers can be eaten at once, but soon spoil. Bitter ones keep, and mellow with age."
@@ -68,7 +56,7 @@ pub view Guide() {
         </small>
       </p>
     </details>
-  </Dialog>
+  </Frame>
 }
 
 // The bar is as long as the longest that any flower keeps.

@@ -1,37 +1,24 @@
 // The list of the pikas that will starve, and of those that have.
 import fields
-import icons { Icon }
 import extra/data_table
-import widgets/dialog { Dialog }
 import ../rules/calendar
 import ../rules/fate { Death }
 import ../rules/slope { Den }
-import ./dialogs
-import ./input
+import ./dialogs { Frame }
 import ./report { Report }
 import ./viewpoint
 
 pub view Roll(report: Report) {
-  <Dialog
+  <Frame
     class="roll"
-    aria-label="Outlook"
+    title="Outlook"
+    close_label="Close the list"
     on.close={dialogs.show_roll(false)}
-    on.pointerdown={input.press_panel(event)}
   >
-    <header>
-      <h2>"Outlook"</h2>
-      <button
-        class="ghost icon small"
-        aria-label="Close the list"
-        on.click={dialogs.show_roll(false)}
-      >
-        <Icon name={icons.x}/>
-      </button>
-    </header>
     <p>{report.outlook()}</p>
     <Deaths class="doomed" label="Will starve" deaths={report.doomed else []}/>
     <Deaths class="lost" label="Starved" deaths={report.lost}/>
-  </Dialog>
+  </Frame>
 }
 
 data Row { id: Text, den: Den, name: Text, date: Text, cause: Text }
