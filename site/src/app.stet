@@ -13,17 +13,18 @@ import ./page/roll { Roll }
 import ./page/session
 import ./page/toolbar { Toolbar }
 import ./page/viewpoint
+import ./page/words
 
 view Page() {
   <main class="dark" on.keydown={keys.press(event)}>
     <Picture/>
     // The next press may be a repeat of any that lands in here.
     <div on.pointerdown={input.press_panel(event)}>
-      if session.report is some(report) {
+      if words.report is some(report) {
         <div class="dock">
           <Banner report={report}/>
           <Toolbar shift={report.shift}/>
-          if session.portrait is some(portrait) { <Card portrait={portrait}/> }
+          if words.portrait is some(portrait) { <Card portrait={portrait}/> }
         </div>
         if dialogs.shows_roll { <Roll report={report}/> }
       }

@@ -1,26 +1,23 @@
-// Runs the world 60 steps a second, and draws it on each frame.
+// Holds the world, and on each frame moves it on and shows it.
 import browser
 import gpu
 import graphics
 import shading { vec2 }
 import ../life/world { World }
 import ../picture/scene { Scene }
+import ../rules/fate { Death }
 import ./controls
 import ./input
 import ./lookout
 import ./orders
-import ./portrait { Portrait }
-import ./report { Report }
+import ./ticker { Ticker }
 import ./viewpoint
+import ./words
 
-const step_seconds = 1.0 / 60.0
-const report_gap_ms = 150.0
 pub const seed = 1
 
 var screen: HTMLCanvasElement? = none
 pub var has_gpu: Bool? = none
-pub var report: Report? = none
-pub var portrait: Portrait? = none
 
 pub fn attach(canvas: HTMLCanvasElement) { @screen = canvas }
 
@@ -44,55 +41,46 @@ task play {
   var scene = Scene(world)
   lookout.start(world)
 
-  // Starting a little way into a step keeps uneven frames from taking none and then two.
-  var last_frame = await Window.next_frame(), unspent = step_seconds / 4.0, next_report = 0.0
+  var ticker = Ticker(await Window.next_frame())
   loop {
     now = await Window.next_frame()
+    steps = ticker.tick(now, controls.pace.speed)
 
-    // A hidden tab gets no frames, so the gap is limited.
-    seconds = min((now - last_frame) / 1000.0, 0.25)
-    last_frame = now
+    // This comes before the words change, so that the card is measured as the last frame left it.
+    fit_view(canvas)
 
-    // The card is measured as the last frame left it, since the news and the window can move it.
-    viewpoint.resize(vec2(F32(canvas.client_width), F32(canvas.client_height)))
-    if @portrait is some(portrait) { viewpoint.follow(portrait.den) }
+    // Orders are obeyed before the world moves on, since they were aimed at the last picture. The
+    // scene's time moves first, so that their seed is drawn from the start of its throw.
+    scene.advance(world, ticker.seconds)
+    obey_orders(edit world, edit scene)
+    for _ in 0..steps { world.step() }
 
-    scene.advance(world, seconds)
-    changes = world.changes
-    for order in orders.take_all() {
-      world.obey(order)
-      scene.show_order(order)
-    }
-
-    // A feed that the world refuses is no change, so the outlook stays.
-    has_changed = world.changes != changes
-    if has_changed { lookout.start_again_from(world) }
-
-    today = world.ledger.today
-    unspent += seconds * controls.pace.speed
-    while unspent >= step_seconds {
-      world.step()
-      unspent -= step_seconds
-    }
-
+    // The words and the flags come last, and share one outlook, so all show the same moment.
     lookout.keep_ahead_of(world)
     doomed = lookout.forecast?.doomed(world)
-
-    // The words never lag behind the outlook, the choice of a den, or a morning's snow and deaths.
-    // Nor does the Feed button lag behind its pika's appetite.
-    is_stale = @report?.doomed != doomed
-      or @portrait?.den != viewpoint.chosen_den
-      or @portrait?.can_feed != viewpoint.chosen_den.map(den => world.can_feed(den))
-      or world.ledger.today != today
-    if has_changed or is_stale or now >= next_report {
-      @report = Report(world, doomed)
-      @portrait = viewpoint.chosen_den.map(den => Portrait(world, den, doomed))
-      next_report = now + report_gap_ms
-    }
-
-    if @has_gpu == true {
-      graphics.resize_to_display(canvas, most_pixels: 3_000_000)
-      scene.draw(canvas, world, doomed else [], viewpoint.camera.view(), input.focus())
-    }
+    words.keep_up_with(world, doomed, now)
+    if @has_gpu == true { draw(canvas, scene, world, doomed else []) }
   }
+}
+
+// The news and the window can move the card, so the view makes room for it on every frame.
+fn fit_view(canvas: HTMLCanvasElement) {
+  viewpoint.resize(vec2(F32(canvas.client_width), F32(canvas.client_height)))
+  if words.portrait is some(portrait) { viewpoint.follow(portrait.den) }
+}
+
+fn obey_orders(edit world: World, edit scene: Scene) {
+  changes = world.changes
+  for order in orders.take_all() {
+    world.obey(order)
+    scene.show_order(order)
+  }
+
+  // A feed that the world refuses is no change, so the outlook stays.
+  if world.changes != changes { lookout.start_again_from(world) }
+}
+
+fn draw(canvas: HTMLCanvasElement, scene: Scene, world: World, doomed: [Death]) {
+  graphics.resize_to_display(canvas, most_pixels: 3_000_000)
+  scene.draw(canvas, world, doomed, viewpoint.camera.view(), input.focus())
 }
