@@ -198,10 +198,6 @@ canvas.snowing { cursor: ns-resize; }
 /* The field guide, and the list of who will starve */
 .guide, .roll { width: min(34rem, 100% - 1.5rem); }
 .guide header, .roll header { display: flex; justify-content: space-between; align-items: center; }
-.roll table { width: 100%; table-layout: fixed; }
-.roll :is(th, td) { padding-inline: 0.25rem; white-space: normal; }
-.roll th:first-child { width: 4.4rem; }
-.roll .row-link { color: #ffe2a3; font-weight: 600; }
 .timelines { display: grid; gap: 0.6rem; padding: 0; list-style: none; }
 .timelines li {
   display: flex;
@@ -212,6 +208,29 @@ canvas.snowing { cursor: ns-resize; }
 }
 .timelines b { display: flex; align-items: center; gap: 0.4rem; }
 .weeks-kept { display: flex; flex-basis: 100%; }
+
+/* The list's tables. A name's button covers its whole row, which lights up a little past each end */
+.roll [role=region] { margin-inline: -10px; padding-inline: 10px; overflow: auto; }
+.roll table { width: 100%; table-layout: fixed; border-collapse: separate; border-spacing: 0; }
+.roll :is(th, td) { padding: 0.25rem; vertical-align: middle; }
+.roll th { height: 32px; }
+.roll th:first-child { width: 4.4rem; }
+.roll td { height: 42px; overflow: hidden; text-overflow: ellipsis; }
+.roll tbody tr { position: relative; }
+.roll tbody tr:hover {
+  background: var(--muted);
+  box-shadow: -10px 0 var(--muted), 10px 0 var(--muted);
+}
+.roll .row-link { color: #ffe2a3; font-weight: 600; text-decoration: none; outline: none; }
+.roll .row-link::after { content: ""; position: absolute; inset: 0; }
+.roll .row-link:focus-visible::after { outline: 2px solid var(--ring); outline-offset: -2px; }
+@media screen {
+  .roll th { position: relative; z-index: 1; border: 0; box-shadow: 0 1px var(--input); }
+}
+@media (pointer: coarse) {
+  .roll th { height: 44px; }
+  .roll td { height: 54px; }
+}
 
 /* In an upright window, the card is below the clearing or above it */
 @media (orientation: portrait) {

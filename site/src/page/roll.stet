@@ -1,6 +1,4 @@
 // The list of the pikas that will starve, and of those that have.
-import fields
-import extra/data_table
 import ../rules/calendar
 import ../rules/fate { Death }
 import ../rules/slope { Den }
@@ -21,43 +19,33 @@ pub view Roll(report: Report) {
   </Frame>
 }
 
-data Row { id: Text, den: Den, name: Text, date: Text, cause: Text }
-
-Row is fields.Fields
-
-fn row_of(death: Death) -> Row {
-  Row {
-    id: "{death.den} {death.born_on}",
-    den: death.den,
-    name: death.name,
-    date: calendar.date_of(death.day),
-    cause: death.cause.words,
-  }
-}
-
 view Deaths(label: Str, deaths: List<Death>, ...section) {
-  // The rows keep the order that they're given in.
-  live columns = [
-    data_table.column("name", "Pika", sortable: false),
-    data_table.column("date", "When", sortable: false),
-    data_table.column("cause", "Cause", sortable: false),
-  ]
-  live table = data_table.table(deaths.map(row_of), row => row.id, @columns)
+  if deaths.is_empty() { return }
 
-  if not deaths.is_empty() {
-    <section ...>
-      <h3>{label}</h3>
-      <data_table.Table table={@table} label={label} cards={false}>
-        view cell(row, field) {
-          if field == "name" {
-            <button class="link row-link" on.click={visit(row.den)}>{row.name}</button>
-          } else {
-            "{@table.cell_text(row, field)}"
+  <section ...>
+    <h3>{label}</h3>
+    // This gets the focus if its row goes, as a doomed pika's does when it dies.
+    <div role="region" aria-label={label} tabindex="0">
+      <table aria-label={label}>
+        <thead>
+          <tr>
+            <th scope="col">"Pika"</th><th scope="col">"When"</th><th scope="col">"Cause"</th>
+          </tr>
+        </thead>
+        <tbody>
+          for death in deaths key (death.den, death.born_on) {
+            <tr>
+              <td>
+                <button class="link row-link" on.click={visit(death.den)}>{death.name}</button>
+              </td>
+              <td>{calendar.date_of(death.day)}</td>
+              <td>{death.cause.words}</td>
+            </tr>
           }
-        }
-      </data_table.Table>
-    </section>
-  }
+        </tbody>
+      </table>
+    </div>
+  </section>
 }
 
 fn visit(den: Den) {

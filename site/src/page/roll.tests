@@ -90,6 +90,7 @@ test "while the list is open, each pika that dies moves to the deaths, latest fi
   set_time_limit(3m)
   tab = open_through_june(1280, 800)
   expect tab.texts(doomed) == with_the_snow_lower[6..]
+  expect tab.is_focused(css(".doomed [role=region]"))
   expect tab.texts(lost) == with_the_snow_lower[5..6] + with_the_snow_lower[..5]
   tab.click("Flint")
   wait(200ms)
