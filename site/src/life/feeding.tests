@@ -83,7 +83,7 @@ test "when all the other dens' hay is bitter, a starving pika gets none of it" {
   world.obey(:shift_snow(52))
   world.run_days(15)
   before = copy world
-  expect world.pikas[1].is_hungry() and feed(edit world, 1).starts_with("0 of ")
+  expect world.pikas[1].is_starving() and feed(edit world, 1).starts_with("0 of ")
   expect world.ledger == before.ledger and world.pikas[1].stomach == before.pikas[1].stomach
 }
 

@@ -34,11 +34,11 @@ pub fn decide(pika: Pika, ledger: Ledger, edit rng: Rng, shift: Shift) -> (Task,
   claim if slope.is_snowed(pika.door(), line) { result.0 is :go_home }
 
   snow_row = snow.line(ledger.today, shift)
-  if slope.is_snowed(pika.door(), snow_row) { return (:go_home, none) }
+  if pika.is_snowed_in(snow_row) { return (:go_home, none) }
 
   // A flower may be gone by the time it gets there, but its hay is sure. If that's too far,
   // `last_resort` turns it back.
-  if pika.is_hungry() and ledger.has_meal(pika.den) { return (:go_home, pika.wish(snow_row)) }
+  if pika.is_starving() and ledger.has_meal(pika.den) { return (:go_home, pika.wish(snow_row)) }
 
   winter = planned_winter(pika.den, ledger, shift)
   found = errand.choose(winter, ledger, pika.known, pika.door(), snow_row)
@@ -63,7 +63,7 @@ pub fn decide(pika: Pika, ledger: Ledger, edit rng: Rng, shift: Shift) -> (Task,
 
 // Whether the pika is down to a third, and has good hay that it wouldn't live to reach.
 pub fn is_hay_too_far(pika: Pika, ledger: Ledger, step_of_day: Int) -> Bool {
-  pika.is_hungry() and ledger.has_meal(pika.den) and not pika.can_get_home(step_of_day)
+  pika.is_starving() and ledger.has_meal(pika.den) and not pika.can_get_home(step_of_day)
 }
 
 // Whether the plot has a mild flower in bloom, which is in reach and nearer than home.
@@ -96,7 +96,7 @@ pub fn only_hope(pika: Pika, ledger: Ledger, snow_row: Int) -> Plot? {
   claim (result is not none) == (has_choice and pika.is_destitute(ledger))
   claim if result is some(plot) { pika.can_graze(plot, ledger, snow_row) }
 
-  if not pika.is_hungry() or slope.is_snowed(pika.door(), snow_row) { return none }
+  if not pika.is_starving() or pika.is_snowed_in(snow_row) { return none }
   is_carrying_a_meal =
     ledger.larders[pika.den].mouth.any(hay => hay.sprig.taste(ledger.today) == :good)
   if is_carrying_a_meal or ledger.has_meal(pika.den) { return none }

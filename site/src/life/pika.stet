@@ -56,14 +56,16 @@ pub fn Pika.new(den: Den, name: Str, born_on: Int, at: Vec2) -> Pika {
 
 pub fn Pika.door(self) -> Plot { slope.door_of(@den) }
 
-pub fn Pika.is_hungry(self) -> Bool { @stomach.energy < most_energy / 3 }
+pub fn Pika.is_starving(self) -> Bool { @stomach.energy < most_energy / 3 }
+
+pub fn Pika.is_snowed_in(self, snow_row: Int) -> Bool { slope.is_snowed(@door(), snow_row) }
 
 // A flower that would cover a shortage, if only the pika could find one.
 pub fn Pika.wish(self, snow_row: Int) -> Species? {
   // No flower can help a pika that's snowed in.
   claim if slope.row_of(slope.door_of(@den)) < snow_row { result is none }
 
-  if slope.is_snowed(@door(), snow_row) { none } else { @last_wish }
+  if @is_snowed_in(snow_row) { none } else { @last_wish }
 }
 
 pub fn planned_winter(den: Den, ledger: Ledger, shift: Shift) -> Plan {
@@ -141,7 +143,7 @@ pub fn Pika.live_a_day(edit self, edit ledger: Ledger, snow_row: Int) {
 
   @stomach.burn_a_day()
   if not @is_at_home() { return }
-  if slope.is_snowed(@door(), snow_row) { _ = @stomach.eat_hay(edit ledger, @den) }
+  if @is_snowed_in(snow_row) { _ = @stomach.eat_hay(edit ledger, @den) }
   @raid_pile(edit ledger)
 }
 

@@ -57,7 +57,7 @@ pub fn Portrait.new(world: World, den: Den, doomed: List<Death>? = none) -> Port
     portrait.fate = outlook_for(den, doomed)
 
     // A pika that's snowed in can't gather, so no week is the one that it's gathering for.
-    if slope.is_snowed(pika.door(), world.snow_row()) {
+    if pika.is_snowed_in(world.snow_row()) {
       for edit week in portrait.weeks { week.is_leanest = false }
     }
   }
@@ -94,7 +94,7 @@ fn doing(pika: Pika, world: World) -> Text {
   }
 
   carried = world.ledger.larders[pika.den].mouth.size
-  is_snowed_in = slope.is_snowed(pika.door(), world.snow_row())
+  is_snowed_in = pika.is_snowed_in(world.snow_row())
   match pika.task {
     :gather(plot) => "Gathering {world.ledger.plants[plot].species?.name else "hay"}."
     :graze(plot) => "Grazing on {world.ledger.plants[plot].species?.name else "flowers"}."

@@ -57,7 +57,7 @@ pub fn Report.outlook(self) -> Text {
 // The trouble that most needs telling.
 fn trouble(world: World, doomed: [Death], latest: Death?) -> Trouble? {
   for pika in world.pikas {
-    if not pika.is_hungry() or world.ledger.has_meal(pika.den) { continue }
+    if not pika.is_starving() or world.ledger.has_meal(pika.den) { continue }
 
     pile = world.ledger.larders[pika.den].pile
     cause = if pile.is_empty() { "with no hay left" } else { "beside hay that's still too bitter" }
@@ -80,7 +80,7 @@ fn trouble(world: World, doomed: [Death], latest: Death?) -> Trouble? {
 }
 
 fn season(world: World) -> Text {
-  snowed_in = world.pikas.count(pika => slope.is_snowed(pika.door(), world.snow_row()))
+  snowed_in = world.pikas.count(pika => pika.is_snowed_in(world.snow_row()))
   winters = world.pikas
     .map(pika => snow.winter_ahead(world.ledger.today, pika.door(), world.shift))
     .filter(winter => winter.first < winter.end)

@@ -31,7 +31,7 @@ pub fn wishes(world: World) -> List<Mark> {
       return Mark { shape: :wish, at, radii, color: bubble, species }
     }
 
-    if pika.is_hungry() { Mark { shape: :hunger, at, radii, color: alarm } } else { none }
+    if pika.is_starving() { Mark { shape: :hunger, at, radii, color: alarm } } else { none }
   })
 }
 
