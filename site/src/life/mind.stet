@@ -9,8 +9,10 @@ import ../rules/plan { Plan }
 import ../rules/slope { Plot }
 import ../rules/snow { Shift }
 import ../rules/stomach { most_energy }
+import ./forage
 import ./pika { Pika, Task, planned_winter }
 import ./place
+import ./starving
 
 // A pika with less energy than this breaks off its haying to eat.
 const peckish = most_energy - 60
@@ -35,10 +37,7 @@ pub fn decide(pika: Pika, ledger: Ledger, edit rng: Rng, shift: Shift) -> (Task,
 
   snow_row = snow.line(ledger.today, shift)
   if pika.is_snowed_in(snow_row) { return (:go_home, none) }
-
-  // A flower may be gone by the time it gets there, but its hay is sure. If that's too far,
-  // `last_resort` turns it back.
-  if pika.is_starving() and ledger.has_meal(pika.den) { return (:go_home, pika.wish(snow_row)) }
+  if starving.wants_its_hay(pika, ledger) { return (:go_home, pika.wish(snow_row)) }
 
   winter = planned_winter(pika.den, ledger, shift)
   found = errand.choose(winter, ledger, pika.known, pika.door(), snow_row)
@@ -46,7 +45,7 @@ pub fn decide(pika: Pika, ledger: Ledger, edit rng: Rng, shift: Shift) -> (Task,
   if carried > 0 { return (top_up(pika, carried, found), pika.wish(snow_row)) }
 
   if pika.stomach.energy < peckish {
-    if nearest_mild_plant(pika, pika.known, ledger, snow_row) is some(plot) {
+    if forage.nearest_meal(pika, pika.known, :rounded, ledger, snow_row) is some(plot) {
       return (:graze(plot), pika.wish(snow_row))
     }
 
@@ -61,50 +60,6 @@ pub fn decide(pika: Pika, ledger: Ledger, edit rng: Rng, shift: Shift) -> (Task,
   (:gather(next.plot), wish)
 }
 
-// Whether the pika is down to a third, and has good hay that it wouldn't live to reach.
-pub fn is_hay_too_far(pika: Pika, ledger: Ledger, step_of_day: Int) -> Bool {
-  pika.is_starving() and ledger.has_meal(pika.den) and not pika.can_get_home(step_of_day)
-}
-
-// Whether the plot has a mild flower in bloom, which is in reach and nearer than home.
-pub spec fn is_nearer_meal(pika: Pika, plot: Plot, ledger: Ledger, snow_row: Int) -> Bool {
-  ledger.sprig_at(plot)?.species is some(:clover | :daisy)
-    and slope.is_reachable(plot, pika.door(), snow_row)
-    and pika.distance_to(place.root_of(plot)) < pika.distance_to(place.door_of(pika.den))
-}
-
-// The flower that a starving pika turns to, if it wouldn't live to reach its hay.
-pub fn last_resort(pika: Pika, ledger: Ledger, snow_row: Int, step_of_day: Int) -> Plot? {
-  spec has_choice = any plot in pika.known { is_nearer_meal(pika, plot, ledger, snow_row) }
-  claim (result is not none) == (has_choice and is_hay_too_far(pika, ledger, step_of_day))
-  claim if result is some(plot) {
-    pika.known.has(plot) and is_nearer_meal(pika, plot, ledger, snow_row)
-  }
-
-  if not is_hay_too_far(pika, ledger, step_of_day) { return none }
-
-  // Every step counts now, so the distances aren't rounded.
-  home = pika.distance_to(place.door_of(pika.den))
-  mild_plants(pika, pika.known, ledger, snow_row)
-    .filter(plot => pika.distance_to(place.root_of(plot)) < home)
-    .min_by(plot => pika.distance_to(place.root_of(plot)))
-}
-
-// The flower that a starving pika runs to, if it has no good hay. It needn't know the plant.
-pub fn only_hope(pika: Pika, ledger: Ledger, snow_row: Int) -> Plot? {
-  spec has_choice = any plot in 0..slope.plot_count { pika.can_graze(plot, ledger, snow_row) }
-  claim (result is not none) == (has_choice and pika.is_destitute(ledger))
-  claim if result is some(plot) { pika.can_graze(plot, ledger, snow_row) }
-
-  if not pika.is_starving() or pika.is_snowed_in(snow_row) { return none }
-  is_carrying_a_meal =
-    ledger.larders[pika.den].mouth.any(hay => hay.sprig.taste(ledger.today) == :good)
-  if is_carrying_a_meal or ledger.has_meal(pika.den) { return none }
-
-  mild_plants(pika, slope.plots_near(pika.door(), slope.range), ledger, snow_row)
-    .min_by(plot => pika.distance_to(place.root_of(plot)))
-}
-
 // A pika with room in its mouth runs one more errand, if that's close by.
 fn top_up(pika: Pika, carried: Int, found: Errand?) -> Task {
   next = found else return :go_home
@@ -112,21 +67,10 @@ fn top_up(pika: Pika, carried: Int, found: Errand?) -> Task {
   if carried < larder.mouthful and is_close { :gather(next.plot) } else { :go_home }
 }
 
-fn mild_plants(pika: Pika, plots: [Plot], ledger: Ledger, snow_row: Int) -> List<Plot> {
-  plots
-    .filter(plot => ledger.sprig_at(plot)?.species.is_mild() == true)
-    .filter(plot => slope.is_reachable(plot, pika.door(), snow_row))
-}
-
-fn nearest_mild_plant(pika: Pika, plots: [Plot], ledger: Ledger, snow_row: Int) -> Plot? {
-  mild_plants(pika, plots, ledger, snow_row)
-    .min_by(plot => (place.root_of(plot) - pika.at).length().to_int_clamped())
-}
-
 // It follows its nose to any mild flower in range. If there's none, it waits beside its hay.
 fn look_for_a_meal(pika: Pika, ledger: Ledger, snow_row: Int) -> Task {
   in_range = slope.plots_near(pika.door(), slope.range)
-  :explore(nearest_mild_plant(pika, in_range, ledger, snow_row) else return :go_home)
+  :explore(forage.nearest_meal(pika, in_range, :rounded, ledger, snow_row) else return :go_home)
 }
 
 fn idle(pika: Pika, ledger: Ledger, edit rng: Rng, snow_row: Int) -> Task {

@@ -1,4 +1,5 @@
-// One pika's body: it runs, clips, eats and gets hungry. mind.stet decides where it goes.
+// One pika's body: it runs, clips, eats and gets hungry. mind.stet decides where it goes, and
+// starving.stet has the rules for one that's down to a third.
 import random { Rng }
 import shading { Vec2, vec2 }
 import ../rules/calendar { days_per_year }
@@ -12,6 +13,7 @@ import ../rules/snow { Shift }
 import ../rules/stomach { Stomach, most_energy }
 import ./mind
 import ./place
+import ./starving
 import ./world { steps_per_day }
 
 // How far it runs in a step, and how many plots it can see.
@@ -206,8 +208,8 @@ pub fn Pika.step(edit self, edit ledger: Ledger, edit rng: Rng, shift: Shift, st
   }
 
   // It never makes for hay that it won't live to eat, while it knows of a meal that's nearer.
-  claim if @task is :go_home and mind.is_hay_too_far(self, ledger, step_of_day) {
-    every plot in @known { not mind.is_nearer_meal(self, plot, ledger, line) }
+  claim if @task is :go_home and starving.is_hay_too_far(self, ledger, step_of_day) {
+    every plot in @known { not starving.is_nearer_meal(self, plot, ledger, line) }
   }
 
   // With no hay to live on, it never rests or runs errands while there's a meal in its reach.
@@ -235,8 +237,8 @@ pub fn Pika.step(edit self, edit ledger: Ledger, edit rng: Rng, shift: Shift, st
 
   @stomach.chew()
   @is_running = false
-  if @task is not :graze(_) and mind.only_hope(self, ledger, snow_row) is some(plot) {
-    (@task, @pause) = (:graze(plot), 0)
+  if starving.flower_if_no_good_hay(self, ledger, snow_row) is some(plot) {
+    @rush_to_graze(plot)
   } else if @pause > 0 {
     @pause -= 1
   } else if @task is :rest {
@@ -246,11 +248,12 @@ pub fn Pika.step(edit self, edit ledger: Ledger, edit rng: Rng, shift: Shift, st
     @arrive(edit ledger, edit rng, shift)
   }
 
-  // This is asked all the way home, since hay may mellow or the viewer may sow at any step.
-  if @task is :go_home and mind.last_resort(self, ledger, snow_row, step_of_day) is some(plot) {
-    (@task, @pause) = (:graze(plot), 0)
+  if starving.flower_if_hay_is_too_far(self, ledger, snow_row, step_of_day) is some(plot) {
+    @rush_to_graze(plot)
   }
 }
+
+fn Pika.rush_to_graze(edit self, plot: Plot) { (@task, @pause) = (:graze(plot), 0) }
 
 pub fn Pika.destination(self) -> Vec2 { @task.plot().map(place.root_of) else place.door_of(@den) }
 

@@ -6,11 +6,10 @@ import ../helpers/worlds { barren, doomed_in, run_to_day, run_to_month, sow_belo
 import ../rules/calendar
 import ../rules/fate { Death }
 import ../rules/flora { Species }
-import ../rules/ledger { Ledger, Tally }
-import ../rules/slope { Den, Plot }
+import ../rules/ledger { Tally }
+import ../rules/slope { Den }
 import ../rules/snow { Shift }
-import ./pika { Pika, Task, stranded }
-import ./place
+import ./pika { Task, stranded }
 import ./world { World, replant, steps_per_day, world_of }
 
 // ## Dying

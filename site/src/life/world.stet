@@ -7,8 +7,9 @@ import ../rules/flora { Species }
 import ../rules/ledger { Ledger, is_eaten_from }
 import ../rules/slope { Den }
 import ../rules/snow { Shift }
-import ./meadow
 import ../rules/stomach { energy_of_hay, good_in, most_energy }
+import ./forage
+import ./meadow
 import ./pika { Donor, Pika }
 import ./place
 
@@ -188,7 +189,6 @@ fn World.is_inviting(self, den: Den) -> Bool {
   (door, snow_row) = (slope.door_of(den), @snow_row())
   winter = snow.winter_ahead(@ledger.today, door, @shift)
   winter.first - calendar.week_of(@ledger.today) >= weeks_to_settle
-    and slope.plots_near(door, slope.range).any(plot => {
-      @ledger.sprig_at(plot)?.species.is_mild() == true and slope.is_reachable(plot, door, snow_row)
-    })
+    and slope.plots_near(door, slope.range)
+      .any(plot => forage.is_meal(plot, door, @ledger, snow_row))
 }
