@@ -30,20 +30,6 @@ pub fn plot_at(at: Vec2) -> Plot? {
   slope.plot_at((at.x / plot_size).floor().to_int_clamped(), row_at(at.y).floor().to_int_clamped())
 }
 
-// The radii of the vault over a den's door, which has room for the biggest haypile.
-pub const vault = vec2(8.4, 7.7)
-
-// The den that has this point in its vault, or on its doorstep.
-pub fn den_at(at: Vec2) -> Den? {
-  for den in 0..slope.den_count {
-    from_door = at - door_of(den)
-    is_in_vault = (from_door / vault).length() < 1 and from_door.y < 1
-    if is_in_vault or (from_door + vec2(0, 2.2)).length() < 5.5 { return den }
-  }
-
-  none
-}
-
 pub fn stream_x(y: F32) -> F32 { (slope.stream_at(row_at(y) - 0.5) + 0.5) * plot_size }
 
 // The point itself, unless that's in the stream or across it from the door. Then it's on the bank.

@@ -59,7 +59,7 @@ test "each card says what its pika is doing, before and after the snow comes dow
   expect in_snow.get("Fescue") == "Snowed in, and wide awake."
 }
 
-// As large as a haypile can be drawn.
+// As large as a haypile can be drawn. It's measured here, so that a slip in its frame would show.
 fn haypile(tab: BrowserTab, den: Den) -> BoundingBox {
   (x, y) = locate(tab, place.door_of(den) - vec2(8, 7.5))
   (right, bottom) = locate(tab, place.door_of(den) + vec2(8, 1))

@@ -1,6 +1,7 @@
 // What the pointer and the keys do to the slope. press.stet says which presses act.
 import shading { Vec2 }
 import extra/gestures
+import ../life/haypile
 import ../life/place
 import ../picture/scene { Focus }
 import ../rules/flora { Species }
@@ -37,7 +38,7 @@ pub fn focus() -> Focus {
 fn handful() -> (Vec2, Species)? {
   :sow(species) = controls.tool else return none
   at = if @is_aiming { viewpoint.camera.aim } else { try under_pointer() }
-  if place.plot_at(at) is none or place.den_at(at) is not none { none } else { (at, species) }
+  if place.plot_at(at) is none or haypile.den_at(at) is not none { none } else { (at, species) }
 }
 
 fn under_pointer() -> Vec2? { @hover.map(((x, y)) => viewpoint.world_at(x, y)) }
@@ -57,7 +58,7 @@ fn tap(at: Vec2, target: Target) {
 pub fn press_picture(event: PointerEvent) {
   @pointers.press(event)
   (@has_touched, @is_aiming) = (true, false)
-  @presses.press_picture(Press(event), place.den_at(viewpoint.world_at(event.x, event.y)))
+  @presses.press_picture(Press(event), haypile.den_at(viewpoint.world_at(event.x, event.y)))
 
   // A finger that's left over from a pinch goes on panning, and doesn't start to sow.
   is_looking = controls.tool is :look and @presses.target is not :repeat
@@ -79,7 +80,7 @@ pub fn move(event: PointerEvent) {
 pub fn lift(event: PointerEvent) {
   if @pointers.lift(event) and event.button == 0 {
     at = viewpoint.world_at(event.x, event.y)
-    tap(at, @presses.tap(place.den_at(at)))
+    tap(at, @presses.tap(haypile.den_at(at)))
   }
 
   if event.touch { leave() }
@@ -98,7 +99,7 @@ pub fn leave() { @hover = none }
 pub fn press_key(event: KeyEvent) {
   if event.key == "Enter" {
     aim = viewpoint.camera.aim
-    tap(aim, @presses.press_enter(event.time_stamp, event.repeat, place.den_at(aim)))
+    tap(aim, @presses.press_enter(event.time_stamp, event.repeat, haypile.den_at(aim)))
   } else {
     @presses.press_other_key()
     size = viewpoint.camera.window

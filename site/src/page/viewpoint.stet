@@ -2,6 +2,7 @@
 import page
 import shading { Vec2, vec2 }
 import extra/gestures { Motion }
+import ../life/haypile
 import ../life/place
 import ../rules/slope { Den }
 import ./camera { Area, Camera }
@@ -19,13 +20,13 @@ pub fn visit_den(den: Den) {
   @camera.center_on(place.door_of(den))
 }
 
-// Shows a den's haypile, and a little ground above and below, in the room that its card leaves.
+// Shows a den's haypile in the room that its card leaves.
 pub fn follow(den: Den) {
   if not @is_following or @chosen_den != den { return }
   page.Rect { x, y, width, height } = page.rect(".clearing") else return
   door = place.door_of(den)
   @camera.reveal(
-    Area { low: door - vec2(8.5, 9), high: door + vec2(8.5, 4) },
+    Area { low: door + haypile.frame_low, high: door + haypile.frame_high },
     Area { low: point(x, y), high: point(x + width, y + height) },
   )
 }

@@ -1,5 +1,6 @@
 // The hollow under each arch. It's drawn cut away, so the haypile shows even under the snow.
 import shading { Quad, Rgba, Vec2, exp, noise, rgb, smoothstep, srgb, vec2 }
+import ../life/haypile
 import ../life/place
 import ../life/world { World }
 import ../rules/slope
@@ -35,7 +36,7 @@ pub fn Hollow.color_at(self, at: Vec2, air: Air) -> Rgba {
     * (apron * 0.8 * air.cover(air.snow_depth(at)))
 
   floor = oval(local, vec2(0, 0.2), vec2(8, 1.5))
-  vault = max(oval(local, vec2(0, 0), place.vault), local.y - 0.2)
+  vault = max(oval(local, vec2(0, 0), haypile.vault), local.y - 0.2)
   glow = exp(-(local * vec2(0.2, 0.24)).length_squared())
   inside = cave.mix(earth * (0.7 + grain * 0.5), smoothstep(0.3, -0.9, floor))
     + hearth * (@warmth * (glow * 0.17 + 0.008))

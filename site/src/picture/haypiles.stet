@@ -2,6 +2,7 @@
 // east. So a lean week shows as a notch, and the pile is eaten from one side to the other.
 import math { pi }
 import shading { Vec2, clamp, direction, random, saturate, vec2 }
+import ../life/haypile
 import ../life/place
 import ../life/world { World }
 import ../rules/calendar { weeks_per_year }
@@ -13,6 +14,10 @@ import ./sprigs { Stalk }
 
 // How far the fan leans to each side, in radians.
 const spread: F32 = 1.42
+
+// These are free to change, since no spoke grows past the longest that life/haypile.stet allows.
+const shortest_spoke: F32 = 2.8
+const spoke_per_sprig: F32 = 0.62
 
 pub fn stored(world: World) -> List<Stalk> {
   var stalks = List<Stalk>()
@@ -36,7 +41,7 @@ fn fan(pile: [Hay], den: Den, winter: Winter, day: F32) -> List<Stalk> {
       species: hay.sprig.species,
       foot: head.mix(door, 0.5),
       head,
-      size: 0.5,
+      size: haypile.flower_size,
       age: age_of(hay.sprig, day),
       shelter: 0.8,
     })
@@ -53,8 +58,9 @@ fn place_in_fan(week: Int, height: Int, winter: Winter, den: Den) -> Vec2 {
   lean = clamp((F32(week) - middle) / F32(max(winter.end - winter.first, 12)) * 2, -1.1, 1.1)
   seed = (den * weeks_per_year + week) * 32 + height * 2
   angle = lean * spread + (random(seed) - 0.5) * 0.07
-  radius = min(2.8 + F32(height) * 0.62, 7.2) + (random(seed + 1) - 0.5) * 0.45
-  direction(angle - pi / 2) * vec2(radius, radius * 0.92)
+  spoke = min(shortest_spoke + F32(height) * spoke_per_sprig, haypile.longest_spoke)
+  radius = spoke + (random(seed + 1) - 0.5) * haypile.scatter
+  direction(angle - pi / 2) * vec2(radius, radius * haypile.squash)
 }
 
 pub fn age_of(sprig: Sprig, day: F32) -> F32 {

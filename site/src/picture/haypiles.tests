@@ -41,7 +41,7 @@ test "hay is drawn older as the days pass, from picking until it spoils" {
 fn is_all_in(den: Den, stalk: Stalk) -> Bool {
   List
     .filled_by(16, k => stalk.head + direction(F32(k) * pi / 8) * (stalk.size * 1.45))
-    .all(at => place.den_at(at) == den)
+    .all(at => haypile.den_at(at) == den)
 }
 
 test "in any winter, every flower of a haypile of any height belongs to its den" (
