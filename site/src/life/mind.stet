@@ -5,12 +5,12 @@ import ../rules/errand { Errand }
 import ../rules/flora { Species, Sprig }
 import ../rules/larder
 import ../rules/ledger { Ledger }
-import ../rules/plan { Plan }
+import ../rules/plan { Plan, plenty, ration }
 import ../rules/slope { Plot }
 import ../rules/snow { Shift }
 import ../rules/stomach { most_energy }
 import ./forage
-import ./pika { Pika, Task, planned_winter }
+import ./pika { Pika, Task, plan_for }
 import ./place
 import ./starving
 
@@ -24,7 +24,7 @@ const easy_pace = 5
 pub fn decide(pika: Pika, ledger: Ledger, edit rng: Rng, shift: Shift) -> (Task, Species?) {
   spec line = snow.line(ledger.today, shift)
   spec best =
-    errand.choose(planned_winter(pika.den, ledger, shift), ledger, pika.known, pika.door(), line)
+    errand.choose(plan_for(pika.den, ledger, shift), ledger, pika.known, pika.door(), line)
 
   // It only ever goes gathering for the plant that the rules choose.
   claim if result.0 is :gather(plot) { best?.plot == plot }
@@ -39,8 +39,8 @@ pub fn decide(pika: Pika, ledger: Ledger, edit rng: Rng, shift: Shift) -> (Task,
   if pika.is_snowed_in(snow_row) { return (:go_home, none) }
   if starving.wants_its_hay(pika, ledger) { return (:go_home, pika.wish(snow_row)) }
 
-  winter = planned_winter(pika.den, ledger, shift)
-  found = errand.choose(winter, ledger, pika.known, pika.door(), snow_row)
+  plan = plan_for(pika.den, ledger, shift)
+  found = errand.choose(plan, ledger, pika.known, pika.door(), snow_row)
   carried = ledger.larders[pika.den].mouth.size
   if carried > 0 { return (top_up(pika, carried, found), pika.wish(snow_row)) }
 
@@ -52,10 +52,10 @@ pub fn decide(pika: Pika, ledger: Ledger, edit rng: Rng, shift: Shift) -> (Task,
     return (look_for_a_meal(pika, ledger, snow_row), :clover)
   }
 
-  wish = wish_for(winter, species_at_hand(pika, ledger, snow_row), ledger.today)
+  wish = wish_for(plan, species_at_hand(pika, ledger, snow_row), ledger.today)
   is_searching = rng.chance(if wish is none { 0.05 } else { 0.25 })
   if is_searching { return (search(pika, ledger, edit rng, snow_row), wish) }
-  if can_dawdle(winter, ledger.today) { return (idle(pika, ledger, edit rng, snow_row), wish) }
+  if can_dawdle(plan, ledger.today) { return (idle(pika, ledger, edit rng, snow_row), wish) }
   next = found else return (search(pika, ledger, edit rng, snow_row), wish)
   (:gather(next.plot), wish)
 }
@@ -87,9 +87,9 @@ fn search(pika: Pika, ledger: Ledger, edit rng: Rng, snow_row: Int) -> Task {
 
 // A pika that's finished, or well ahead, takes it easy. That leaves room for mild flowers, which
 // would spoil if they were picked before the autumn.
-fn can_dawdle(winter: Plan, today: Int) -> Bool {
-  missing = winter.sprigs.sum(sprigs => max(plan.plenty - sprigs, 0))
-  missing == 0 or missing < (winter.first - calendar.week_of(today) - 4) * easy_pace
+fn can_dawdle(plan: Plan, today: Int) -> Bool {
+  missing = plan.sprigs.sum(sprigs => max(plenty - sprigs, 0))
+  missing == 0 or missing < (plan.first - calendar.week_of(today) - 4) * easy_pace
 }
 
 // The kinds of flower that the pika could pick today.
@@ -105,17 +105,16 @@ fn species_at_hand(pika: Pika, ledger: Ledger, snow_row: Int) -> List<Species> {
 // A pika wishes for a flower when a week lacks its ration, and nothing at hand covers it. While it
 // has other weeks to gather for, that one must have fallen behind them too. It's the mildest flower
 // that would cover the leanest such week.
-fn wish_for(winter: Plan, at_hand: [Species], today: Int) -> Species? {
-  fullest = try winter.sprigs.max()
+fn wish_for(plan: Plan, at_hand: [Species], today: Int) -> Species? {
+  fullest = try plan.sprigs.max()
   has_work =
-    at_hand.any(species => winter.first_shortage(Sprig { species, picked_on: today }) is not none)
+    at_hand.any(species => plan.first_shortage(Sprig { species, picked_on: today }) is not none)
   var wish: Species? = none
-  var leanest = if has_work { (fullest - 1).clamp(1, plan.ration) } else { plan.ration }
-  for index, sprigs in winter.sprigs {
+  var leanest = if has_work { (fullest - 1).clamp(1, ration) } else { ration }
+  for index, sprigs in plan.sprigs {
     if sprigs >= leanest { continue }
-    useful = Species.all.filter(
-      species => Sprig { species, picked_on: today }.covers(winter.first + index)
-    )
+    useful =
+      Species.all.filter(species => Sprig { species, picked_on: today }.covers(plan.first + index))
     if useful.is_empty() or useful.any(species => at_hand.has(species)) { continue }
     (wish, leanest) = (useful[0], sprigs)
   }

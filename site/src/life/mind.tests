@@ -58,8 +58,8 @@ test "it has no wish while it's keeping up, has a flower that will do, or has a 
 }
 
 test "it dawdles in spring, and not when the same work is left in autumn" {
-  winter = Plan { first: 30, sprigs: [0, 0, 0, 0] }
-  expect can_dawdle(winter, 0) and not can_dawdle(winter, 22 * 7)
+  plan = Plan { first: 30, sprigs: [0, 0, 0, 0] }
+  expect can_dawdle(plan, 0) and not can_dawdle(plan, 22 * 7)
 }
 
 // The weeks are level, or one sprig apart, as they are while a pika fills them a layer at a time.
@@ -69,21 +69,21 @@ test "a pika that can add to no week wishes for a flower, if any would help it t
   has_one_more: List<Bool>,
   at_hand: List<Species>,
 ) {
-  winter = Plan {
+  plan = Plan {
     first: weeks_ahead % 40 + 1,
     sprigs: has_one_more.map(is_ahead => Int(level % 7) + (if is_ahead { 1 } else { 0 })),
   }
 
-  if at_hand.any(species => would_add_to(winter, species, below: 7)) { return }
-  helpful = Species.all.filter(species => would_add_to(winter, species, below: 6))
-  wish = wish_for(winter, at_hand, 0)
+  if at_hand.any(species => would_add_to(plan, species, below: 7)) { return }
+  helpful = Species.all.filter(species => would_add_to(plan, species, below: 6))
+  wish = wish_for(plan, at_hand, 0)
   expect if wish is some(species) { helpful.has(species) } else { helpful.is_empty() }
 }
 
 // Whether a sprig that's picked on day 0 would be good in a week that has fewer than this many.
-fn would_add_to(winter: Plan, species: Species, below: Int) -> Bool {
-  for index, sprigs in winter.sprigs {
-    if sprigs < below and species.mellows <= winter.first + index < species.keeps { return true }
+fn would_add_to(plan: Plan, species: Species, below: Int) -> Bool {
+  for index, sprigs in plan.sprigs {
+    if sprigs < below and species.mellows <= plan.first + index < species.keeps { return true }
   }
 
   false

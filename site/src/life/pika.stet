@@ -70,7 +70,7 @@ pub fn Pika.wish(self, snow_row: Int) -> Species? {
   if @is_snowed_in(snow_row) { none } else { @last_wish }
 }
 
-pub fn planned_winter(den: Den, ledger: Ledger, shift: Shift) -> Plan {
+pub fn plan_for(den: Den, ledger: Ledger, shift: Shift) -> Plan {
   // A den that the snow reaches always has a winter to plan for.
   claim if slope.is_snowed(slope.door_of(den), snow.line(calendar.midwinter, shift)) {
     result.sprigs.size > 0
@@ -90,8 +90,8 @@ pub fn planned_winter(den: Den, ledger: Ledger, shift: Shift) -> Plan {
 }
 
 spec fn Pika.best_errand(self, ledger: Ledger, shift: Shift) -> Errand? {
-  winter = planned_winter(@den, ledger, shift)
-  errand.choose(winter, ledger, @known, @door(), snow.line(ledger.today, shift))
+  plan = plan_for(@den, ledger, shift)
+  errand.choose(plan, ledger, @known, @door(), snow.line(ledger.today, shift))
 }
 
 // Whether the pika has gained no more energy than the sprigs that were eaten could give it.
@@ -295,16 +295,16 @@ fn Pika.arrive(edit self, edit ledger: Ledger, edit rng: Rng, shift: Shift) {
 // again for each sprig, since the last one changed its plan, and the viewer may have too.
 fn Pika.clip(edit self, edit ledger: Ledger, plot: Plot, shift: Shift) {
   spec before = old ledger.larders[@den]
-  spec winter = old planned_winter(@den, ledger, shift)
+  spec old_plan = old plan_for(@den, ledger, shift)
   claim ledger == old ledger
     or (old ledger.sprig_at(plot) is some(sprig)
-      and winter.first_shortage(sprig) is some(shortage)
+      and old_plan.first_shortage(sprig) is some(shortage)
       and is_carried(before, ledger.larders[@den], sprig, shortage.week))
 
-  (planned, snow_row) = (planned_winter(@den, ledger, shift), snow.line(ledger.today, shift))
+  (plan, snow_row) = (plan_for(@den, ledger, shift), snow.line(ledger.today, shift))
   if ledger.sprig_at(plot) is some(sprig)
-      and planned.first_shortage(sprig) is some(shortage)
-      and errand.choose(planned, ledger, @known, @door(), snow_row)?.shortage == shortage
+      and plan.first_shortage(sprig) is some(shortage)
+      and errand.choose(plan, ledger, @known, @door(), snow_row)?.shortage == shortage
       and ledger.pick(plot, @den, shortage.week, snow_row) {
     @pause = 5
   } else {

@@ -19,7 +19,7 @@ pub fn stranded(
 test "a lower snow line makes a pika plan for a longer winter" {
   ledger = Ledger(calendar.opening_day)
   den = each(0, 9, 19)
-  weeks = [-8, 0, 8].map(shift => planned_winter(den, ledger, shift).sprigs.size)
+  weeks = [-8, 0, 8].map(shift => plan_for(den, ledger, shift).sprigs.size)
   expect weeks[0] < weeks[1] < weeks[2]
 }
 
@@ -60,7 +60,7 @@ test "a pika whose plant is sown over leaves it for another that covers its firs
     task: :gather(near),
   }
 
-  first_week = planned_winter(5, ledger, 0).first
+  first_week = plan_for(5, ledger, 0).first
   while ledger.larders[5].mouth.is_empty() { pika.step(edit ledger, edit rng, 0, step_of_day: 0) }
   hay = ledger.larders[5].mouth[0]
   expect hay.sprig.species == :avens and hay.week == first_week

@@ -10,7 +10,7 @@ pub view Banner(report: Report) {
       <div class="census">
         <p class="date">
           "{report.date} · {report.pikas.with_noun("pika", "pikas")}"
-          if report.starved > 0 { " · {report.starved} lost so far" }
+          if report.death_count > 0 { " · {report.death_count} lost so far" }
         </p>
         <button class="plain outlook" aria-haspopup="dialog" on.click={dialogs.show_roll(true)}>
           {report.outlook()}

@@ -1,5 +1,5 @@
 // What the page says about one den: its pika, and the winter that the pika has planned.
-import ../life/pika { Feed, Pika, planned_winter }
+import ../life/pika { Feed, Pika, plan_for }
 import ../life/world { World }
 import ../rules/calendar
 import ../rules/fate { Death }
@@ -32,8 +32,8 @@ pub data Portrait {
 
 pub fn Portrait.new(world: World, den: Den, doomed: List<Death>? = none) -> Portrait {
   (larder, today) = (world.ledger.larders[den], world.ledger.today)
-  winter = planned_winter(den, world.ledger, world.shift)
-  leanest = winter.first_shortage(none)?.week
+  plan = plan_for(den, world.ledger, world.shift)
+  leanest = plan.first_shortage(none)?.week
   var portrait = Portrait {
     den,
     name: "An empty den",
@@ -44,8 +44,8 @@ pub fn Portrait.new(world: World, den: Den, doomed: List<Death>? = none) -> Port
     can_feed: world.can_feed(den),
     ready: larder.pile.count(hay => hay.sprig.taste(today) == :good),
     bitter: larder.pile.count(hay => hay.sprig.taste(today) == :bitter),
-    weeks: List.filled_by(winter.sprigs.size, index => {
-      number = winter.first + index
+    weeks: List.filled_by(plan.sprigs.size, index => {
+      number = plan.first + index
       Week { number, portions: portions_for(larder, number, today), is_leanest: leanest == number }
     }),
     has_plenty: leanest is none,

@@ -12,32 +12,32 @@ const deaths_listed = 20
 
 pub data Trouble { den: Den, text: Text }
 
-// `doomed` is none while the page is looking ahead. `lost` has the latest deaths first.
+// `doomed` is none while the page is looking ahead. `latest_deaths` has the latest first.
 pub data Report {
   date: Text,
   pikas: Int,
-  starved: Int,
+  death_count: Int,
   tally: Tally,
   shift: Shift,
   news: Text,
   trouble: Trouble?,
   doomed: List<Death>?,
-  lost: List<Death>,
+  latest_deaths: List<Death>,
 }
 
 pub fn Report.new(world: World, doomed: List<Death>? = none) -> Report {
-  var lost = fate.latest_first(world.deaths)
-  lost.truncate(deaths_listed)
+  var latest_deaths = fate.latest_first(world.deaths)
+  latest_deaths.truncate(deaths_listed)
   Report {
     date: calendar.date_of(world.ledger.today),
     pikas: world.pikas.size,
-    starved: world.deaths.size,
+    death_count: world.deaths.size,
     tally: world.ledger.tally(),
     shift: world.shift,
     news: season(world),
-    trouble: trouble(world, doomed else [], lost.first()),
+    trouble: trouble(world, doomed else [], latest_deaths.first()),
     doomed,
-    lost,
+    latest_deaths,
   }
 }
 

@@ -169,10 +169,10 @@ test "the report keeps just the twenty latest deaths, and counts them all" {
   world.obey(:shift_snow(snow.most_shift))
   world.run_days(200)
   report = Report(world)
-  expect report.starved == 22 and report.lost.size == 20
-  expect report.lost.all(death => death.day > 646)
+  expect report.death_count == 22 and report.latest_deaths.size == 20
+  expect report.latest_deaths.all(death => death.day > 646)
   for i in 1..20 {
-    (later, earlier) = (report.lost[i - 1], report.lost[i])
+    (later, earlier) = (report.latest_deaths[i - 1], report.latest_deaths[i])
     expect later.day > earlier.day or (later.day == earlier.day and later.den < earlier.den)
   }
 }

@@ -15,7 +15,7 @@ pub view Roll(report: Report) {
   >
     <p>{report.outlook()}</p>
     <Deaths class="doomed" label="Will starve" deaths={report.doomed else []}/>
-    <Deaths class="lost" label="Starved" deaths={report.lost}/>
+    <Deaths class="lost" label="Starved" deaths={report.latest_deaths}/>
   </Frame>
 }
 
