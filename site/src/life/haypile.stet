@@ -11,7 +11,7 @@ import ./place
 pub const longest_spoke: F32 = 7.2
 pub const scatter: F32 = 0.45
 
-// The fan is this much less tall than it's wide.
+// A spoke that points straight up is only this share of its length.
 pub const squash: F32 = 0.92
 pub const flower_size: F32 = 0.5
 

@@ -6,7 +6,7 @@ import ../rules/flora { Species, Sprig }
 import ../rules/larder
 import ../rules/ledger { Ledger }
 import ../rules/plan { Plan, plenty, ration }
-import ../rules/slope { Plot }
+import ../rules/slope
 import ../rules/snow { Shift }
 import ../rules/stomach { most_energy }
 import ./forage

@@ -2,7 +2,7 @@ import ./world { World }
 
 // The leanest and then earliest week that the plot could help, worked out the slow way from the
 // sprigs themselves.
-fn best_use(world: World, pika: Pika, plot: Plot) -> (Int, Int)? {
+fn best_use(world: World, pika: Pika, plot: slope.Plot) -> (Int, Int)? {
   (today, plant) = (world.ledger.today, world.ledger.plants[plot])
   species = try plant.species
   if plant.sprigs == 0 or not slope.is_reachable(plot, pika.door(), world.snow_row()) {
